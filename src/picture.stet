@@ -1,0 +1,86 @@
+// Turns a plan into characters. A spot is two columns wide: its point, and then its rail.
+import extra/tui
+import ./grid { Point, Rail, Slope, Spot }
+import ./plan { Plan }
+
+// A position in the picture, in characters.
+pub data Cell { x: Int, y: Int }
+
+// What a mark shows, which decides its style.
+pub type Ink = rail(Spot) | point(Point)
+
+pub data Mark { cell: Cell, text: Text, ink: Ink }
+
+pub data Picture { marks: List<Mark> }
+
+pub fn spot_cell(spot: Spot) -> Cell { Cell { x: 2 * spot.column + 1, y: spot.row } }
+
+pub fn point_cell(point: Point) -> Cell { Cell { x: 2 * point.column, y: point.row } }
+
+// The diagonals are escapes because source code can't hold look-alikes of a slash.
+table line_symbol(west: Slope, east: Slope) -> Str {
+  :level   | :level   => "─"
+  :level   | :rising  => "╯"
+  :level   | :falling => "╮"
+  :rising  | :level   => "╭"
+  :rising  | :rising  => "\u{2571}"
+  :rising  | :falling => "∧"
+  :falling | :level   => "╰"
+  :falling | :rising  => "∨"
+  :falling | :falling => "\u{2572}"
+}
+
+fn rail_symbol(plan: Plan, rail: Rail) -> Str {
+  if plan.rails_in(rail.spot).size > 1 { "╳" } else { line_symbol(rail.slope, rail.slope) }
+}
+
+fn point_symbol(plan: Plan, point: Point) -> Str {
+  (west, east) = (plan.rails_from(point, :west), plan.rails_from(point, :east))
+  if west.size > 1 or east.size > 1 { return "●" }
+  if west.is_empty() or east.is_empty() { return "■" }
+  line_symbol(west[0].slope, east[0].slope)
+}
+
+pub fn Picture.of(plan: Plan) -> Picture {
+  rails = plan.rails.map(rail => Mark {
+    cell: spot_cell(rail.spot),
+    text: rail_symbol(plan, rail),
+    ink: :rail(rail.spot),
+  })
+
+  points = plan.points().map(point => Mark {
+    cell: point_cell(point),
+    text: point_symbol(plan, point),
+    ink: :point(point),
+  })
+
+  Picture { marks: rails + points }
+}
+
+// Returns the top left and bottom right cells, or none if nothing is drawn.
+pub fn Picture.bounds(self) -> (Cell, Cell)? {
+  left = try @marks.map(mark => mark.cell.x).min()
+  right = try @marks.map(mark => mark.cell.x + tui.display_width(mark.text) - 1).max()
+  rows = @marks.map(mark => mark.cell.y)
+  (Cell { x: left, y: try rows.min() }, Cell { x: right, y: try rows.max() })
+}
+
+// Draws the part of the picture that has `corner` at its top left.
+pub fn Picture.draw(self, edit frame: tui.Frame, corner: Cell, style_of: fn(Ink) -> tui.Style) {
+  for mark in @marks {
+    (x, y) = (mark.cell.x - corner.x, mark.cell.y - corner.y)
+    if x < frame.columns and 0 <= y < frame.rows { frame.put(x, y, mark.text, style_of(mark.ink)) }
+  }
+}
+
+// Returns the picture as plain text, cut into strips that are at most `max_width` wide.
+pub fn Picture.strips(self, max_width: Size) -> List<Text> {
+  require max_width > 0
+
+  (first, last) = @bounds() else return []
+  List.filled_by((last.x - first.x) / max_width + 1, strip => {
+    var frame = tui.Frame.new((max_width, last.y - first.y + 1))
+    @draw(edit frame, Cell { x: first.x + strip * max_width, y: first.y }, _ => tui.Style {})
+    frame.text().trim_end()
+  })
+}

@@ -1,0 +1,38 @@
+// Helpers that let a test draw a station as a planner would, by typing.
+import extra/term_ui as ui
+import extra/tui
+import ./app { App }
+import ./plan { Plan }
+import ./view
+
+pub type Editor { pub app: App, pub session: ui.Session }
+
+pub fn Editor.new(keys: Str) -> Editor {
+  var editor = Editor { app: App.new(Plan.new()), session: ui.Session.new((80, 24)) }
+  _ = editor.press(keys)
+  editor
+}
+
+pub fn Editor.frame(edit self) -> tui.Frame {
+  @session.render((edit provider) => with ui.View = edit provider { view.show(edit @app) })
+}
+
+// Types the keys, and returns the text on the screen.
+pub fn Editor.press(edit self, keys: Str) -> Text {
+  @session.send_keys(keys, uses_alt: false)
+  @frame().text()
+}
+
+pub fn screen_after(keys: Str) -> Text {
+  var editor = Editor.new(keys)
+  editor.frame().text()
+}
+
+pub fn drawn(keys: Str) -> Plan { Editor.new(keys).app.sheet.plan }
+
+// Source code can't hold the diagonals, so tests write / for a rising one and ` for a falling one.
+pub fn with_slashes(text: Str) -> Text { text.replace("\u{2571}", "/").replace("\u{2572}", "`") }
+
+pub fn picture_of(keys: Str) -> Text {
+  with_slashes(Editor.new(keys).app.sheet.picture.strips(200).join("\n"))
+}

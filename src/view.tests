@@ -1,0 +1,29 @@
+import ./typing { Editor, drawn, screen_after }
+
+test "level track is refused between the track rows" {
+  var editor = Editor.new("j")
+  expect editor.press("-").contains("Level track goes on every other row")
+  expect editor.app.sheet.plan.rails.is_empty()
+  expect not editor.press("j").contains("Level track")
+}
+
+test "x erases the rail under the cursor" {
+  expect drawn("---hx") == drawn("--")
+  expect screen_after("x").contains("There's no rail here")
+}
+
+test "the diagram scrolls to keep the cursor on the screen" (size: (u8, u8)) {
+  var editor = Editor.new("")
+  editor.session.resize((size.0 % 100 + 20, size.1 % 30 + 16))
+  for keys in ["LLLLLLLLLL", "JJJJJJ", "HHHHHHHHHHHHHHH", "KKKKKKKKKK"] {
+    _ = editor.press("{keys}-h")
+    frame = editor.frame()
+    (x, y) = frame.cursor else panic("the cursor is hidden")
+    expect frame.text().lines()[y].char_list()[x - 1..x + 2] == ['■', '─', '■']
+  }
+}
+
+test "the cursor stops at the edge of the sheet" {
+  var editor = Editor.new("H".repeat(124) + "h".repeat(7))
+  expect editor.press("h").contains("edge of the sheet") and editor.app.cursor.column == -999
+}
