@@ -57,3 +57,8 @@ pub fn App.erase(edit self) {
   spot = @cursor
   _ = @change((edit plan) => plan.erase(spot))
 }
+
+pub fn App.toggle_slip(edit self) {
+  point = @cursor.point()
+  _ = @change((edit plan) => plan.toggle_slip(point))
+}

@@ -1,17 +1,22 @@
 // Turns a plan into characters. A spot is two columns wide: its point, and then its rail.
 import extra/tui
 import ./grid { Point, Rail, Slope, Spot }
-import ./plan { Plan }
+import ./labels
+import ./plan { Feature, Plan }
 
 // A position in the picture, in characters.
 pub data Cell { x: Int, y: Int }
 
 // What a mark shows, which decides its style.
-pub type Ink = rail(Spot) | point(Point)
+pub type Ink = rail(Spot) | point(Point) | name(Feature)
 
 pub data Mark { cell: Cell, text: Text, ink: Ink }
 
-pub data Picture { marks: List<Mark> }
+pub data Picture {
+  marks: List<Mark>,
+  // The names that there was no room for, each at the cell that it belongs to.
+  left_out: List<Mark>,
+}
 
 pub fn spot_cell(spot: Spot) -> Cell { Cell { x: 2 * spot.column + 1, y: spot.row } }
 
@@ -36,6 +41,8 @@ fn rail_symbol(plan: Plan, rail: Rail) -> Str {
 
 fn point_symbol(plan: Plan, point: Point) -> Str {
   (west, east) = (plan.rails_from(point, :west), plan.rails_from(point, :east))
+  if plan.is_crossing(point) { return "╳" }
+  if west.size > 1 and east.size > 1 { return "◉" }
   if west.size > 1 or east.size > 1 { return "●" }
   if west.is_empty() or east.is_empty() { return "■" }
   line_symbol(west[0].slope, east[0].slope)
@@ -54,7 +61,9 @@ pub fn Picture.of(plan: Plan) -> Picture {
     ink: :point(point),
   })
 
-  Picture { marks: rails + points }
+  track = rails + points
+  (names, left_out) = labels.place(plan, track)
+  Picture { marks: track + names, left_out }
 }
 
 // Returns the top left and bottom right cells, or none if nothing is drawn.

@@ -1,13 +1,36 @@
-// What the planner has drawn.
+// What the planner has drawn. Switches and track ends aren't stored, since they follow from how the
+// rails meet.
 import ./grid { Heading, Point, Rail, Slope, Spot }
 
-pub type Plan { pub readonly rails: Set<Rail> = Set() }
+// The branches of a switch are the rails that leave `point` toward `heading`.
+pub data Switch { point: Point, heading: Heading }
+
+// Anything that has a name.
+pub type Feature = switch(Switch) | end(Point)
+
+pub type Plan {
+  pub readonly rails: Set<Rail> = Set(),
+  // The crossings where a train can also change lines.
+  pub readonly slips: Set<Point> = Set(),
+  pub readonly names: Map<Feature, Text> = Map(),
+}
 
 // Why an edit can't be made.
 pub table Refusal | message: Str {
   wrong_row       | "Level track goes on every other row. Move up or down by one."
   off_sheet       | "That's the edge of the sheet."
   no_rail         | "There's no rail here."
+  no_crossing     | "A slip needs a crossing of two lines, just left of the cursor."
+}
+
+pub table Feature.kind(self) -> Str {
+  :switch(_) => "Switch"
+  :end(_)    => "Track end"
+}
+
+table Feature.prefix(self) -> Str {
+  :switch(_) => "P"
+  :end(_)    => "E"
 }
 
 pub fn Plan.new() -> Plan { Plan {} }
@@ -29,12 +52,86 @@ pub fn Plan.points(self) -> List<Point> {
   points.keys().sorted_by(point => (point.column, point.row))
 }
 
+// Returns whether several lines meet here, and all of them run straight on.
+fn Plan.lines_cross_at(self, point: Point) -> Bool {
+  west = @rails_from(point, :west).map(rail => rail.slope)
+  west.size > 1 and west == @rails_from(point, :east).map(rail => rail.slope)
+}
+
+// Returns whether this is a plain crossing, where a train can only go straight on.
+pub fn Plan.is_crossing(self, point: Point) -> Bool {
+  @lines_cross_at(point) and not @slips.has(point)
+}
+
+pub fn Plan.has_switch(self, switch: Switch) -> Bool {
+  @rails_from(switch.point, switch.heading).size > 1 and not @is_crossing(switch.point)
+}
+
+pub fn Plan.is_end(self, point: Point) -> Bool {
+  @rails_from(point, :west).is_empty() != @rails_from(point, :east).is_empty()
+}
+
+// Returns the features that the cursor is on, which include those at the point on its left.
+pub fn Plan.features_in(self, spot: Spot) -> List<Feature> { @features_at(spot.point()) }
+
+fn Plan.features_at(self, point: Point) -> List<Feature> {
+  var found = List<Feature>()
+  for heading in [Heading.west, Heading.east] {
+    if @has_switch(Switch { point, heading }) { found.push(:switch(Switch { point, heading })) }
+  }
+
+  if @is_end(point) { found.push(:end(point)) }
+  found
+}
+
+fn Plan.features(self) -> List<Feature> { @points().flat_map(point => @features_at(point)) }
+
+pub fn Plan.name_of(self, feature: Feature) -> Str {
+  @names.get(feature) else panic("every feature has a name")
+}
+
+// Gives each new feature the lowest number that's free. The others keep their names.
+fn Plan.name_features(edit self) {
+  features = Set.of(@features())
+  @names.retain((feature, _) => features.has(feature))
+  var used = Set.of(@names.values())
+  for feature in features {
+    if @names.has(feature) { continue }
+
+    var number = 1
+    while used.has("{feature.prefix()}{number}") { number += 1 }
+    name = "{feature.prefix()}{number}"
+    used.add(name)
+    @names[feature] = name
+  }
+}
+
+// Drops whatever has lost its rails, and names whatever is new.
+fn Plan.tidy(edit self) {
+  @slips = @slips.filter(point => @lines_cross_at(point))
+  @name_features()
+}
+
+fn toggle<K: Key + Copy>(edit set: Set<K>, key: K) {
+  from key
+
+  if not set.swap_remove(key) { set.add(key) }
+}
+
 pub fn Plan.lay(edit self, rail: Rail) {
   if not rail.fits_its_row() { fail Refusal.wrong_row }
   @rails.add(rail)
+  @tidy()
 }
 
 pub fn Plan.erase(edit self, spot: Spot) {
   if @rails_in(spot).is_empty() { fail Refusal.no_rail }
   @rails.retain(rail => rail.spot != spot)
+  @tidy()
+}
+
+pub fn Plan.toggle_slip(edit self, point: Point) {
+  if not @lines_cross_at(point) { fail Refusal.no_crossing }
+  toggle(edit @slips, point)
+  @tidy()
 }

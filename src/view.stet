@@ -2,7 +2,7 @@
 import extra/term_ui as ui
 import extra/tui
 import ./app { App }
-import ./picture { Cell }
+import ./picture { Cell, Ink }
 
 // How many cells are kept in view around the cursor.
 const margin = Cell { x: 6, y: 1 }
@@ -39,9 +39,16 @@ fn draw_guide_dots(edit frame: tui.Frame, corner: Cell) {
   }
 }
 
+fn style_of(ink: Ink) -> tui.Style {
+  match ink {
+    :rail(_) | :point(_) => tui.Style {}
+    :name(_) => tui.Style { color: :cyan }
+  }
+}
+
 fn draw_diagram(app: App, edit frame: tui.Frame) {
   draw_guide_dots(edit frame, app.corner)
-  app.sheet.picture.draw(edit frame, app.corner, _ => tui.Style {})
+  app.sheet.picture.draw(edit frame, app.corner, ink => style_of(ink))
   cursor = picture.spot_cell(app.cursor)
   frame.cursor = (cursor.x - app.corner.x, cursor.y - app.corner.y)
 }
@@ -58,6 +65,7 @@ fn handle_drawing_keys(edit app: App) {
   if ui.is_pressed(:char('/')) { app.lay(:rising) }
   if ui.is_pressed(:char('\\')) { app.lay(:falling) }
   if ui.is_pressed(:char('x')) or ui.is_pressed(:delete) { app.erase() }
+  if ui.is_pressed(:char('s')) { app.toggle_slip() }
 }
 
 fn show_diagram(edit app: App) {
@@ -72,6 +80,21 @@ fn show_diagram(edit app: App) {
   })
 }
 
+// Says what the cursor is on, which includes any name that didn't fit in the diagram.
+fn cursor_text(app: App) -> Text {
+  plan = app.sheet.plan
+  things = plan.features_in(app.cursor).map(feature => "{feature.kind()} {plan.name_of(feature)}")
+  "Column {app.cursor.column}, row {app.cursor.row}  {things.join(", ")}"
+}
+
+fn show_status(app: App) {
+  if app.notice.is_empty() {
+    ui.label(cursor_text(app))
+  } else {
+    ui.label(app.notice, style: tui.Style { color: :yellow, bold: true })
+  }
+}
+
 pub fn show(edit app: App) {
   // A notice lasts until the next key.
   ui.intercept_keys(_ => {
@@ -80,7 +103,7 @@ pub fn show(edit app: App) {
   })
 
   show_diagram(edit app)
-  ui.label(app.notice, style: tui.Style { color: :yellow, bold: true })
-  ui.label(`- / \ rail  x erase  q quit`, style: ui.theme().muted)
+  show_status(app)
+  ui.label(`- / \ rail  s slip  x erase  q quit`, style: ui.theme().muted)
   if ui.is_pressed(:char('q')) { ui.quit() }
 }

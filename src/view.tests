@@ -27,3 +27,7 @@ test "the cursor stops at the edge of the sheet" {
   var editor = Editor.new("H".repeat(124) + "h".repeat(7))
   expect editor.press("h").contains("edge of the sheet") and editor.app.cursor.column == -999
 }
+
+test "the status line says what the cursor is on" {
+  expect screen_after(`---hh\hkk`).contains("Column 1, row 0  Switch P1")
+}
