@@ -2,9 +2,10 @@
 import ./grid { Rail, Slope, Spot }
 import ./picture { Cell, Picture }
 import ./plan { Plan, Refusal }
+import ./sections { Sections }
 
 // A plan, and all that's worked out from it.
-pub data Sheet { plan: Plan, picture: Picture }
+pub data Sheet { plan: Plan, sections: Sections, picture: Picture }
 
 pub type App {
   // Frozen, because the event loop copies the App for every key.
@@ -16,7 +17,10 @@ pub type App {
   pub notice: Text = "",
 }
 
-fn Sheet.of(plan: Plan) -> Sheet { Sheet { plan, picture: Picture.of(plan) } }
+fn Sheet.of(plan: Plan) -> Sheet {
+  sections = Sections.of(plan)
+  Sheet { plan, sections, picture: Picture.of(plan, sections) }
+}
 
 pub fn App.new(plan: Plan) -> App { App { sheet: Frozen.of(Sheet.of(plan)) } }
 
@@ -56,6 +60,11 @@ pub fn App.lay(edit self, slope: Slope) {
 pub fn App.erase(edit self) {
   spot = @cursor
   _ = @change((edit plan) => plan.erase(spot))
+}
+
+pub fn App.toggle_joint(edit self) {
+  spot = @cursor
+  _ = @change((edit plan) => plan.toggle_joint(spot))
 }
 
 pub fn App.toggle_slip(edit self) {

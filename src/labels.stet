@@ -1,10 +1,20 @@
 // Finds room in a picture for the names.
 import extra/tui
+import ./grid { Point }
 import ./picture { Cell, Ink, Mark }
 import ./plan { Feature, Plan, Switch }
+import ./sections { Section, Sections }
 
-// A name to place. `choices` are the cells where it could start, the best first.
-data Label { text: Text, ink: Ink, anchor: Cell, choices: List<Cell> }
+// A name to place.
+data Label {
+  text: Text,
+  ink: Ink,
+  anchor: Cell,
+  // The cells where it could start if they're free, the best first.
+  choices: List<Cell>,
+  // A start on the track itself, which is better than any of those.
+  on_track: Cell? = none,
+}
 
 // Returns the choices in the rows next to `anchor`, trying the row at `side` (-1 or 1) first. Each
 // of them touches the anchor, so that it's clear what the label belongs to.
@@ -40,20 +50,44 @@ fn feature_label(plan: Plan, feature: Feature) -> Label {
   }
 }
 
-fn cells_from(start: Cell, width: Size) -> List<Cell> {
-  List.filled_by(width, offset => Cell { x: start.x + offset, y: start.y })
+fn covered(start: Cell, text: Str) -> List<Cell> {
+  List.filled_by(tui.display_width(text), offset => Cell { x: start.x + offset, y: start.y })
+}
+
+// Adds a cell on each side, so that a name never runs into another or hides a whole stretch.
+fn with_gaps(start: Cell, text: Str) -> List<Cell> {
+  covered(Cell { x: start.x - 1, y: start.y }, " {text} ")
+}
+
+// A section's name goes as near to its middle as there's room for.
+fn section_label(section: Section, points: [Point], plain: Set<Cell>) -> Label {
+  text = sections.name(section)
+  middle = points[points.size / 2]
+  cells = points.sorted_by(point => (point.column - middle.column).abs()).map(picture.point_cell)
+  Label {
+    text,
+    ink: :section_name(section),
+    anchor: picture.point_cell(middle),
+    choices: cells.flat_map(cell => beside(cell, text, -1)),
+    on_track: cells
+      .flat_map(cell => [cell, Cell { x: cell.x - 1, y: cell.y }])
+      .first_where(start => with_gaps(start, text).all(cell => plain.has(cell))),
+  }
 }
 
 // Returns the marks of the labels that fit around `track`, and then those that don't, each with the
 // cell that it belongs to.
-pub fn place(plan: Plan, track: [Mark]) -> (List<Mark>, List<Mark>) {
+pub fn place(plan: Plan, divided: Sections, track: [Mark]) -> (List<Mark>, List<Mark>) {
+  plain = Set.of(track.filter(mark => mark.text == picture.plain_track).map(mark => mark.cell))
+  var labels = plan.names.map((feature, _) => feature_label(plan, feature))
+  for section, points in divided.points() { labels.push(section_label(section, points, plain)) }
+
   var taken = Set.of(track.map(mark => mark.cell)), placed = List<Mark>(), left_out = List<Mark>()
-  for label in plan.names.map((feature, _) => feature_label(plan, feature)) {
-    width = tui.display_width(label.text)
-    choice = label.choices.first_where(start => not cells_from(start, width).any(c => taken.has(c)))
+  for label in labels {
+    choice = label.on_track
+      else label.choices.first_where(start => not covered(start, label.text).any(c => taken.has(c)))
     if choice is some(start) {
-      // A space is kept on each side, so that two names never run together.
-      taken.extend(cells_from(Cell { x: start.x - 1, y: start.y }, width + 2))
+      taken.extend(with_gaps(start, label.text))
       placed.push(Mark { cell: start, text: label.text, ink: label.ink })
     } else {
       left_out.push(Mark { cell: label.anchor, text: label.text, ink: label.ink })

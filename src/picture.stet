@@ -3,12 +3,13 @@ import extra/tui
 import ./grid { Point, Rail, Slope, Spot }
 import ./labels
 import ./plan { Feature, Plan }
+import ./sections { Section, Sections }
 
 // A position in the picture, in characters.
 pub data Cell { x: Int, y: Int }
 
 // What a mark shows, which decides its style.
-pub type Ink = rail(Spot) | point(Point) | name(Feature)
+pub type Ink = rail(Spot) | point(Point) | name(Feature) | section_name(Section)
 
 pub data Mark { cell: Cell, text: Text, ink: Ink }
 
@@ -18,13 +19,15 @@ pub data Picture {
   left_out: List<Mark>,
 }
 
+pub const plain_track = "─"
+
 pub fn spot_cell(spot: Spot) -> Cell { Cell { x: 2 * spot.column + 1, y: spot.row } }
 
 pub fn point_cell(point: Point) -> Cell { Cell { x: 2 * point.column, y: point.row } }
 
 // The diagonals are escapes because source code can't hold look-alikes of a slash.
 table line_symbol(west: Slope, east: Slope) -> Str {
-  :level   | :level   => "─"
+  :level   | :level   => plain_track
   :level   | :rising  => "╯"
   :level   | :falling => "╮"
   :rising  | :level   => "╭"
@@ -36,7 +39,16 @@ table line_symbol(west: Slope, east: Slope) -> Str {
 }
 
 fn rail_symbol(plan: Plan, rail: Rail) -> Str {
-  if plan.rails_in(rail.spot).size > 1 { "╳" } else { line_symbol(rail.slope, rail.slope) }
+  has_joint = plan.joints.has(rail.spot)
+  if plan.rails_in(rail.spot).size > 1 {
+    return if has_joint { "⊗" } else { "╳" }
+  }
+
+  if has_joint {
+    return if rail.slope is :level { "╫" } else { "╪" }
+  }
+
+  line_symbol(rail.slope, rail.slope)
 }
 
 fn point_symbol(plan: Plan, point: Point) -> Str {
@@ -48,7 +60,7 @@ fn point_symbol(plan: Plan, point: Point) -> Str {
   line_symbol(west[0].slope, east[0].slope)
 }
 
-pub fn Picture.of(plan: Plan) -> Picture {
+pub fn Picture.of(plan: Plan, sections: Sections) -> Picture {
   rails = plan.rails.map(rail => Mark {
     cell: spot_cell(rail.spot),
     text: rail_symbol(plan, rail),
@@ -62,7 +74,7 @@ pub fn Picture.of(plan: Plan) -> Picture {
   })
 
   track = rails + points
-  (names, left_out) = labels.place(plan, track)
+  (names, left_out) = labels.place(plan, sections, track)
   Picture { marks: track + names, left_out }
 }
 

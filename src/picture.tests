@@ -5,7 +5,7 @@ test "typed rails join up into a line" {
                      ╭─■ E2
                     /
     E1 ■───╮       /
-            `     /
+            `  T1 /
              ╰───╯
     """
 }
@@ -13,7 +13,7 @@ test "typed rails join up into a line" {
 test "a switch is named on the side that its branch leaves free" {
   expect picture_of(`------hhhhh\--/`) == """
          P1      P2
-    E1 ■─●───────●─■ E2
+    E1 ■─●───T1──●─■ E2
           `     /
            ╰───╯
     """
@@ -21,6 +21,7 @@ test "a switch is named on the side that its branch leaves free" {
 
 test "two sloping rails can cross in one spot" {
   expect picture_of(`\h/`) == """
+         T1
     E1 ■ ■ E4
         ╳
     E3 ■ ■ E2
@@ -28,3 +29,10 @@ test "two sloping rails can cross in one spot" {
 }
 
 test "an empty plan has no picture" { expect picture_of("") == "" }
+
+test "a section is named on its track, or beside it if it's short" {
+  expect picture_of("------|-|-") == """
+                     T2 T3
+    E1 ■─────T1─────╫─╫■ E2
+    """
+}

@@ -10,6 +10,7 @@ pub type Feature = switch(Switch) | end(Point)
 
 pub type Plan {
   pub readonly rails: Set<Rail> = Set(),
+  pub readonly joints: Set<Spot> = Set(),
   // The crossings where a train can also change lines.
   pub readonly slips: Set<Point> = Set(),
   pub readonly names: Map<Feature, Text> = Map(),
@@ -44,6 +45,8 @@ pub fn Plan.rails_from(self, point: Point, heading: Heading) -> List<Rail> {
 pub fn Plan.rails_in(self, spot: Spot) -> List<Rail> {
   Slope.all.map(slope => Rail { spot, slope }).filter(rail => @rails.has(rail))
 }
+
+pub fn Plan.has_rail_in(self, spot: Spot) -> Bool { not @rails_in(spot).is_empty() }
 
 // Returns every point that has a rail, from west to east.
 pub fn Plan.points(self) -> List<Point> {
@@ -108,6 +111,7 @@ fn Plan.name_features(edit self) {
 
 // Drops whatever has lost its rails, and names whatever is new.
 fn Plan.tidy(edit self) {
+  @joints = @joints.filter(spot => @has_rail_in(spot))
   @slips = @slips.filter(point => @lines_cross_at(point))
   @name_features()
 }
@@ -125,8 +129,16 @@ pub fn Plan.lay(edit self, rail: Rail) {
 }
 
 pub fn Plan.erase(edit self, spot: Spot) {
-  if @rails_in(spot).is_empty() { fail Refusal.no_rail }
+  if not @has_rail_in(spot) { fail Refusal.no_rail }
   @rails.retain(rail => rail.spot != spot)
+  @tidy()
+}
+
+// On a track row, this lays a rail for the joint if there's none.
+pub fn Plan.toggle_joint(edit self, spot: Spot) {
+  if spot.is_on_track_row() { @rails.add(Rail { spot, slope: :level }) }
+  if not @has_rail_in(spot) { fail Refusal.no_rail }
+  toggle(edit @joints, spot)
   @tidy()
 }
 

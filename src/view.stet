@@ -3,6 +3,7 @@ import extra/term_ui as ui
 import extra/tui
 import ./app { App }
 import ./picture { Cell, Ink }
+import ./sections
 
 // How many cells are kept in view around the cursor.
 const margin = Cell { x: 6, y: 1 }
@@ -43,6 +44,7 @@ fn style_of(ink: Ink) -> tui.Style {
   match ink {
     :rail(_) | :point(_) => tui.Style {}
     :name(_) => tui.Style { color: :cyan }
+    :section_name(_) => tui.Style { dim: true }
   }
 }
 
@@ -65,6 +67,7 @@ fn handle_drawing_keys(edit app: App) {
   if ui.is_pressed(:char('/')) { app.lay(:rising) }
   if ui.is_pressed(:char('\\')) { app.lay(:falling) }
   if ui.is_pressed(:char('x')) or ui.is_pressed(:delete) { app.erase() }
+  if ui.is_pressed(:char('|')) { app.toggle_joint() }
   if ui.is_pressed(:char('s')) { app.toggle_slip() }
 }
 
@@ -83,7 +86,12 @@ fn show_diagram(edit app: App) {
 // Says what the cursor is on, which includes any name that didn't fit in the diagram.
 fn cursor_text(app: App) -> Text {
   plan = app.sheet.plan
-  things = plan.features_in(app.cursor).map(feature => "{feature.kind()} {plan.name_of(feature)}")
+  var things =
+    plan.features_in(app.cursor).map(feature => "{feature.kind()} {plan.name_of(feature)}")
+  for section in app.sheet.sections.of_rails(plan.rails_in(app.cursor)) {
+    things.push("Section {sections.name(section)}")
+  }
+
   "Column {app.cursor.column}, row {app.cursor.row}  {things.join(", ")}"
 }
 
@@ -104,6 +112,6 @@ pub fn show(edit app: App) {
 
   show_diagram(edit app)
   show_status(app)
-  ui.label(`- / \ rail  s slip  x erase  q quit`, style: ui.theme().muted)
+  ui.label(`- / \ rail  | joint  s slip  x erase  q quit`, style: ui.theme().muted)
   if ui.is_pressed(:char('q')) { ui.quit() }
 }

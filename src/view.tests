@@ -31,3 +31,7 @@ test "the cursor stops at the edge of the sheet" {
 test "the status line says what the cursor is on" {
   expect screen_after(`---hh\hkk`).contains("Column 1, row 0  Switch P1")
 }
+
+test "the status line names the sections on both sides of a joint" {
+  expect screen_after("--|").contains("Section T1, Section T2")
+}

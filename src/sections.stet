@@ -1,0 +1,82 @@
+// Divides the track into sections. A joint is in the middle of a rail, so each point is in exactly
+// one section, and a rail is in the sections of its two ends.
+import ./grid { Point, Rail }
+import ./plan { Plan }
+
+// Sections are numbered from west to east, starting at 0.
+pub type Section = Size
+
+pub type Sections { numbers: Map<Point, Section>, pub readonly count: Size }
+
+pub fn name(section: Section) -> Text { "T{section + 1}" }
+
+// Returns the rail that would cross this one in the middle of its spot.
+fn mirrored(rail: Rail) -> Rail? {
+  match rail.slope {
+    :rising => Rail { spot: rail.spot, slope: :falling }
+    :falling => Rail { spot: rail.spot, slope: :rising }
+    :level => none
+  }
+}
+
+// Returns the pairs of points that have no joint between them. Where two rails cross, a joint only
+// parts the upper half from the lower, so trains on the two always meet in a section.
+fn links(plan: Plan) -> List<(Point, Point)> {
+  var found = List<(Point, Point)>()
+  for rail in plan.rails {
+    if not plan.joints.has(rail.spot) { found.push((rail.end(:west), rail.end(:east))) }
+    if mirrored(rail) is some(other) and plan.rails.has(other) {
+      found.push((rail.end(:west), other.end(:east)))
+    }
+  }
+
+  found
+}
+
+// Returns, for each of `count` items, the lowest item that it's linked to by any chain of pairs.
+// Each round carries the numbers along the pairs and back, so sorted pairs need few rounds.
+fn lowest_linked(count: Size, pairs: [(Size, Size)]) -> List<Size> {
+  var lowest: List<Size> = List.filled_by(count, item => item)
+  while pairs.any(((a, b)) => lowest[a] != lowest[b]) {
+    for (a, b) in pairs { level_pair(edit lowest, a, b) }
+    for (a, b) in reverse pairs { level_pair(edit lowest, a, b) }
+  }
+
+  lowest
+}
+
+fn level_pair(edit numbers: List<Size>, a: Size, b: Size) {
+  lower = min(numbers[a], numbers[b])
+  numbers[a] = lower
+  numbers[b] = lower
+}
+
+pub fn Sections.of(plan: Plan) -> Sections {
+  points = Set.of(plan.points())
+  pairs = links(plan).map(((a, b)) => (index_of(points, a), index_of(points, b))).sorted()
+  lowest = lowest_linked(points.size, pairs)
+  firsts = Set.of(lowest)
+  var numbers = Map<Point, Section>()
+  for index, first in lowest { numbers[points.key_at(index)] = index_of(firsts, first) }
+  Sections { numbers, count: firsts.size }
+}
+
+fn index_of<K: Key>(set: Set<K>, key: K) -> Size {
+  set.position(key) else panic("the key is in the set")
+}
+
+pub fn Sections.at(self, point: Point) -> Section {
+  @numbers.get(point) else panic("every point of the plan is in a section")
+}
+
+// Returns the points of each section, from west to east.
+pub fn Sections.points(self) -> List<List<Point>> {
+  var points = List.filled(@count, List<Point>())
+  for point, section in @numbers { points[section].push(point) }
+  points
+}
+
+// Returns the sections that the rails are in, each once.
+pub fn Sections.of_rails(self, rails: [Rail]) -> Set<Section> {
+  Set.of(rails.flat_map(rail => [@at(rail.end(:west)), @at(rail.end(:east))]))
+}
