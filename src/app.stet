@@ -1,11 +1,14 @@
 // The state of the editor, and what the planner can do to it. It uses no ports.
-import ./grid { Rail, Slope, Spot }
+import ./grid { Heading, Rail, Slope, Spot }
 import ./picture { Cell, Picture }
-import ./plan { Plan, Refusal }
+import ./plan { Feature, Plan, Refusal, Signal }
 import ./sections { Sections }
 
 // A plan, and all that's worked out from it.
 pub data Sheet { plan: Plan, sections: Sections, picture: Picture }
+
+// The features that are still to be named, and what's been typed for the first of them.
+pub data Naming { features: List<Feature>, typed: Text = "" }
 
 pub type App {
   // Frozen, because the event loop copies the App for every key.
@@ -15,6 +18,7 @@ pub type App {
   pub corner: Cell = Cell { x: -6, y: -4 },
   // The reply to the last key, if it needed one.
   pub notice: Text = "",
+  pub naming: Naming? = none,
 }
 
 fn Sheet.of(plan: Plan) -> Sheet {
@@ -67,7 +71,25 @@ pub fn App.toggle_joint(edit self) {
   _ = @change((edit plan) => plan.toggle_joint(spot))
 }
 
+pub fn App.toggle_signal(edit self, heading: Heading) {
+  signal = Signal { spot: @cursor, heading }
+  _ = @change((edit plan) => plan.toggle_signal(signal))
+}
+
 pub fn App.toggle_slip(edit self) {
   point = @cursor.point()
   _ = @change((edit plan) => plan.toggle_slip(point))
+}
+
+pub fn App.start_naming(edit self) {
+  features = @sheet.plan.features_in(@cursor)
+  if features.is_empty() { return @refuse(:nothing_to_name) }
+  @naming = Naming { features }
+}
+
+// Applies the name that was typed, if any, and goes on to the next feature at the cursor.
+pub fn App.accept_name(edit self) {
+  Naming { features, typed } = copy @naming else return
+  if not typed.is_empty() and not @change((edit plan) => plan.rename(features[0], typed)) { return }
+  @naming = if features.size > 1 { Naming { features: features[1..] } } else { none }
 }

@@ -34,6 +34,17 @@ fn free_side(plan: Plan, switch: Switch) -> Int {
 fn feature_label(plan: Plan, feature: Feature) -> Label {
   name = plan.name_of(feature)
   match feature {
+    // The name is on the driver's right.
+    :signal(signal) => {
+      anchor = picture.spot_cell(signal.spot)
+      text = if signal.heading is :east { "{name}→" } else { "←{name}" }
+      Label {
+        text,
+        ink: :name(feature),
+        anchor,
+        choices: beside(anchor, text, signal.heading.step),
+      }
+    }
     :switch(switch) => {
       anchor = picture.point_cell(switch.point)
       choices = beside(anchor, name, free_side(plan, switch))
@@ -79,7 +90,8 @@ fn section_label(section: Section, points: [Point], plain: Set<Cell>) -> Label {
 // cell that it belongs to.
 pub fn place(plan: Plan, divided: Sections, track: [Mark]) -> (List<Mark>, List<Mark>) {
   plain = Set.of(track.filter(mark => mark.text == picture.plain_track).map(mark => mark.cell))
-  var labels = plan.names.map((feature, _) => feature_label(plan, feature))
+  features = plan.names.keys().sorted_by(feature => feature is not :signal(_))
+  var labels = features.map(feature => feature_label(plan, feature))
   for section, points in divided.points() { labels.push(section_label(section, points, plain)) }
 
   var taken = Set.of(track.map(mark => mark.cell)), placed = List<Mark>(), left_out = List<Mark>()

@@ -2,7 +2,7 @@
 import extra/tui
 import ./grid { Point, Rail, Slope, Spot }
 import ./labels
-import ./plan { Feature, Plan }
+import ./plan { Feature, Plan, Signal }
 import ./sections { Section, Sections }
 
 // A position in the picture, in characters.
@@ -38,8 +38,22 @@ table line_symbol(west: Slope, east: Slope) -> Str {
   :falling | :falling => "\u{2572}"
 }
 
+// A signal is solid if it stands at a joint, as signals usually do.
+table signal_symbol(faces_east: Bool, faces_west: Bool, has_joint: Bool) -> Str? {
+  false | false | _     => none
+  true  | false | true  => "►"
+  true  | false | false => "▷"
+  false | true  | true  => "◄"
+  false | true  | false => "◁"
+  true  | true  | true  => "◆"
+  true  | true  | false => "◇"
+}
+
 fn rail_symbol(plan: Plan, rail: Rail) -> Str {
   has_joint = plan.joints.has(rail.spot)
+  faces_east = plan.signals.has(Signal { spot: rail.spot, heading: :east })
+  faces_west = plan.signals.has(Signal { spot: rail.spot, heading: :west })
+  if signal_symbol(faces_east, faces_west, has_joint) is some(symbol) { return symbol }
   if plan.rails_in(rail.spot).size > 1 {
     return if has_joint { "⊗" } else { "╳" }
   }

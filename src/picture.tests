@@ -36,3 +36,11 @@ test "a section is named on its track, or beside it if it's short" {
     E1 ■─────T1─────╫─╫■ E2
     """
 }
+
+test "a signal points the way it faces, and is solid at a joint" {
+  expect picture_of("-|>---|<---|<>--->-") == """
+         T1     ←S2   ←S3
+    E1 ■──►──T2─◄──T3─◆──T4─▷■ E2
+          S1→         S4→   S5→
+    """
+}

@@ -1,16 +1,22 @@
 // What the planner has drawn. Switches and track ends aren't stored, since they follow from how the
 // rails meet.
+import unicode
+import extra/tui
 import ./grid { Heading, Point, Rail, Slope, Spot }
 
 // The branches of a switch are the rails that leave `point` toward `heading`.
 pub data Switch { point: Point, heading: Heading }
 
+// A signal stands at the middle of a level rail, and faces the trains that have this heading.
+pub data Signal { spot: Spot, heading: Heading }
+
 // Anything that has a name.
-pub type Feature = switch(Switch) | end(Point)
+pub type Feature = signal(Signal) | switch(Switch) | end(Point)
 
 pub type Plan {
   pub readonly rails: Set<Rail> = Set(),
   pub readonly joints: Set<Spot> = Set(),
+  pub readonly signals: Set<Signal> = Set(),
   // The crossings where a train can also change lines.
   pub readonly slips: Set<Point> = Set(),
   pub readonly names: Map<Feature, Text> = Map(),
@@ -21,18 +27,26 @@ pub table Refusal | message: Str {
   wrong_row       | "Level track goes on every other row. Move up or down by one."
   off_sheet       | "That's the edge of the sheet."
   no_rail         | "There's no rail here."
+  not_level       | "A signal stands on level track."
   no_crossing     | "A slip needs a crossing of two lines, just left of the cursor."
+  nothing_to_name | "Put the cursor on a signal, or just right of a switch or a track end."
+  bad_name        | "A name can't be blank or have control characters."
+  name_taken      | "Something else already has that name."
 }
 
 pub table Feature.kind(self) -> Str {
+  :signal(_) => "Signal"
   :switch(_) => "Switch"
   :end(_)    => "Track end"
 }
 
 table Feature.prefix(self) -> Str {
+  :signal(_) => "S"
   :switch(_) => "P"
   :end(_)    => "E"
 }
+
+pub fn Signal.rail(self) -> Rail { Rail { spot: @spot, slope: :level } }
 
 pub fn Plan.new() -> Plan { Plan {} }
 
@@ -75,7 +89,11 @@ pub fn Plan.is_end(self, point: Point) -> Bool {
 }
 
 // Returns the features that the cursor is on, which include those at the point on its left.
-pub fn Plan.features_in(self, spot: Spot) -> List<Feature> { @features_at(spot.point()) }
+pub fn Plan.features_in(self, spot: Spot) -> List<Feature> {
+  signals = [Heading.east, Heading.west].map(heading => Signal { spot, heading })
+  signals.filter(signal => @signals.has(signal)).map(signal => Feature.signal(signal))
+    + @features_at(spot.point())
+}
 
 fn Plan.features_at(self, point: Point) -> List<Feature> {
   var found = List<Feature>()
@@ -87,7 +105,9 @@ fn Plan.features_at(self, point: Point) -> List<Feature> {
   found
 }
 
-fn Plan.features(self) -> List<Feature> { @points().flat_map(point => @features_at(point)) }
+fn Plan.features(self) -> List<Feature> {
+  @signals.map(signal => Feature.signal(signal)) + @points().flat_map(point => @features_at(point))
+}
 
 pub fn Plan.name_of(self, feature: Feature) -> Str {
   @names.get(feature) else panic("every feature has a name")
@@ -112,8 +132,13 @@ fn Plan.name_features(edit self) {
 // Drops whatever has lost its rails, and names whatever is new.
 fn Plan.tidy(edit self) {
   @joints = @joints.filter(spot => @has_rail_in(spot))
+  @signals = @signals.filter(signal => @rails.has(signal.rail()))
   @slips = @slips.filter(point => @lines_cross_at(point))
   @name_features()
+}
+
+fn is_name(text: Str) -> Bool {
+  tui.display_width(text) > 0 and not text.char_list().any(letter => letter.is_unsafe_to_print())
 }
 
 fn toggle<K: Key + Copy>(edit set: Set<K>, key: K) {
@@ -142,8 +167,25 @@ pub fn Plan.toggle_joint(edit self, spot: Spot) {
   @tidy()
 }
 
+// This lays a rail for the signal if there's none.
+pub fn Plan.toggle_signal(edit self, signal: Signal) {
+  if not signal.spot.is_on_track_row() { fail Refusal.not_level }
+  @rails.add(signal.rail())
+  toggle(edit @signals, signal)
+  @tidy()
+}
+
 pub fn Plan.toggle_slip(edit self, point: Point) {
   if not @lines_cross_at(point) { fail Refusal.no_crossing }
   toggle(edit @slips, point)
   @tidy()
+}
+
+pub fn Plan.rename(edit self, feature: Feature, typed: Str) {
+  require @names.has(feature)
+
+  name = unicode.trim(typed)
+  if not is_name(name) { fail Refusal.bad_name }
+  if @names.any((other, used) => other != feature and used == name) { fail Refusal.name_taken }
+  @names[feature] = name
 }

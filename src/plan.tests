@@ -28,3 +28,22 @@ test "a slip needs a crossing" {
   expect drawn("--hs") == drawn("--")
   expect drawn(crossing + "sx").slips.is_empty()
 }
+
+test "a signal stands on level track, and goes with its rail" {
+  expect drawn(`\hk>`) == drawn(`\`)
+  expect drawn("--|<>x") == drawn("--")
+  expect drawn("-->>") == drawn("---")
+}
+
+test "each feature at the cursor is named in turn" {
+  expect names("<>nHome\r\r Alby \r") == ["Alby", "E2", "Home", "S1"]
+}
+
+test "two things can't have one name, and a name can't be blank" {
+  expect names(">nE2\r\x1b") == ["E1", "E2", "S1"]
+  expect names(">n  \r\x1b") == ["E1", "E2", "S1"]
+}
+
+test "a new feature isn't given a name that the planner has used" {
+  expect names("->nS2\r-->->") == ["E1", "E2", "S1", "S2", "S3"]
+}

@@ -68,6 +68,9 @@ fn handle_drawing_keys(edit app: App) {
   if ui.is_pressed(:char('\\')) { app.lay(:falling) }
   if ui.is_pressed(:char('x')) or ui.is_pressed(:delete) { app.erase() }
   if ui.is_pressed(:char('|')) { app.toggle_joint() }
+  if ui.is_pressed(:char('>')) { app.toggle_signal(:east) }
+  if ui.is_pressed(:char('<')) { app.toggle_signal(:west) }
+  if ui.is_pressed(:char('n')) { app.start_naming() }
   if ui.is_pressed(:char('s')) { app.toggle_slip() }
 }
 
@@ -103,6 +106,21 @@ fn show_status(app: App) {
   }
 }
 
+fn show_naming(edit app: App) {
+  edit naming = app.naming else return
+  feature = naming.features[0]
+  name = app.sheet.plan.name_of(feature)
+  var is_accepted = false, is_canceled = false
+  ui.dialog("naming {name}", "{feature.kind()} {name}", () => {
+    is_accepted = ui.text_input("name", edit naming.typed, placeholder: "New name")
+    is_canceled = ui.is_pressed(:escape)
+    ui.label("Enter accepts, or keeps {name} if this is empty", style: ui.theme().muted)
+  })
+
+  if is_accepted { app.accept_name() }
+  if is_canceled { app.naming = none }
+}
+
 pub fn show(edit app: App) {
   // A notice lasts until the next key.
   ui.intercept_keys(_ => {
@@ -112,6 +130,10 @@ pub fn show(edit app: App) {
 
   show_diagram(edit app)
   show_status(app)
-  ui.label(`- / \ rail  | joint  s slip  x erase  q quit`, style: ui.theme().muted)
+  ui.label(
+    `- / \ rail  | joint  < > signal  n name  s slip  x erase  q quit`,
+    style: ui.theme().muted,
+  )
   if ui.is_pressed(:char('q')) { ui.quit() }
+  show_naming(edit app)
 }

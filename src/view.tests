@@ -35,3 +35,9 @@ test "the status line says what the cursor is on" {
 test "the status line names the sections on both sides of a joint" {
   expect screen_after("--|").contains("Section T1, Section T2")
 }
+
+test "a name that's refused can be corrected" {
+  var editor = Editor.new("->nE1")
+  expect editor.press("\r").contains("already has that name")
+  expect editor.press("0\r").contains("E10→") and editor.app.naming is none
+}
