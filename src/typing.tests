@@ -36,3 +36,6 @@ pub fn with_slashes(text: Str) -> Text { text.replace("\u{2571}", "/").replace("
 pub fn picture_of(keys: Str) -> Text {
   with_slashes(Editor.new(keys).app.sheet.picture.strips(200).join("\n"))
 }
+
+// A single line with a passing loop below it, and signals both ways. The cursor ends on the loop.
+pub const loop_station = `---|>-----|<------|>-----|<---HHh\--|<------|>---/jjhhhhhhh`

@@ -1,0 +1,108 @@
+// Describes each path as a route: where it leads, how its switches lie and which sections it uses.
+import ./grid { Point, Rail }
+import ./paths { Path }
+import ./plan { Feature, Plan, Signal, Switch }
+import ./sections { Section, Sections }
+
+pub const max_routes = 10_000
+
+// The level branch is normal, and a sloping one is reverse. If two slope, they're told apart as a
+// driver who faces them would see them.
+pub table Position | letter: Str {
+  normal           | "N"
+  reverse          | "R"
+  left             | "left"
+  right            | "right"
+}
+
+pub data Setting { switch: Switch, position: Position }
+
+pub data Route {
+  path: Path,
+  start: Signal,
+  destination: Feature,
+  // These two are in the order that a train meets them.
+  settings: List<Setting>,
+  sections: List<Section>,
+}
+
+fn position_for(plan: Plan, switch: Switch, branch: Rail) -> Position {
+  if branch.slope is :level { return :normal }
+  sloping = plan.rails_from(switch.point, switch.heading).count(rail => rail.slope is not :level)
+  if sloping == 1 { :reverse } else if branch.slope is :rising { :left } else { :right }
+}
+
+// Returns the points that a train passes. One that stops at a signal doesn't reach the far end of
+// the last rail.
+fn points_passed(plan: Plan, path: Path) -> List<Point> {
+  count = if path.ends_at_signal(plan) { path.rails.size - 1 } else { path.rails.size }
+  path.rails[..count].map(rail => rail.end(path.heading))
+}
+
+fn settings_for(plan: Plan, path: Path, points: [Point]) -> List<Setting> {
+  var settings = List<Setting>()
+  for index, point in points {
+    trailing = Switch { point, heading: path.heading.opposite() }
+    if plan.has_switch(trailing) {
+      position = position_for(plan, trailing, path.rails[index])
+      settings.push(Setting { switch: trailing, position })
+    }
+
+    facing = Switch { point, heading: path.heading }
+    if index + 1 < path.rails.size and plan.has_switch(facing) {
+      position = position_for(plan, facing, path.rails[index + 1])
+      settings.push(Setting { switch: facing, position })
+    }
+  }
+
+  settings
+}
+
+fn Route.along(plan: Plan, divided: Sections, take path: Path) -> Route {
+  points = points_passed(plan, path)
+  destination: Feature = if path.ends_at_signal(plan) {
+    :signal(Signal { spot: path.last_rail().spot, heading: path.heading })
+  } else {
+    :end(path.last_rail().end(path.heading))
+  }
+
+  Route {
+    start: Signal { spot: path.rails[0].spot, heading: path.heading },
+    destination,
+    settings: settings_for(plan, path, points),
+    sections: Set.of(points.map(point => divided.at(point))).into_list(),
+    path,
+  }
+}
+
+// Eastbound routes come first, and then each kind is in the order that trains reach their signals.
+// Of the routes from one signal, the straightest is first.
+fn Route.rank(self) -> (Int, Int, Int, Int) {
+  step = @path.heading.step
+  turns = @path.rails.count(rail => rail.slope is not :level)
+  (-step, step * @start.spot.column, @start.spot.row, turns)
+}
+
+// Returns every route, or fails if there are more than `limit`.
+pub fn find_all(plan: Plan, divided: Sections, limit: Size = max_routes) -> List<Route> {
+  var found = List<Route>()
+  for path in take paths.trace_all(plan, limit) { found.push(Route.along(plan, divided, path)) }
+  found.sort_by(route => route.rank())
+  found
+}
+
+// Routes are known by their place in the list.
+pub fn name(index: Size) -> Text { "R{index + 1}" }
+
+pub fn Route.ends_text(self, plan: Plan) -> Text {
+  "{plan.name_of(:signal(@start))} → {plan.name_of(@destination)}"
+}
+
+pub fn Route.settings_text(self, plan: Plan) -> Text {
+  if @settings.is_empty() { return "-" }
+  @settings
+    .map(setting => "{plan.name_of(:switch(setting.switch))}:{setting.position.letter}")
+    .join(" ")
+}
+
+pub fn Route.sections_text(self) -> Text { @sections.map(sections.name).join(" ") }

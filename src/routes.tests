@@ -1,0 +1,57 @@
+import ./typing { drawn, loop_station }
+
+fn listed(keys: Str) -> List<Text> {
+  plan = drawn(keys)
+  find_all(plan, Sections.of(plan))
+    .map(route => "{route.ends_text(plan)}, {route.settings_text(plan)}, {route.sections_text()}")
+}
+
+test "a passing loop has two routes in and two out, in each direction" {
+  expect listed(loop_station) == [
+    "S1 → S3, P1:N, T2 T3",
+    "S1 → S6, P1:R, T2 T4",
+    "S3 → E2, P2:N, T5 T6",
+    "S6 → E2, P2:R, T5 T6",
+    "S4 → S2, P2:N, T5 T3",
+    "S4 → S5, P2:R, T5 T4",
+    "S2 → E1, P1:N, T2 T1",
+    "S5 → E1, P1:R, T2 T1",
+  ]
+}
+
+test "a route runs past a signal that faces the other way" {
+  expect listed("-|>--|<--|>--") == ["S1 → S3, -, T2 T3", "S3 → E2, -, T4", "S2 → E1, -, T2 T1"]
+}
+
+test "a train from one branch can't turn into the other" {
+  // The signal is on the lower branch, and faces the switch.
+  expect listed(`-----hhhh\-<`) == ["S1 → E1, P1:R, T1"]
+}
+
+test "a train goes straight over a crossing, and either way over a slip" {
+  crossing = `>----hhhkk\\hkk`
+  expect listed(crossing) == ["S1 → E2, -, T1"]
+  expect listed(crossing + "s") == ["S1 → E2, P1:N P2:N, T1", "S1 → E4, P1:N P2:R, T1"]
+}
+
+test "a train can't change rails where two cross in a spot" {
+  expect listed(`>-\-hhh-/-`) == ["S1 → E2, -, T1"]
+}
+
+test "the branches of a three-way switch are named as a driver sees them" {
+  expect listed(`>--h/hjj\`)
+    == ["S1 → E2, P1:N, T1", "S1 → E3, P1:left, T1", "S1 → E4, P1:right, T1"]
+
+  // Westbound, the upper branch is on the right.
+  expect listed(`\hjj/<hhjj`) == ["S1 → E3, P1:left, T1", "S1 → E1, P1:right, T1"]
+}
+
+test "two ways between the same signals are two routes" {
+  expect listed(`>------>hhhhh\-/`)[..2] == ["S1 → S2, P1:N P2:N, T1", "S1 → S2, P1:R P2:R, T1"]
+}
+
+test "too many routes is a failure, and never a shorter list" {
+  plan = drawn(">-" + `--hh\/`.repeat(3))
+  expect find_all(plan, Sections.of(plan), 8).size == 8
+  expect find_all(plan, Sections.of(plan), 7) fails paths.TooManyPaths { .. }
+}
