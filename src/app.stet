@@ -2,10 +2,17 @@
 import ./grid { Heading, Rail, Slope, Spot }
 import ./picture { Cell, Picture }
 import ./plan { Feature, Plan, Refusal, Signal }
+import ./routes { Route }
 import ./sections { Sections }
 
 // A plan, and all that's worked out from it.
-pub data Sheet { plan: Plan, sections: Sections, picture: Picture }
+pub data Sheet {
+  plan: Plan,
+  sections: Sections,
+  // None if there are too many to list.
+  routes: List<Route>?,
+  picture: Picture,
+}
 
 // The features that are still to be named, and what's been typed for the first of them.
 pub data Naming { features: List<Feature>, typed: Text = "" }
@@ -18,12 +25,15 @@ pub type App {
   pub corner: Cell = Cell { x: -6, y: -4 },
   // The reply to the last key, if it needed one.
   pub notice: Text = "",
+  // The place in the list of the route that's being looked at.
+  pub selected: Size = 0,
   pub naming: Naming? = none,
 }
 
 fn Sheet.of(plan: Plan) -> Sheet {
   sections = Sections.of(plan)
-  Sheet { plan, sections, picture: Picture.of(plan, sections) }
+  found: List<Route>? = routes.find_all(plan, sections) catch _ { none }
+  Sheet { plan, sections, routes: found, picture: Picture.of(plan, sections) }
 }
 
 pub fn App.new(plan: Plan) -> App { App { sheet: Frozen.of(Sheet.of(plan)) } }

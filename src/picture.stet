@@ -92,12 +92,19 @@ pub fn Picture.of(plan: Plan, sections: Sections) -> Picture {
   Picture { marks: track + names, left_out }
 }
 
-// Returns the top left and bottom right cells, or none if nothing is drawn.
+// Returns the top left and bottom right corners of a box around the cells, or none if there are
+// none.
+pub fn bounds_of(cells: [Cell]) -> (Cell, Cell)? {
+  (xs, ys) = (cells.map(cell => cell.x), cells.map(cell => cell.y))
+  (Cell { x: try xs.min(), y: try ys.min() }, Cell { x: try xs.max(), y: try ys.max() })
+}
+
+fn Mark.last_cell(self) -> Cell {
+  Cell { x: @cell.x + tui.display_width(@text) - 1, y: @cell.y }
+}
+
 pub fn Picture.bounds(self) -> (Cell, Cell)? {
-  left = try @marks.map(mark => mark.cell.x).min()
-  right = try @marks.map(mark => mark.cell.x + tui.display_width(mark.text) - 1).max()
-  rows = @marks.map(mark => mark.cell.y)
-  (Cell { x: left, y: try rows.min() }, Cell { x: right, y: try rows.max() })
+  bounds_of(@marks.map(mark => mark.cell) + @marks.map(mark => mark.last_cell()))
 }
 
 // Draws the part of the picture that has `corner` at its top left.

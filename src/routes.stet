@@ -106,3 +106,12 @@ pub fn Route.settings_text(self, plan: Plan) -> Text {
 }
 
 pub fn Route.sections_text(self) -> Text { @sections.map(sections.name).join(" ") }
+
+// Two routes can be used together unless they share a section.
+pub fn Route.conflicts_with(self, other: Route) -> Bool {
+  @sections.any(section => other.sections.has(section))
+}
+
+pub fn too_many_text() -> Text {
+  "There are more than {max_routes.with_commas()} routes, which is too many to list. Add signals between the switches."
+}

@@ -55,3 +55,16 @@ test "too many routes is a failure, and never a shorter list" {
   expect find_all(plan, Sections.of(plan), 8).size == 8
   expect find_all(plan, Sections.of(plan), 7) fails paths.TooManyPaths { .. }
 }
+
+test "trains can enter a loop from both ends at once, but not onto one track" {
+  plan = drawn(loop_station)
+  all = find_all(plan, Sections.of(plan))
+  expect all.filter(other => not all[0].conflicts_with(other)).map(route => route.ends_text(plan))
+    == ["S3 → E2", "S6 → E2", "S4 → S5"]
+}
+
+test "routes that only cross each other conflict" (has_joint: Bool) {
+  plan = drawn(`>-\-hhh>-/-hhj` + if has_joint { "|" } else { "" })
+  [first, second] = find_all(plan, Sections.of(plan)) else panic("there aren't two routes")
+  expect first.conflicts_with(second)
+}

@@ -1,4 +1,4 @@
-import ./typing { Editor, drawn, screen_after }
+import ./typing { Editor, drawn, loop_station, screen_after }
 
 test "level track is refused between the track rows" {
   var editor = Editor.new("j")
@@ -40,4 +40,24 @@ test "a name that's refused can be corrected" {
   var editor = Editor.new("->nE1")
   expect editor.press("\r").contains("already has that name")
   expect editor.press("0\r").contains("E10→") and editor.app.naming is none
+}
+
+test "routes are listed as they're drawn" {
+  expect screen_after("--").contains("There are no routes yet")
+  expect screen_after(loop_station).contains("R2     S1 → S6")
+}
+
+test "a selected route lights up, and the others are marked against it" {
+  var editor = Editor.new(loop_station)
+  screen = editor.press("\tj")
+  expect ui.highlighted_text(editor.frame()).contains("╰────◄")
+  expect screen.contains("Switches: P1:R")
+  rows = screen.lines()
+    .filter(line => line.contains(" → ") and not line.contains("From"))
+    .map(line => line.words().list()[4])
+  expect rows[..5] == ["conflicts", "selected", "compatible", "compatible", "compatible"]
+}
+
+test "drawing keys do nothing while the routes have the focus" {
+  expect drawn(loop_station + "\tx-|>") == drawn(loop_station)
 }

@@ -1,0 +1,112 @@
+// The diagram, and the keys that draw on it.
+part of view
+
+// How many cells are kept in view around the cursor.
+const margin = Cell { x: 6, y: 1 }
+
+// The columns and rows that a capital H, J, K or L moves by.
+const long_step = 8
+
+const moves: List<(tui.Key, Char, Int, Int)> = [
+  (:left, 'h', -1, 0),
+  (:down, 'j', 0, 1),
+  (:up, 'k', 0, -1),
+  (:right, 'l', 1, 0),
+]
+
+// Returns where a window of `size` cells should start, to show `low..=high` with the least
+// scrolling. If that doesn't fit, it shows the middle.
+fn scrolled(start: Int, size: Int, low: Int, high: Int) -> Int {
+  if high - low >= size { (low + high) / 2 - size / 2 } else { start.clamp(high - size + 1, low) }
+}
+
+// Scrolls to the route that's being looked at, or else to the cursor.
+fn keep_in_view(edit app: App, route: Route?, columns: Int, rows: Int) {
+  spots: List<Spot> = if route is some(shown) {
+    shown.path.rails.map(rail => rail.spot)
+  } else {
+    [app.cursor]
+  }
+
+  (first, last) = picture.bounds_of(spots.map(picture.spot_cell)) else panic("a route has rails")
+  app.corner = Cell {
+    x: scrolled(app.corner.x, columns, first.x - margin.x, last.x + margin.x),
+    y: scrolled(app.corner.y, rows, first.y - margin.y, last.y + margin.y),
+  }
+}
+
+// Dots mark the rows that level track can go on.
+fn draw_guide_dots(edit frame: tui.Frame, corner: Cell) {
+  for y in corner.y.floor_mod(2)..frame.rows by 2 {
+    for x in (-corner.x).floor_mod(4)..frame.columns by 4 {
+      frame.put(x, y, "·", tui.Style { dim: true })
+    }
+  }
+}
+
+// Returns the marks that light up to show a route.
+fn inks_of(route: Route) -> Set<Ink> {
+  var inks = Set<Ink>()
+  for index, rail in route.path.rails {
+    inks.add(:rail(rail.spot))
+    if index > 0 { inks.add(:point(rail.end(route.path.heading.opposite()))) }
+  }
+
+  for setting in route.settings { inks.add(:name(:switch(setting.switch))) }
+  inks.add(:name(:signal(route.start)))
+  inks.add(:name(route.destination))
+  inks
+}
+
+fn style_of(ink: Ink, lit: Set<Ink>) -> tui.Style {
+  if lit.has(ink) { return tui.Style { color: :green, reverse: true } }
+
+  match ink {
+    :rail(_) | :point(_) => tui.Style {}
+    :name(_) => tui.Style { color: :cyan }
+    :section_name(_) => tui.Style { dim: true }
+  }
+}
+
+fn draw_diagram(app: App, route: Route?, edit frame: tui.Frame) {
+  if route is none {
+    draw_guide_dots(edit frame, app.corner)
+    cursor = picture.spot_cell(app.cursor)
+    frame.cursor = (cursor.x - app.corner.x, cursor.y - app.corner.y)
+  }
+
+  lit = route.map(shown => inks_of(shown)) else Set<Ink>()
+  app.sheet.picture.draw(edit frame, app.corner, ink => style_of(ink, lit))
+}
+
+fn handle_drawing_keys(edit app: App) {
+  for (arrow, letter, columns, rows) in moves {
+    if ui.is_pressed(arrow) or ui.is_pressed(:char(letter)) { app.move(columns, rows) }
+    if ui.is_pressed(arrow, mods: :shift) or ui.is_pressed(:char(letter.upper_ascii())) {
+      app.move(columns * long_step, rows * long_step)
+    }
+  }
+
+  if ui.is_pressed(:char('-')) { app.lay(:level) }
+  if ui.is_pressed(:char('/')) { app.lay(:rising) }
+  if ui.is_pressed(:char('\\')) { app.lay(:falling) }
+  if ui.is_pressed(:char('x')) or ui.is_pressed(:delete) { app.erase() }
+  if ui.is_pressed(:char('|')) { app.toggle_joint() }
+  if ui.is_pressed(:char('>')) { app.toggle_signal(:east) }
+  if ui.is_pressed(:char('<')) { app.toggle_signal(:west) }
+  if ui.is_pressed(:char('n')) { app.start_naming() }
+  if ui.is_pressed(:char('s')) { app.toggle_slip() }
+}
+
+fn show_diagram(edit app: App) {
+  ui.panel("Diagram", height: :fill, () => {
+    ui.control("diagram", height: :fill, _ => {
+      handle_drawing_keys(edit app)
+      ui.with_size((columns, rows) => {
+        route = route_in_focus(app)
+        keep_in_view(edit app, route, columns, rows)
+        ui.canvas((edit frame) => draw_diagram(app, route, edit frame))
+      })
+    })
+  })
+}
