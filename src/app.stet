@@ -1,4 +1,5 @@
 // The state of the editor, and what the planner can do to it. It uses no ports.
+import ./closure { Closure }
 import ./grid { Heading, Rail, Slope, Spot }
 import ./picture { Cell, Picture }
 import ./plan { Feature, Plan, Refusal, Signal }
@@ -11,6 +12,7 @@ pub data Sheet {
   sections: Sections,
   // None if there are too many to list.
   routes: List<Route>?,
+  closure: Closure,
   picture: Picture,
 }
 
@@ -21,6 +23,8 @@ pub type App {
   // Frozen, because the event loop copies the App for every key.
   pub readonly sheet: Frozen<Sheet>,
   pub readonly cursor: Spot = Spot { column: 0, row: 0 },
+  // While this is true, the cursor paints the work area as it moves.
+  pub readonly is_painting: Bool = false,
   // The top left of the part of the picture that's on the screen.
   pub corner: Cell = Cell { x: -6, y: -4 },
   // The reply to the last key, if it needed one.
@@ -33,7 +37,9 @@ pub type App {
 fn Sheet.of(plan: Plan) -> Sheet {
   sections = Sections.of(plan)
   found: List<Route>? = routes.find_all(plan, sections) catch _ { none }
-  Sheet { plan, sections, routes: found, picture: Picture.of(plan, sections) }
+  closure = Closure.of(plan, sections)
+  picture = Picture.of(plan, sections, closure.sections)
+  Sheet { plan, sections, routes: found, closure, picture }
 }
 
 pub fn App.new(plan: Plan) -> App { App { sheet: Frozen.of(Sheet.of(plan)) } }
@@ -52,8 +58,21 @@ fn App.change(edit self, apply: fn(edit Plan) fails Refusal) -> Bool {
   true
 }
 
-pub fn App.move(edit self, columns: Int, rows: Int) {
-  @cursor = Spot.at(@cursor.column + columns, @cursor.row + rows) else return @refuse(:off_sheet)
+fn App.paint(edit self, spots: [Spot]) { _ = @change((edit plan) => plan.paint(spots)) }
+
+// Takes `count` steps, each of so many columns and rows, or as many as the sheet has room for.
+pub fn App.move(edit self, columns: Int, rows: Int, count: Size = 1) {
+  var passed = List<Spot>()
+  for _ in 0..count {
+    @cursor = Spot.at(@cursor.column + columns, @cursor.row + rows) else {
+      @refuse(:off_sheet)
+      break
+    }
+
+    passed.push(@cursor)
+  }
+
+  if @is_painting { @paint(passed) }
 }
 
 // Lays a rail eastward from the cursor, and moves to its far end, so that track can be typed like
@@ -89,6 +108,21 @@ pub fn App.toggle_signal(edit self, heading: Heading) {
 pub fn App.toggle_slip(edit self) {
   point = @cursor.point()
   _ = @change((edit plan) => plan.toggle_slip(point))
+}
+
+pub fn App.toggle_brush(edit self) {
+  @is_painting = not @is_painting
+  if @is_painting { @paint([@cursor]) }
+}
+
+pub fn App.toggle_work(edit self) {
+  spot = @cursor
+  _ = @change((edit plan) => plan.toggle_work(spot))
+}
+
+pub fn App.clear_work(edit self) {
+  @is_painting = false
+  _ = @change((edit plan) => plan.clear_work())
 }
 
 pub fn App.start_naming(edit self) {

@@ -89,7 +89,7 @@ fn section_label(section: Section, points: [Point], plain: Set<Cell>) -> Label {
 // Returns the marks of the labels that fit around `track`, and then those that don't, each with the
 // cell that it belongs to.
 pub fn place(plan: Plan, divided: Sections, track: [Mark]) -> (List<Mark>, List<Mark>) {
-  plain = Set.of(track.filter(mark => mark.text == picture.plain_track).map(mark => mark.cell))
+  plain = Set.of(track.filter(mark => mark.is_plain_track()).map(mark => mark.cell))
   features = plan.names.keys().sorted_by(feature => feature is not :signal(_))
   var labels = features.map(feature => feature_label(plan, feature))
   for section, points in divided.points() { labels.push(section_label(section, points, plain)) }

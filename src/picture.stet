@@ -11,7 +11,10 @@ pub data Cell { x: Int, y: Int }
 // What a mark shows, which decides its style.
 pub type Ink = rail(Spot) | point(Point) | name(Feature) | section_name(Section)
 
-pub data Mark { cell: Cell, text: Text, ink: Ink }
+// `painted` track is in the work area, and `closed` track shares a section with that.
+pub type Use = open | closed | painted
+
+pub data Mark { cell: Cell, text: Text, ink: Ink, use: Use = :open }
 
 pub data Picture {
   marks: List<Mark>,
@@ -19,7 +22,9 @@ pub data Picture {
   left_out: List<Mark>,
 }
 
-pub const plain_track = "─"
+const plain_track = "─"
+const closed_track = "═"
+const painted_track = "▓"
 
 pub fn spot_cell(spot: Spot) -> Cell { Cell { x: 2 * spot.column + 1, y: spot.row } }
 
@@ -74,19 +79,31 @@ fn point_symbol(plan: Plan, point: Point) -> Str {
   line_symbol(west[0].slope, east[0].slope)
 }
 
-pub fn Picture.of(plan: Plan, sections: Sections) -> Picture {
-  rails = plan.rails.map(rail => Mark {
-    cell: spot_cell(rail.spot),
-    text: rail_symbol(plan, rail),
-    ink: :rail(rail.spot),
-  })
+// The use is in the symbols as well as the colors, because a briefing is printed in black.
+fn rail_mark(plan: Plan, rail: Rail, is_closed: Bool) -> Mark {
+  mark = Mark { cell: spot_cell(rail.spot), text: rail_symbol(plan, rail), ink: :rail(rail.spot) }
+  if plan.work_area.has(rail.spot) { return Mark { ..mark, text: painted_track, use: :painted } }
+  if is_closed { mark.closed() } else { mark }
+}
 
-  points = plan.points().map(point => Mark {
-    cell: point_cell(point),
-    text: point_symbol(plan, point),
-    ink: :point(point),
-  })
+fn point_mark(plan: Plan, point: Point, is_closed: Bool) -> Mark {
+  mark = Mark { cell: point_cell(point), text: point_symbol(plan, point), ink: :point(point) }
+  rails = plan.rails_from(point, :west) + plan.rails_from(point, :east)
+  if rails.all(rail => plan.work_area.has(rail.spot)) {
+    is_plain = plan.features_at(point).is_empty()
+    return Mark { ..mark, text: if is_plain { painted_track } else { mark.text }, use: :painted }
+  }
 
+  if is_closed { mark.closed() } else { mark }
+}
+
+fn Mark.closed(self) -> Mark {
+  Mark { ..self, text: if @text == plain_track { closed_track } else { @text }, use: :closed }
+}
+
+pub fn Picture.of(plan: Plan, sections: Sections, closed: Set<Section>) -> Picture {
+  rails = plan.rails.map(rail => rail_mark(plan, rail, closed.has_any(sections.of_rails([rail]))))
+  points = plan.points().map(point => point_mark(plan, point, closed.has(sections.at(point))))
   track = rails + points
   (names, left_out) = labels.place(plan, sections, track)
   Picture { marks: track + names, left_out }
@@ -99,6 +116,8 @@ pub fn bounds_of(cells: [Cell]) -> (Cell, Cell)? {
   (Cell { x: try xs.min(), y: try ys.min() }, Cell { x: try xs.max(), y: try ys.max() })
 }
 
+pub fn Mark.is_plain_track(self) -> Bool { @text == plain_track or @text == closed_track }
+
 fn Mark.last_cell(self) -> Cell {
   Cell { x: @cell.x + tui.display_width(@text) - 1, y: @cell.y }
 }
@@ -108,10 +127,10 @@ pub fn Picture.bounds(self) -> (Cell, Cell)? {
 }
 
 // Draws the part of the picture that has `corner` at its top left.
-pub fn Picture.draw(self, edit frame: tui.Frame, corner: Cell, style_of: fn(Ink) -> tui.Style) {
+pub fn Picture.draw(self, edit frame: tui.Frame, corner: Cell, style_of: fn(Mark) -> tui.Style) {
   for mark in @marks {
     (x, y) = (mark.cell.x - corner.x, mark.cell.y - corner.y)
-    if x < frame.columns and 0 <= y < frame.rows { frame.put(x, y, mark.text, style_of(mark.ink)) }
+    if x < frame.columns and 0 <= y < frame.rows { frame.put(x, y, mark.text, style_of(mark)) }
   }
 }
 

@@ -44,3 +44,7 @@ test "a signal points the way it faces, and is solid at a joint" {
           S1→         S4→   S5→
     """
 }
+
+test "the work area and the rest of its section have symbols of their own" {
+  expect picture_of("-|--------|-hhhwhw").contains("■──╫══════T2═▓▓▓═══╫■")
+}

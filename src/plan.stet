@@ -19,6 +19,7 @@ pub type Plan {
   pub readonly signals: Set<Signal> = Set(),
   // The crossings where a train can also change lines.
   pub readonly slips: Set<Point> = Set(),
+  pub readonly work_area: Set<Spot> = Set(),
   pub readonly names: Map<Feature, Text> = Map(),
 }
 
@@ -95,7 +96,7 @@ pub fn Plan.features_in(self, spot: Spot) -> List<Feature> {
     + @features_at(spot.point())
 }
 
-fn Plan.features_at(self, point: Point) -> List<Feature> {
+pub fn Plan.features_at(self, point: Point) -> List<Feature> {
   var found = List<Feature>()
   for heading in [Heading.west, Heading.east] {
     if @has_switch(Switch { point, heading }) { found.push(:switch(Switch { point, heading })) }
@@ -132,6 +133,7 @@ fn Plan.name_features(edit self) {
 // Drops whatever has lost its rails, and names whatever is new.
 fn Plan.tidy(edit self) {
   @joints = @joints.filter(spot => @has_rail_in(spot))
+  @work_area = @work_area.filter(spot => @has_rail_in(spot))
   @signals = @signals.filter(signal => @rails.has(signal.rail()))
   @slips = @slips.filter(point => @lines_cross_at(point))
   @name_features()
@@ -180,6 +182,18 @@ pub fn Plan.toggle_slip(edit self, point: Point) {
   toggle(edit @slips, point)
   @tidy()
 }
+
+pub fn Plan.toggle_work(edit self, spot: Spot) {
+  if not @has_rail_in(spot) { fail Refusal.no_rail }
+  toggle(edit @work_area, spot)
+}
+
+// Adds the spots that have rails to the work area, so that a brush can cross bare ground.
+pub fn Plan.paint(edit self, spots: [Spot]) {
+  @work_area.extend(spots.filter(spot => @has_rail_in(spot)))
+}
+
+pub fn Plan.clear_work(edit self) { @work_area.clear() }
 
 pub fn Plan.rename(edit self, feature: Feature, typed: Str) {
   require @names.has(feature)

@@ -5,9 +5,11 @@ import extra/term_ui as ui
 import extra/tui
 import ./app { App }
 import ./grid { Point, Spot }
-import ./picture { Cell, Ink }
+import ./picture { Cell, Ink, Mark }
 import ./routes { Route }
 import ./sections
+
+const alarm = tui.Style { color: :red, bold: true }
 
 // Says what the cursor is on, which includes any name that didn't fit in the diagram.
 fn cursor_text(app: App) -> Text {
@@ -60,9 +62,10 @@ pub fn show(edit app: App) {
 
   show_diagram(edit app)
   show_status(app)
+  if app.sheet.closure.warning(app.sheet.plan) is some(warning) { ui.text(warning, style: alarm) }
   show_routes(edit app)
   ui.label(
-    `- / \ rail  | joint  < > signal  n name  s slip  x erase  Tab routes  q quit`,
+    `- / \ rail  | joint  < > signal  x erase  w work area  Tab routes  q quit`,
     style: ui.theme().muted,
   )
   if ui.is_pressed(:char('q')) { ui.quit() }

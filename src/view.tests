@@ -61,3 +61,15 @@ test "a selected route lights up, and the others are marked against it" {
 test "drawing keys do nothing while the routes have the focus" {
   expect drawn(loop_station + "\tx-|>") == drawn(loop_station)
 }
+
+test "the brush paints the rails that it passes, even on a long step" {
+  expect drawn("------HwLwjjL").work_area == drawn("------h h h h h h ").work_area
+  expect drawn("------HwLW") == drawn("------")
+}
+
+test "painting shows the lost routes at once" {
+  var editor = Editor.new(loop_station)
+  screen = editor.press("w")
+  expect screen.contains("2 of 8 lost") and screen.contains("S1 → S6   LOST")
+  expect not editor.press("W").contains("LOST")
+}

@@ -58,11 +58,19 @@ fn inks_of(route: Route) -> Set<Ink> {
   inks
 }
 
-fn style_of(ink: Ink, lit: Set<Ink>) -> tui.Style {
-  if lit.has(ink) { return tui.Style { color: :green, reverse: true } }
+table track_style(use: picture.Use) -> tui.Style {
+  :open    => tui.Style {}
+  :closed  => tui.Style { color: :red }
+  :painted => tui.Style { color: :yellow, bold: true }
+}
 
-  match ink {
-    :rail(_) | :point(_) => tui.Style {}
+fn style_of(mark: Mark, lit: Set<Ink>) -> tui.Style {
+  if lit.has(mark.ink) {
+    return tui.Style { color: if mark.use is :open { :green } else { :red }, reverse: true }
+  }
+
+  match mark.ink {
+    :rail(_) | :point(_) => track_style(mark.use)
     :name(_) => tui.Style { color: :cyan }
     :section_name(_) => tui.Style { dim: true }
   }
@@ -76,14 +84,14 @@ fn draw_diagram(app: App, route: Route?, edit frame: tui.Frame) {
   }
 
   lit = route.map(shown => inks_of(shown)) else Set<Ink>()
-  app.sheet.picture.draw(edit frame, app.corner, ink => style_of(ink, lit))
+  app.sheet.picture.draw(edit frame, app.corner, mark => style_of(mark, lit))
 }
 
 fn handle_drawing_keys(edit app: App) {
   for (arrow, letter, columns, rows) in moves {
     if ui.is_pressed(arrow) or ui.is_pressed(:char(letter)) { app.move(columns, rows) }
     if ui.is_pressed(arrow, mods: :shift) or ui.is_pressed(:char(letter.upper_ascii())) {
-      app.move(columns * long_step, rows * long_step)
+      app.move(columns, rows, long_step)
     }
   }
 
@@ -95,11 +103,18 @@ fn handle_drawing_keys(edit app: App) {
   if ui.is_pressed(:char('>')) { app.toggle_signal(:east) }
   if ui.is_pressed(:char('<')) { app.toggle_signal(:west) }
   if ui.is_pressed(:char('n')) { app.start_naming() }
+  if ui.is_pressed(:char(' ')) { app.toggle_work() }
+  if ui.is_pressed(:char('w')) or (app.is_painting and ui.is_pressed(:escape)) {
+    app.toggle_brush()
+  }
+
+  if ui.is_pressed(:char('W')) { app.clear_work() }
   if ui.is_pressed(:char('s')) { app.toggle_slip() }
 }
 
 fn show_diagram(edit app: App) {
-  ui.panel("Diagram", height: :fill, () => {
+  title = if app.is_painting { "Diagram: painting the work area, until w" } else { "Diagram" }
+  ui.panel(title, height: :fill, () => {
     ui.control("diagram", height: :fill, _ => {
       handle_drawing_keys(edit app)
       ui.with_size((columns, rows) => {

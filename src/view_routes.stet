@@ -15,8 +15,9 @@ fn route_in_focus(app: App) -> Route? {
   (try app.sheet.routes).get(app.selected)
 }
 
-fn show_route_status(route: Route, is_selected: Bool, focused: Route?) {
-  chosen = focused else return ui.label("")
+fn show_route_status(route: Route, is_lost: Bool, is_selected: Bool, focused: Route?) {
+  if is_lost { return ui.label("LOST", style: alarm) }
+  chosen = focused else return ui.label("available")
   if is_selected {
     ui.label("selected")
   } else if route.conflicts_with(chosen) {
@@ -41,7 +42,7 @@ fn show_route_list(edit app: App, all: [Route]) {
     match column {
       0 => ui.label(routes.name(row))
       1 => ui.label(route.ends_text(app.sheet.plan))
-      2 => show_route_status(route, row == app.selected, focused)
+      2 => show_route_status(route, app.sheet.closure.loses(route), row == app.selected, focused)
       3 => ui.label(route.settings_text(app.sheet.plan))
       else => ui.label(route.sections_text())
     }
@@ -55,5 +56,12 @@ fn show_routes(edit app: App) {
     return ui.panel("Routes", () => ui.text("There are no routes yet. Place a signal with > or <."))
   }
 
-  ui.panel("Routes: {all.size}", height: :percent(40), () => show_route_list(edit app, all))
+  lost = all.count(route => sheet.closure.loses(route))
+  title = if sheet.plan.work_area.is_empty() {
+    "Routes: {all.size}"
+  } else {
+    "Routes: {lost} of {all.size} lost"
+  }
+
+  ui.panel(title, height: :percent(40), () => show_route_list(edit app, all))
 }

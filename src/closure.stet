@@ -1,0 +1,58 @@
+// What the work area takes out of use.
+import ./grid { Heading, Point, Rail }
+import ./paths
+import ./plan { Plan, Signal }
+import ./routes { Route }
+import ./sections { Section, Sections }
+
+pub data Closure {
+  // Every section that has a painted rail. Paint on a joint closes both sides of it.
+  sections: Set<Section>,
+  // The track ends from which a train can reach a closed section without passing a signal. No route
+  // covers such a move, so losing routes doesn't stop it.
+  unguarded_ends: List<Point>,
+}
+
+fn closed_sections(plan: Plan, divided: Sections) -> Set<Section> {
+  divided.of_rails(plan.rails.keys().filter(rail => plan.work_area.has(rail.spot)))
+}
+
+// Returns the points that a train from this end can reach before it meets a signal.
+fn approach_from(plan: Plan, end: Point) -> List<Point> {
+  heading: Heading = if plan.rails_from(end, :east).is_empty() { :west } else { :east }
+  var reached: List<Point> = [end], seen = Set<Rail>()
+  var waiting = plan.rails_from(end, heading)
+  while waiting.pop() is some(rail) {
+    if paths.faces_signal(plan, rail, heading) or not seen.add(rail) { continue }
+    reached.push(rail.end(heading))
+    waiting.append(paths.onward(plan, rail, heading))
+  }
+
+  reached
+}
+
+pub fn Closure.of(plan: Plan, divided: Sections) -> Closure {
+  closed = closed_sections(plan, divided)
+  unguarded_ends = plan.points().filter(point => {
+    plan.is_end(point)
+      and approach_from(plan, point).any(reached => closed.has(divided.at(reached)))
+  })
+
+  Closure { sections: closed, unguarded_ends }
+}
+
+pub fn Closure.loses(self, route: Route) -> Bool {
+  route.sections.any(section => @sections.has(section))
+}
+
+// Returns the signals that have no route left.
+pub fn Closure.signals_at_stop(self, all: [Route]) -> List<Signal> {
+  usable = Set.of(all.filter_map(route => if @loses(route) { none } else { route.start }))
+  Set.of(all.map(route => route.start)).difference(usable).into_list()
+}
+
+pub fn Closure.warning(self, plan: Plan) -> Text? {
+  if @unguarded_ends.is_empty() { return none }
+  ends = @unguarded_ends.map(end => plan.name_of(:end(end))).join(", ")
+  "Warning: no signal protects the closed track from trains at {ends}."
+}
