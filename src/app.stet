@@ -19,6 +19,8 @@ pub data Sheet {
 // The features that are still to be named, and what's been typed for the first of them.
 pub data Naming { features: List<Feature>, typed: Text = "" }
 
+pub type Page = diagram | conflicts | help
+
 pub type App {
   // Frozen, because the event loop copies the App for every key.
   pub readonly sheet: Frozen<Sheet>,
@@ -31,6 +33,9 @@ pub type App {
   pub notice: Text = "",
   // The place in the list of the route that's being looked at.
   pub selected: Size = 0,
+  // The route that it's compared with in the table of conflicts.
+  pub compared: Size = 0,
+  pub page: Page = :diagram,
   pub naming: Naming? = none,
 }
 

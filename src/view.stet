@@ -1,15 +1,56 @@
 // What the screen shows, and what each key does.
-part view_diagram, view_routes
+part view_conflicts, view_diagram, view_routes
 
 import extra/term_ui as ui
 import extra/tui
-import ./app { App }
+import ./app { App, Page, Sheet }
 import ./grid { Point, Spot }
 import ./picture { Cell, Ink, Mark }
 import ./routes { Route }
 import ./sections
 
 const alarm = tui.Style { color: :red, bold: true }
+
+// The columns and rows that a capital H, J, K or L moves by.
+const long_step = 8
+
+const moves: List<(tui.Key, Char, Int, Int)> = [
+  (:left, 'h', -1, 0),
+  (:down, 'j', 0, 1),
+  (:up, 'k', 0, -1),
+  (:right, 'l', 1, 0),
+]
+
+const help_text = """
+  DRAWING
+    arrows, h j k l   move the cursor, or by 8 with Shift
+    - / \\             lay a level, rising or falling rail, and move to its end
+                      Switches and crossings appear where rails meet.
+    |                 add or remove a joint between sections
+    > <               add or remove a signal for eastbound or westbound trains
+    s                 turn the crossing left of the cursor into a slip, or back
+    n                 name the signal here, or the switch or end on the left
+    x, Delete         erase the rail here
+  WORK AREA
+    w                 start or stop painting the rails that the cursor passes
+    Space, W          paint or clear one rail, clear the whole work area
+  ROUTES
+    Tab               go to the routes, to see each on the diagram, and back
+    c                 show the table of conflicts
+  """
+
+// Returns the direction of a move that was just asked for, in columns and rows, and its length.
+fn pressed_move() -> (Int, Int, Size)? {
+  var pressed: (Int, Int, Size)? = none
+  for (arrow, letter, columns, rows) in moves {
+    if ui.is_pressed(arrow) or ui.is_pressed(:char(letter)) { pressed = (columns, rows, 1) }
+    if ui.is_pressed(arrow, mods: :shift) or ui.is_pressed(:char(letter.upper_ascii())) {
+      pressed = (columns, rows, long_step)
+    }
+  }
+
+  pressed
+}
 
 // Says what the cursor is on, which includes any name that didn't fit in the diagram.
 fn cursor_text(app: App) -> Text {
@@ -53,6 +94,25 @@ fn show_naming(edit app: App) {
   if is_canceled { app.naming = none }
 }
 
+// The key opens the page, and closes it again.
+fn handle_page_key(edit app: App, key: Char, page: Page) {
+  if ui.is_pressed(:char(key)) {
+    app.page = if app.page == page { :diagram } else { page }
+  }
+}
+
+fn show_main_page(edit app: App) {
+  show_diagram(edit app)
+  show_status(app)
+  if app.sheet.closure.warning(app.sheet.plan) is some(warning) { ui.text(warning, style: alarm) }
+  show_routes(edit app)
+}
+
+table key_hints(page: Page) -> Str {
+  :diagram            => `? help  -/\ rail  | joint  <> signal  w work  Tab routes  c conflicts  q quit`
+  :conflicts or :help => "arrows move  Esc back  q quit"
+}
+
 pub fn show(edit app: App) {
   // A notice lasts until the next key.
   ui.intercept_keys(_ => {
@@ -60,14 +120,16 @@ pub fn show(edit app: App) {
     false
   })
 
-  show_diagram(edit app)
-  show_status(app)
-  if app.sheet.closure.warning(app.sheet.plan) is some(warning) { ui.text(warning, style: alarm) }
-  show_routes(edit app)
-  ui.label(
-    `- / \ rail  | joint  < > signal  x erase  w work area  Tab routes  q quit`,
-    style: ui.theme().muted,
-  )
+  match app.page {
+    :diagram => show_main_page(edit app)
+    :conflicts => ui.panel("Conflicts", height: :fill, () => show_conflicts(edit app))
+    :help => ui.panel("Help", () => ui.scroll("help", () => ui.text(help_text)))
+  }
+
+  ui.label(key_hints(app.page), style: ui.theme().muted)
+  handle_page_key(edit app, 'c', :conflicts)
+  handle_page_key(edit app, '?', :help)
+  if ui.is_pressed(:escape) { app.page = :diagram }
   if ui.is_pressed(:char('q')) { ui.quit() }
   show_naming(edit app)
 }

@@ -73,3 +73,35 @@ test "painting shows the lost routes at once" {
   expect screen.contains("2 of 8 lost") and screen.contains("S1 → S6   LOST")
   expect not editor.press("W").contains("LOST")
 }
+
+test "the table of conflicts marks each pair of routes, and says why" {
+  var editor = Editor.new(loop_station)
+  expect editor.press("c").contains("R1 S1 → S3                · X o o X o X X")
+  expect editor.press("l").contains("R1 and R2 conflict: both use T2.")
+  expect editor.press("l").contains("R1 and R3 can be used together.")
+  expect editor.press("\x1b c").contains("R1 S1 → S3                · X o o X - X X")
+  expect editor.press("j").contains("R2 and R3 could be used together, but for the work.")
+}
+
+test "the table of conflicts can reach the last pair of a long list" {
+  var editor = Editor.new("|>-".repeat(60) + "c" + "JL".repeat(8))
+  expect editor.press("h").contains("R60 and R59 can be used together.")
+  expect ui.highlighted_text(editor.frame()).contains("R60 S60 → E2")
+}
+
+test "the help opens and closes, and drawing goes on" {
+  expect screen_after("?").contains("WORK AREA")
+  expect drawn("-?x-?-") == drawn("--")
+}
+
+test "no keys at any size of screen make it panic" (size: (u8, u8), choices: List<u8>) {
+  var editor = Editor.new(loop_station)
+  editor.session.resize((size.0 % 100, size.1 % 40))
+  for choice in choices.first_items(40) {
+    _ = editor.frame()
+    events = editor.session.active_events().filter(event => event is not :key(:char('q'), _))
+    editor.session.send_event(events[choice % events.size])
+  }
+
+  _ = editor.frame()
+}

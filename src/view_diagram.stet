@@ -4,16 +4,6 @@ part of view
 // How many cells are kept in view around the cursor.
 const margin = Cell { x: 6, y: 1 }
 
-// The columns and rows that a capital H, J, K or L moves by.
-const long_step = 8
-
-const moves: List<(tui.Key, Char, Int, Int)> = [
-  (:left, 'h', -1, 0),
-  (:down, 'j', 0, 1),
-  (:up, 'k', 0, -1),
-  (:right, 'l', 1, 0),
-]
-
 // Returns where a window of `size` cells should start, to show `low..=high` with the least
 // scrolling. If that doesn't fit, it shows the middle.
 fn scrolled(start: Int, size: Int, low: Int, high: Int) -> Int {
@@ -88,13 +78,7 @@ fn draw_diagram(app: App, route: Route?, edit frame: tui.Frame) {
 }
 
 fn handle_drawing_keys(edit app: App) {
-  for (arrow, letter, columns, rows) in moves {
-    if ui.is_pressed(arrow) or ui.is_pressed(:char(letter)) { app.move(columns, rows) }
-    if ui.is_pressed(arrow, mods: :shift) or ui.is_pressed(:char(letter.upper_ascii())) {
-      app.move(columns, rows, long_step)
-    }
-  }
-
+  if pressed_move() is some((columns, rows, count)) { app.move(columns, rows, count) }
   if ui.is_pressed(:char('-')) { app.lay(:level) }
   if ui.is_pressed(:char('/')) { app.lay(:rising) }
   if ui.is_pressed(:char('\\')) { app.lay(:falling) }

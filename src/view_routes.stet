@@ -1,6 +1,8 @@
 // The list of routes.
 part of view
 
+const no_routes_text = "There are no routes yet. Place a signal with > or <."
+
 const route_columns = [
   ui.TableColumn { title: "Route", width: :fixed(6) },
   ui.TableColumn { title: "From → to", width: :at_most(32) },
@@ -52,9 +54,7 @@ fn show_route_list(edit app: App, all: [Route]) {
 fn show_routes(edit app: App) {
   sheet = copy app.sheet
   all = sheet.routes else return ui.panel("Routes", () => ui.text(routes.too_many_text()))
-  if all.is_empty() {
-    return ui.panel("Routes", () => ui.text("There are no routes yet. Place a signal with > or <."))
-  }
+  if all.is_empty() { return ui.panel("Routes", () => ui.text(no_routes_text)) }
 
   lost = all.count(route => sheet.closure.loses(route))
   title = if sheet.plan.work_area.is_empty() {
