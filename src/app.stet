@@ -19,6 +19,12 @@ pub data Sheet {
 // The features that are still to be named, and what's been typed for the first of them.
 pub data Naming { features: List<Feature>, typed: Text = "" }
 
+// A plan to go back or forward to, and where the cursor was.
+data Version { plan: Frozen<Plan>, cursor: Spot }
+
+// Each version holds a whole plan, so this bounds the memory that a long session takes.
+const max_undo_steps = 1000
+
 pub type Page = diagram | conflicts | help
 
 pub type App {
@@ -37,6 +43,8 @@ pub type App {
   pub compared: Size = 0,
   pub page: Page = :diagram,
   pub naming: Naming? = none,
+  earlier: List<Version> = [],
+  later: List<Version> = [],
 }
 
 fn Sheet.of(plan: Plan) -> Sheet {
@@ -59,8 +67,33 @@ fn App.change(edit self, apply: fn(edit Plan) fails Refusal) -> Bool {
     return false
   }
 
-  if changed != @sheet.plan { @sheet = Frozen.of(Sheet.of(changed)) }
+  if changed == @sheet.plan { return true }
+
+  if @earlier.size == max_undo_steps { _ = @earlier.remove(0) }
+  @earlier.push(@version())
+  @later.clear()
+  @sheet = Frozen.of(Sheet.of(changed))
   true
+}
+
+fn App.version(self) -> Version { Version { plan: Frozen.of(@sheet.plan), cursor: @cursor } }
+
+fn App.restore(edit self, version: Version) {
+  @sheet = Frozen.of(Sheet.of(version.plan.value))
+  @cursor = version.cursor
+  @is_painting = false
+}
+
+pub fn App.undo(edit self) {
+  version = @earlier.pop() else return @notice.add("There's nothing to undo.")
+  @later.push(@version())
+  @restore(version)
+}
+
+pub fn App.redo(edit self) {
+  version = @later.pop() else return @notice.add("There's nothing to redo.")
+  @earlier.push(@version())
+  @restore(version)
 }
 
 fn App.paint(edit self, spots: [Spot]) { _ = @change((edit plan) => plan.paint(spots)) }

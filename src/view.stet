@@ -31,6 +31,7 @@ const help_text = """
     s                 turn the crossing left of the cursor into a slip, or back
     n                 name the signal here, or the switch or end on the left
     x, Delete         erase the rail here
+    u, Backspace      undo, and then r to redo
   WORK AREA
     w                 start or stop painting the rails that the cursor passes
     Space, W          paint or clear one rail, clear the whole work area

@@ -83,6 +83,8 @@ fn handle_drawing_keys(edit app: App) {
   if ui.is_pressed(:char('/')) { app.lay(:rising) }
   if ui.is_pressed(:char('\\')) { app.lay(:falling) }
   if ui.is_pressed(:char('x')) or ui.is_pressed(:delete) { app.erase() }
+  if ui.is_pressed(:char('u')) or ui.is_pressed(:backspace) { app.undo() }
+  if ui.is_pressed(:char('r')) { app.redo() }
   if ui.is_pressed(:char('|')) { app.toggle_joint() }
   if ui.is_pressed(:char('>')) { app.toggle_signal(:east) }
   if ui.is_pressed(:char('<')) { app.toggle_signal(:west) }

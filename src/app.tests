@@ -1,0 +1,26 @@
+import ./typing { drawn, loop_station, screen_after }
+
+test "Backspace takes back a rail, so that typing can go on from there" {
+  expect drawn("--\\\x7f/-") == drawn("--/-")
+}
+
+test "undo brings back an erased signal with its name" {
+  expect drawn("-|>nHome\rxu") == drawn("-|>nHome\r")
+}
+
+test "everything can be undone, and then redone" {
+  expect drawn(loop_station + "u".repeat(60)) == Plan.new()
+  expect drawn(loop_station + "u".repeat(60) + "r".repeat(60)) == drawn(loop_station)
+}
+
+test "a new edit leaves nothing to redo" {
+  expect screen_after("--u/r").contains("nothing to redo")
+}
+
+test "only the oldest steps are forgotten" {
+  var app = App.new(Plan.new())
+  app.lay(:level)
+  for _ in 0..max_undo_steps { app.toggle_joint() }
+  for _ in 0..=max_undo_steps { app.undo() }
+  expect app.sheet.plan == drawn("-")
+}
