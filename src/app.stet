@@ -42,6 +42,8 @@ pub type App {
   // The route that it's compared with in the table of conflicts.
   pub compared: Size = 0,
   pub page: Page = :diagram,
+  // Why the plan isn't in its file, for as long as that lasts.
+  pub save_problem: Text? = none,
   pub naming: Naming? = none,
   earlier: List<Version> = [],
   later: List<Version> = [],

@@ -1,27 +1,58 @@
-// trackplan
+// trackplan FILE
 //
-// Edits a station's track diagram on the terminal.
+// Edits a station's track diagram on the terminal. The plan is saved in FILE as it changes.
 import cli
 import io
+import json
 import screen_io { ScreenIo }
 import terminal
 import extra/term_ui as ui
 import ./app { App }
 import ./plan { Plan }
+import ./storage { PlanFile }
 import ./view
 
-// Draws a station's track diagram.
-data Options is cli.Cli {}
+// Draws a station's track diagram, and lists its routes. The plan is kept in FILE.
+data Options { file: cli.File }
+
+Options is cli.Cli { file as "FILE" }
 
 // How long the program has to finish after a signal such as SIGTERM.
 const time_to_stop = 5s
 
+const save_interval = 500ms
+
+type Failure { message: LogLine }
+
+// `saved` is the plan that the file holds, or none if a failed save has left that unknown.
+type State { app: App, file: PlanFile, saved: Frozen<Plan>? }
+
+fn State.has_changes(self) -> Bool {
+  if @saved is some(saved) { saved.value != @app.sheet.plan } else { true }
+}
+
+fn State.save_changes(edit self) {
+  if not @has_changes() { return }
+  @saved = none
+  @file.save(@app.sheet.plan)
+  @saved = Frozen.of(@app.sheet.plan)
+  @app.save_problem = none
+}
+
+// After a failure the drawing goes on, with a warning, and the save is tried again.
+fn autosave(edit state: State) {
+  if ui.every("save", save_interval) {
+    state.save_changes() catch e { state.app.save_problem = "Not saved: {e.message}" }
+  }
+}
+
 // Takes over the terminal, runs the view until it ends, and then puts the terminal back.
-fn run_on_screen(edit app: App) -> ui.Ending {
+fn run_on_screen(edit state: State) -> ui.Ending {
   options = ui.Options { uses_mouse: false, uses_alt: false }
   (ending, received) = terminal.full_screen(time_to_stop, screen => with ScreenIo = screen.io() {
-    ui.run(edit app, options, (edit draft, edit provider) => with ui.View = edit provider {
-      view.show(edit draft)
+    ui.run(edit state, options, (edit draft, edit provider) => with ui.View = edit provider {
+      view.show(edit draft.app)
+      autosave(edit draft)
     })
   })
 
@@ -30,16 +61,28 @@ fn run_on_screen(edit app: App) -> ui.Ending {
   ending
 }
 
-fn main() -> u8 {
-  _ = cli.read<Options>("trackplan") catch e { return cli.report(e) }
-  var app = App.new(Plan.new())
-  ending = run_on_screen(edit app) catch e {
-    return io.report(1, "trackplan: can't use the terminal: {e}")
+fn run(options: Options) -> u8 {
+  (file, found) = storage.open(options.file.path()) catch e { fail Failure { message: e.message } }
+  plan = found else Plan.new()
+  var state = State { app: App.new(plan), file, saved: Frozen.of(plan) }
+  ending: ui.Ending? = run_on_screen(edit state) catch e {
+    Log.line("trackplan: can't use the terminal: {e}")
+    none
   }
 
-  // Save the user's work however it ended, but act on what they chose only after a quit.
-  match ending {
-    :quit => 0
-    :interrupted => 130  // as a shell reports Ctrl-C
+  state.save_changes() catch e {
+    Console.print(json.encode(state.app.sheet.plan))
+    fail Failure { message: "can't save the plan, so it's printed above: {e.message}" }
   }
+
+  match ending {
+    some(:quit) => 0
+    some(:interrupted) => 130  // as a shell reports Ctrl-C
+    none => 1
+  }
+}
+
+fn main() -> u8 {
+  options = cli.read<Options>("trackplan") catch e { return cli.report(e) }
+  run(options) catch failure { io.report(1, "trackplan: {failure.message}") }
 }

@@ -1,38 +1,73 @@
 // These tests run the real main on a fake terminal. Time is simulated, so waiting takes no time.
 import sockets { FakeSignals }
-import system { FakeEnv, FakeLog, FakeStdin, FakeStdout }
+import system { FakeDisk, FakeEnv, FakeLog, FakeStdin, FakeStdout }
 import unix { FakeTerminal }
+import ./typing { drawn, loop_station }
 
-with Env = FakeEnv.new(),
+with Env = FakeEnv { vars: Map(), arguments: ["alby.json"] },
+  Fs, Disk = FakeDisk.new(),
   Log = FakeLog.new(),
   Signals = FakeSignals.new(),
   Stdin = FakeStdin { input: [], stays_open: true },
   Stdout, Console = FakeStdout.new(),
   Terminal = FakeTerminal.new()
 
-test "q quits, and the terminal is put back" {
+fn saved_plan() -> Plan? { storage.open("alby.json").1 }
+
+test "q quits, the terminal is put back, and the next run carries on with the plan" {
   // If the q were lost, the program would rightly keep running.
   run_as_written()
-  Stdin.after(1s, "-")
-  Stdin.after(2s, "q")
+  Stdin.after(1s, loop_station + " q")
   expect main() == 0 and Terminal.mode is :normal
-  expect Stdout.out.contains("■─■")
+  expect saved_plan() == drawn(loop_station + " ")
+
+  Stdin.after(1s, "W")
+  Stdin.after(2s, "q")
+  expect main() == 0 and Stdout.out.contains("2 of 8 lost")
+  expect saved_plan() == drawn(loop_station)
 }
 
-test "Ctrl-C isn't a success" {
+test "Ctrl-C isn't a success, but it keeps the drawing" {
   run_as_written()
-  Stdin.after(1s, "\x03")
-  expect main() == 130
+  Stdin.after(1s, "--\x03")
+  expect main() == 130 and saved_plan() == drawn("--")
 }
 
-test "the terminal is put back after SIGTERM" {
+test "after SIGTERM, the terminal is put back and the drawing is kept" {
   run_as_written()  // If the signal were lost, the program would rightly keep running.
-  Signals.after(1s, :term)
+  Stdin.after(1100ms, "--")
+  Signals.after(1200ms, :term)
   _ = main()
   expect Terminal.mode is :normal and Signals.exit_signal == :term
+  expect saved_plan() == drawn("--")
 }
 
 test "it says so if there's no terminal" {
   Terminal.attached = false
   expect main() == 1 and Log.lines.any(line => line.contains("can't use the terminal"))
+}
+
+test "a plan that can't be saved is warned of, and printed at the end" {
+  run_as_written()
+  Fs.free_bytes = 0
+  Stdin.after(1s, "--")
+  Stdin.after(3s, "q")
+  expect main() == 1
+  expect Stdout.out.contains("Not saved") and Stdout.out.contains(json.encode(drawn("--")))
+}
+
+test "a file that isn't a sound plan is left alone" {
+  run_as_written()
+  sound = json.encode(drawn("-|>"))
+  contents = each(
+    Text("shopping list"),
+    Text("\{}"),
+    sound.replace("level", "rising"),
+    sound.replace("E2", "E1"),
+    sound.replace("S1", ""),
+    sound.replace(`"joints":[{"column":1`, `"joints":[{"column":7`),
+  )
+  Fs.files["alby.json"] = copy contents.bytes
+  Stdin.after(1s, "-q")
+  expect main() == 1 and Fs.files["alby.json"] == contents
 }

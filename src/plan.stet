@@ -1,5 +1,6 @@
 // What the planner has drawn. Switches and track ends aren't stored, since they follow from how the
 // rails meet.
+import json { Json }
 import unicode
 import extra/tui
 import ./grid { Heading, Point, Rail, Slope, Spot }
@@ -14,14 +15,16 @@ pub data Signal { spot: Spot, heading: Heading }
 pub type Feature = signal(Signal) | switch(Switch) | end(Point)
 
 pub type Plan {
-  pub readonly rails: Set<Rail> = Set(),
-  pub readonly joints: Set<Spot> = Set(),
-  pub readonly signals: Set<Signal> = Set(),
+  pub readonly rails: Set<Rail>,
+  pub readonly joints: Set<Spot>,
+  pub readonly signals: Set<Signal>,
   // The crossings where a train can also change lines.
-  pub readonly slips: Set<Point> = Set(),
-  pub readonly work_area: Set<Spot> = Set(),
-  pub readonly names: Map<Feature, Text> = Map(),
+  pub readonly slips: Set<Point>,
+  pub readonly work_area: Set<Spot>,
+  pub readonly names: Map<Feature, Text>,
 }
+
+pub Plan is Json { is_saved = true }
 
 // Why an edit can't be made.
 pub table Refusal | message: Str {
@@ -49,7 +52,9 @@ table Feature.prefix(self) -> Str {
 
 pub fn Signal.rail(self) -> Rail { Rail { spot: @spot, slope: :level } }
 
-pub fn Plan.new() -> Plan { Plan {} }
+pub fn Plan.new() -> Plan {
+  Plan { rails: Set(), joints: Set(), signals: Set(), slips: Set(), work_area: Set(), names: Map() }
+}
 
 // Returns the rails that leave a point on one side.
 pub fn Plan.rails_from(self, point: Point, heading: Heading) -> List<Rail> {
@@ -141,6 +146,17 @@ fn Plan.tidy(edit self) {
 
 fn is_name(text: Str) -> Bool {
   tui.display_width(text) > 0 and not text.char_list().any(letter => letter.is_unsafe_to_print())
+}
+
+// Returns whether edits could have made this plan, which one from a file has to show.
+pub fn Plan.is_sound(self) -> Bool {
+  var tidied = copy self
+  tidied.tidy()
+  names = @names.values()
+  @rails.all(rail => rail.fits_its_row())
+    and tidied == self
+    and names.all(name => is_name(name))
+    and Set.of(names).size == names.size
 }
 
 fn toggle<K: Key + Copy>(edit set: Set<K>, key: K) {

@@ -127,6 +127,7 @@ pub fn show(edit app: App) {
     :help => ui.panel("Help", () => ui.scroll("help", () => ui.text(help_text)))
   }
 
+  if app.save_problem is some(problem) { ui.text(problem, style: alarm) }
   ui.label(key_hints(app.page), style: ui.theme().muted)
   handle_page_key(edit app, 'c', :conflicts)
   handle_page_key(edit app, '?', :help)
