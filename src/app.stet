@@ -25,7 +25,7 @@ data Version { plan: Frozen<Plan>, cursor: Spot }
 // Each version holds a whole plan, so this bounds the memory that a long session takes.
 const max_undo_steps = 1000
 
-pub type Page = diagram | conflicts | help
+pub type Page = diagram | conflicts | briefing(Frozen<List<Text>>) | help
 
 pub type App {
   // Frozen, because the event loop copies the App for every key.
@@ -49,7 +49,7 @@ pub type App {
   later: List<Version> = [],
 }
 
-fn Sheet.of(plan: Plan) -> Sheet {
+pub fn Sheet.of(plan: Plan) -> Sheet {
   sections = Sections.of(plan)
   found: List<Route>? = routes.find_all(plan, sections) catch _ { none }
   closure = Closure.of(plan, sections)

@@ -1,19 +1,27 @@
 // trackplan FILE
 //
-// Edits a station's track diagram on the terminal. The plan is saved in FILE as it changes.
+// Edits a station's track diagram on the terminal. The plan is saved in FILE as it changes. With
+// --briefing, it prints the briefing for that plan instead.
 import cli
 import io
 import json
+import printf
 import screen_io { ScreenIo }
+import system
 import terminal
 import extra/term_ui as ui
-import ./app { App }
+import ./app { App, Sheet }
+import ./briefing
 import ./plan { Plan }
+import ./routes
 import ./storage { PlanFile }
 import ./view
 
 // Draws a station's track diagram, and lists its routes. The plan is kept in FILE.
-data Options { file: cli.File }
+data Options {
+  file: cli.File,
+  briefing: Bool,  // print the briefing, without opening the editor
+}
 
 Options is cli.Cli { file as "FILE" }
 
@@ -46,12 +54,34 @@ fn autosave(edit state: State) {
   }
 }
 
+// The station is known by its file's name, without the folder or ".json".
+fn station_name(file: Str) -> Text {
+  (folder, name) = file.cut_last('/')
+  printf.replace_control_chars((name else folder).trim_suffix(".json"))
+}
+
+// Saves the briefing in the working folder, and shows it.
+fn print_to_file(edit app: App, station: Str) {
+  text = briefing.text(app.sheet.value, station, Clock.now())
+    else return app.notice.add("Not printed. {routes.too_many_text()}")
+  app.page = :briefing(Frozen.of(text.lines().map(line => Text(line))))
+  name = "{station}-briefing.txt"
+  io.save("./{name}", text) catch e { return app.notice.add("Not printed: {e}") }
+  app.notice = "Printed to {name}."
+}
+
+fn print_to_stdout(plan: Plan, station: Str) {
+  text = briefing.text(Sheet.of(plan), station, Clock.now())
+    else fail Failure { message: "{system.unquoted_line(routes.too_many_text())}" }
+  io.write_stdout(text) catch e { fail Failure { message: "can't print the briefing: {e}" } }
+}
+
 // Takes over the terminal, runs the view until it ends, and then puts the terminal back.
-fn run_on_screen(edit state: State) -> ui.Ending {
+fn run_on_screen(edit state: State, station: Str) -> ui.Ending {
   options = ui.Options { uses_mouse: false, uses_alt: false }
   (ending, received) = terminal.full_screen(time_to_stop, screen => with ScreenIo = screen.io() {
     ui.run(edit state, options, (edit draft, edit provider) => with ui.View = edit provider {
-      view.show(edit draft.app)
+      if view.show(edit draft.app) { print_to_file(edit draft.app, station) }
       autosave(edit draft)
     })
   })
@@ -61,11 +91,9 @@ fn run_on_screen(edit state: State) -> ui.Ending {
   ending
 }
 
-fn run(options: Options) -> u8 {
-  (file, found) = storage.open(options.file.path()) catch e { fail Failure { message: e.message } }
-  plan = found else Plan.new()
+fn edit_plan(take file: PlanFile, plan: Plan, station: Str) -> u8 {
   var state = State { app: App.new(plan), file, saved: Frozen.of(plan) }
-  ending: ui.Ending? = run_on_screen(edit state) catch e {
+  ending: ui.Ending? = run_on_screen(edit state, station) catch e {
     Log.line("trackplan: can't use the terminal: {e}")
     none
   }
@@ -80,6 +108,15 @@ fn run(options: Options) -> u8 {
     some(:interrupted) => 130  // as a shell reports Ctrl-C
     none => 1
   }
+}
+
+fn run(options: Options) -> u8 {
+  (file, plan) = storage.open(options.file.path()) catch e { fail Failure { message: e.message } }
+  station = station_name(options.file.text())
+  if not options.briefing { return edit_plan(file, plan else Plan.new(), station) }
+
+  print_to_stdout(plan else fail Failure { message: "there's no such plan" }, station)
+  0
 }
 
 fn main() -> u8 {

@@ -71,3 +71,28 @@ test "a file that isn't a sound plan is left alone" {
   Stdin.after(1s, "-q")
   expect main() == 1 and Fs.files["alby.json"] == contents
 }
+
+test "p prints the briefing to a file, and --briefing prints it to the output" {
+  run_as_written()
+  Stdin.after(1s, loop_station + " p")
+  Stdin.after(2s, "q")
+  expect main() == 0 and Stdout.out.contains("Printed to alby-briefing.txt")
+  printed = io.read_text("alby-briefing.txt")
+  expect printed.starts_with("WORK BRIEFING: alby\n") and printed.contains("LOST ROUTES: 2 of 8")
+
+  Env.arguments.push("--briefing")
+  expect main() == 0 and Stdout.out.ends_with(printed)
+}
+
+test "a briefing that can't be written says so" {
+  run_as_written()
+  Fs.free_bytes = 0
+  Stdin.after(1s, "p")
+  Stdin.after(2s, "q")
+  expect main() == 0 and Stdout.out.contains("Not printed")
+}
+
+test "there's no briefing for a plan that doesn't exist" {
+  Env.arguments.push("--briefing")
+  expect main() == 1 and Stdout.out.is_empty()
+}

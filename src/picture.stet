@@ -134,14 +134,20 @@ pub fn Picture.draw(self, edit frame: tui.Frame, corner: Cell, style_of: fn(Mark
   }
 }
 
+// Each strip repeats this much of the one before, so that a name that's cut off is whole in the
+// next.
+const strip_overlap = 12
+
 // Returns the picture as plain text, cut into strips that are at most `max_width` wide.
 pub fn Picture.strips(self, max_width: Size) -> List<Text> {
-  require max_width > 0
+  require max_width > strip_overlap
 
   (first, last) = @bounds() else return []
-  List.filled_by((last.x - first.x) / max_width + 1, strip => {
+  stride = max_width - strip_overlap
+  width_after_first = max(last.x - first.x + 1 - max_width, 0)
+  List.filled_by(1 + width_after_first.ceil_div(stride), strip => {
     var frame = tui.Frame.new((max_width, last.y - first.y + 1))
-    @draw(edit frame, Cell { x: first.x + strip * max_width, y: first.y }, _ => tui.Style {})
+    @draw(edit frame, Cell { x: first.x + strip * stride, y: first.y }, _ => tui.Style {})
     frame.text().trim_end()
   })
 }

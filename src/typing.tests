@@ -14,7 +14,7 @@ pub fn Editor.new(keys: Str) -> Editor {
 }
 
 pub fn Editor.frame(edit self) -> tui.Frame {
-  @session.render((edit provider) => with ui.View = edit provider { view.show(edit @app) })
+  @session.render((edit provider) => with ui.View = edit provider { _ = view.show(edit @app) })
 }
 
 // Types the keys, and returns the text on the screen.

@@ -22,7 +22,7 @@ const moves: List<(tui.Key, Char, Int, Int)> = [
 ]
 
 const help_text = """
-  DRAWING
+  DRAWING             The plan is saved as you go, and q quits.
     arrows, h j k l   move the cursor, or by 8 with Shift
     - / \\             lay a level, rising or falling rail, and move to its end
                       Switches and crossings appear where rails meet.
@@ -38,6 +38,7 @@ const help_text = """
   ROUTES
     Tab               go to the routes, to see each on the diagram, and back
     c                 show the table of conflicts
+    p                 print the briefing to a file, and show it
   """
 
 // Returns the direction of a move that was just asked for, in columns and rows, and its length.
@@ -109,12 +110,21 @@ fn show_main_page(edit app: App) {
   show_routes(edit app)
 }
 
-table key_hints(page: Page) -> Str {
-  :diagram            => `? help  -/\ rail  | joint  <> signal  w work  Tab routes  c conflicts  q quit`
-  :conflicts or :help => "arrows move  Esc back  q quit"
+fn show_briefing(lines: Frozen<List<Text>>, notice: Str) {
+  ui.panel(
+    "Briefing",
+    () => ui.scroll_list("briefing", lines.size, row => ui.text(lines.value[row])),
+  )
+  show_notice(notice)
 }
 
-pub fn show(edit app: App) {
+table key_hints(page: Page) -> Str {
+  :diagram                            => `? help  -/\ rail  | joint  <> signal  w work  Tab routes  c conflicts  p print`
+  :conflicts or :briefing(_) or :help => "arrows move  Esc back  q quit"
+}
+
+// Returns true if the planner has asked to print the briefing, which takes a clock and a disk.
+pub fn show(edit app: App) -> Bool {
   // A notice lasts until the next key.
   ui.intercept_keys(_ => {
     app.notice.clear()
@@ -124,6 +134,7 @@ pub fn show(edit app: App) {
   match app.page {
     :diagram => show_main_page(edit app)
     :conflicts => ui.panel("Conflicts", height: :fill, () => show_conflicts(edit app))
+    :briefing(lines) => show_briefing(copy lines, app.notice)
     :help => ui.panel("Help", () => ui.scroll("help", () => ui.text(help_text)))
   }
 
@@ -134,4 +145,5 @@ pub fn show(edit app: App) {
   if ui.is_pressed(:escape) { app.page = :diagram }
   if ui.is_pressed(:char('q')) { ui.quit() }
   show_naming(edit app)
+  ui.is_pressed(:char('p'))
 }

@@ -1,0 +1,68 @@
+import ./typing { Editor, loop_station, with_slashes }
+
+fn briefing_after(keys: Str) -> Text {
+  sheet = Editor.new(keys).app.sheet
+  with_slashes(
+    text(sheet.value, "alby", Moment.epoch() + 90m) else panic("there are too many routes")
+  )
+}
+
+test "the briefing has the closure, the diagram and both lists of routes" {
+  expect briefing_after(loop_station + "whhw") == """
+    WORK BRIEFING: alby
+    Printed 1970-01-01 01:30 UTC
+
+    Closed sections: T4
+    Switches in them: none
+    Signals with no route left: none
+
+                 P1     ←S2                P2 ←S4
+    E1 ■───T1─►──●───T2─◄──────T3───►───T5─●──◄─T6─■ E2
+              S1→ `     ←S5         S3→   /
+                   ╰────◄═▓▓▓▓▓══T4═►────╯
+                                    S6→
+
+    {key}
+
+    LOST ROUTES: 2 of 8
+    Route  From → to  Switches  Sections
+    R2     S1 → S6    P1:R      T2 T4
+    R6     S4 → S5    P2:R      T5 T4
+
+    AVAILABLE ROUTES: 6 of 8
+    Route  From → to  Switches  Sections
+    R1     S1 → S3    P1:N      T2 T3
+    R3     S3 → E2    P2:N      T5 T6
+    R4     S6 → E2    P2:R      T5 T6
+    R5     S4 → S2    P2:N      T5 T3
+    R7     S2 → E1    P1:N      T2 T1
+    R8     S5 → E1    P1:R      T2 T1
+
+    """
+}
+
+test "a wide station is printed in parts, and no name is cut in two" {
+  printed = briefing_after("|>---".repeat(40))
+  expect printed.contains("Part 4 of 4")
+  for number in 1..=40 { expect printed.contains("S{number}→") }
+}
+
+test "unprotected work is warned of, though it loses no route" {
+  printed = briefing_after("--- h ")
+  expect printed.contains("LOST ROUTES: 0 of 0") and printed.contains("Warning: no signal")
+}
+
+test "a name that has no room in the diagram is listed below it" {
+  expect briefing_after("<>l<>l<>l<>l<>").contains("No room to label: ")
+}
+
+test "a long list is wrapped" {
+  lines = listing("Closed", List.filled_by(40, number => "T{number}")).lines()
+  expect lines.size == 3 and lines.all(line => line.size <= page_width)
+  expect lines.join("").count("T") == 40
+}
+
+test "the summary names the closed switches and the signals that can't be cleared" {
+  expect briefing_after(loop_station + "hhhh ")
+    .contains("Closed sections: T2\nSwitches in them: P1\nSignals with no route left: S1, S2, S5\n")
+}
