@@ -16,11 +16,11 @@ test "the briefing has the closure, the diagram and both lists of routes" {
     Switches in them: none
     Signals with no route left: none
 
-                 P1     ←S2                P2 ←S4
+                 ┌P1 ←S2┐                  ←S4┐
     E1 ■───T1─►──●───T2─◄──────T3───►───T5─●──◄─T6─■ E2
-              S1→ `     ←S5         S3→   /
+              └S1→`  ←S5┐           └S3→  /└P2
                    ╰────◄═▓▓▓▓▓══T4═►────╯
-                                    S6→
+                                    └S6→
 
     {key}
 
@@ -53,7 +53,12 @@ test "unprotected work is warned of, though it loses no route" {
 }
 
 test "a name that has no room in the diagram is listed below it" {
-  expect briefing_after("<>l<>l<>l<>l<>").contains("No room to label: ")
+  printed = briefing_after("<>l<>l<>l<>l<>")
+  expect printed.contains("No room to label: ") and printed.contains("S4→ (column 1, row 0)")
+
+  // The rulers let a reader find it.
+  expect printed.contains("\n        0         5  ")
+    and printed.contains("\n   0 E1 ■◇─◇─◇─◇─◇■ E2\n")
 }
 
 test "a long list is wrapped" {

@@ -138,16 +138,38 @@ pub fn Picture.draw(self, edit frame: tui.Frame, corner: Cell, style_of: fn(Mark
 // next.
 const strip_overlap = 12
 
-// Returns the picture as plain text, cut into strips that are at most `max_width` wide.
+const row_ruler_width = 5
+
+// Adds the numbers of the columns and rows to a strip that starts at `corner`.
+fn with_rulers(strip: tui.Frame, corner: Cell) -> tui.Frame {
+  var ruled = tui.Frame.new((strip.columns + row_ruler_width, strip.rows + 1))
+  ruled.put_frame(row_ruler_width, 1, strip)
+  for x in (-corner.x).floor_mod(10)..strip.columns - 3 by 10 {
+    ruled.put(row_ruler_width + x, 0, "{(corner.x + x) / 2}", tui.Style {})
+  }
+
+  for y in corner.y.floor_mod(2)..strip.rows by 2 {
+    ruled.put(0, y + 1, "{corner.y + y}".pad_start(row_ruler_width - 1), tui.Style {})
+  }
+
+  ruled
+}
+
+// Returns the picture as plain text, cut into strips that are at most `max_width` wide. If a name
+// was left out, they have rulers to find its place by.
 pub fn Picture.strips(self, max_width: Size) -> List<Text> {
-  require max_width > strip_overlap
+  require max_width > strip_overlap + row_ruler_width
 
   (first, last) = @bounds() else return []
-  stride = max_width - strip_overlap
-  width_after_first = max(last.x - first.x + 1 - max_width, 0)
+  has_rulers = not @left_out.is_empty()
+  width = if has_rulers { max_width - row_ruler_width } else { max_width }
+  stride = width - strip_overlap
+  width_after_first = max(last.x - first.x + 1 - width, 0)
   List.filled_by(1 + width_after_first.ceil_div(stride), strip => {
-    var frame = tui.Frame.new((max_width, last.y - first.y + 1))
-    @draw(edit frame, Cell { x: first.x + strip * stride, y: first.y }, _ => tui.Style {})
+    corner = Cell { x: first.x + strip * stride, y: first.y }
+    var frame = tui.Frame.new((width, last.y - first.y + 1))
+    @draw(edit frame, corner, _ => tui.Style {})
+    if has_rulers { frame = with_rulers(frame, corner) }
     frame.text().trim_end()
   })
 }

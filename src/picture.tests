@@ -5,14 +5,14 @@ test "typed rails join up into a line" {
                      ╭─■ E2
                     /
     E1 ■───╮       /
-            `  T1 /
+            `  ┌T1/
              ╰───╯
     """
 }
 
 test "a switch is named on the side that its branch leaves free" {
   expect picture_of(`------hhhhh\--/`) == """
-         P1      P2
+         ┌P1   P2┐
     E1 ■─●───T1──●─■ E2
           `     /
            ╰───╯
@@ -21,7 +21,7 @@ test "a switch is named on the side that its branch leaves free" {
 
 test "two sloping rails can cross in one spot" {
   expect picture_of(`\h/`) == """
-         T1
+         ┌T1
     E1 ■ ■ E4
         ╳
     E3 ■ ■ E2
@@ -32,16 +32,17 @@ test "an empty plan has no picture" { expect picture_of("") == "" }
 
 test "a section is named on its track, or beside it if it's short" {
   expect picture_of("------|-|-") == """
-                     T2 T3
+                     ┌T2
     E1 ■─────T1─────╫─╫■ E2
+                       └T3
     """
 }
 
 test "a signal points the way it faces, and is solid at a joint" {
   expect picture_of("-|>---|<---|<>--->-") == """
-         T1     ←S2   ←S3
+         ┌T1 ←S2┐  ←S3┐
     E1 ■──►──T2─◄──T3─◆──T4─▷■ E2
-          S1→         S4→   S5→
+          └S1→        └S4→  └S5→
     """
 }
 
