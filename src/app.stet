@@ -13,6 +13,8 @@ pub data Sheet {
   // None if there are too many to list.
   routes: List<Route>?,
   closure: Closure,
+  // The index of each route, in the order that they're shown: the lost ones, and then the rest.
+  listing: List<Size>,
   picture: Picture,
 }
 
@@ -37,9 +39,9 @@ pub type App {
   pub corner: Cell = Cell { x: -6, y: -4 },
   // The reply to the last key, if it needed one.
   pub notice: Text = "",
-  // The place in the list of the route that's being looked at.
+  // The place in `sheet.listing` of the route that's being looked at.
   pub selected: Size = 0,
-  // The route that it's compared with in the table of conflicts.
+  // The place of the one that it's compared with in the table of conflicts.
   pub compared: Size = 0,
   pub page: Page = :diagram,
   // Why the plan isn't in its file, for as long as that lasts.
@@ -54,10 +56,24 @@ pub fn Sheet.of(plan: Plan) -> Sheet {
   found: List<Route>? = routes.find_all(plan, sections) catch _ { none }
   closure = Closure.of(plan, sections)
   picture = Picture.of(plan, sections, closure.sections)
-  Sheet { plan, sections, routes: found, closure, picture }
+  listing: List<Size> = if found is some(all) { closure.lost_first(all) } else { [] }
+  Sheet { plan, sections, routes: found, closure, listing, picture }
+}
+
+// Returns the name of the route at this place in the listing, and the route.
+pub fn Sheet.listed(self, place: Size) -> (Text, read Route) {
+  all = @routes else panic("only routes that were found are listed")
+  (routes.name(@listing[place]), all[@listing[place]])
 }
 
 pub fn App.new(plan: Plan) -> App { App { sheet: Frozen.of(Sheet.of(plan)) } }
+
+// The routes may have changed, so the lists go back to the top, where the lost ones are.
+fn App.replace_plan(edit self, plan: Plan) {
+  @sheet = Frozen.of(Sheet.of(plan))
+  @selected = 0
+  @compared = 0
+}
 
 fn App.refuse(edit self, refusal: Refusal) { @notice = refusal.message }
 
@@ -74,14 +90,14 @@ fn App.change(edit self, apply: fn(edit Plan) fails Refusal) -> Bool {
   if @earlier.size == max_undo_steps { _ = @earlier.remove(0) }
   @earlier.push(@version())
   @later.clear()
-  @sheet = Frozen.of(Sheet.of(changed))
+  @replace_plan(changed)
   true
 }
 
 fn App.version(self) -> Version { Version { plan: Frozen.of(@sheet.plan), cursor: @cursor } }
 
 fn App.restore(edit self, version: Version) {
-  @sheet = Frozen.of(Sheet.of(version.plan.value))
+  @replace_plan(version.plan.value)
   @cursor = version.cursor
   @is_painting = false
 }

@@ -45,6 +45,12 @@ pub fn Closure.loses(self, route: Route) -> Bool {
   route.sections.any(section => @sections.has(section))
 }
 
+// Returns the indexes of the routes, with the lost ones first.
+pub fn Closure.lost_first(self, all: [Route]) -> List<Size> {
+  indexes: List<Size> = List.filled_by(all.size, index => index)
+  indexes.filter(index => @loses(all[index])) + indexes.filter(index => not @loses(all[index]))
+}
+
 // Returns the signals that have no route left.
 pub fn Closure.signals_at_stop(self, all: [Route]) -> List<Signal> {
   usable = Set.of(all.filter_map(route => if @loses(route) { none } else { route.start }))

@@ -119,7 +119,7 @@ fn show_briefing(lines: Frozen<List<Text>>, notice: Str) {
 }
 
 table key_hints(page: Page) -> Str {
-  :diagram                            => `? help  -/\ rail  | joint  <> signal  w work  Tab routes  c conflicts  p print`
+  :diagram                            => `-/\ rail  | joint  <> signal  w work area  c conflicts  p print  ? help  q quit`
   :conflicts or :briefing(_) or :help => "arrows move  Esc back  q quit"
 }
 

@@ -79,8 +79,8 @@ test "the table of conflicts marks each pair of routes, and says why" {
   expect editor.press("c").contains("R1 S1 → S3                · X o o X o X X")
   expect editor.press("l").contains("R1 and R2 conflict: both use T2.")
   expect editor.press("l").contains("R1 and R3 can be used together.")
-  expect editor.press("\x1b c").contains("R1 S1 → S3                · X o o X - X X")
-  expect editor.press("j").contains("R2 and R3 could be used together, but for the work.")
+  expect editor.press("\x1b c").contains("R1 S1 → S3                X - · o o X X X")
+  expect editor.press("lll").contains("R2 and R3 could be used together, but for the work.")
 }
 
 test "the table of conflicts can reach the last pair of a long list" {
@@ -104,4 +104,9 @@ test "no keys at any size of screen make it panic" (size: (u8, u8), choices: Lis
   }
 
   _ = editor.frame()
+}
+
+test "a lost route comes to the top of a long list, and keeps its number" {
+  var editor = Editor.new("|>---".repeat(20) + "\t" + "j".repeat(10) + "\t")
+  expect editor.press("h ").contains("R20    S20 → E2  LOST")
 }

@@ -25,11 +25,17 @@ fn keep_in_view(edit app: App, route: Route?, columns: Int, rows: Int) {
   }
 }
 
-// Dots mark the rows that level track can go on.
-fn draw_guide_dots(edit frame: tui.Frame, corner: Cell) {
+// Dots mark the rows that level track can go on. They keep clear of the names of track ends.
+fn draw_guide_dots(edit frame: tui.Frame, corner: Cell, marks: [Mark]) {
   for y in corner.y.floor_mod(2)..frame.rows by 2 {
     for x in (-corner.x).floor_mod(4)..frame.columns by 4 {
       frame.put(x, y, "·", tui.Style { dim: true })
+    }
+  }
+
+  for mark in marks {
+    if mark.ink is :name(:end(_)) {
+      frame.put(mark.cell.x - corner.x - 1, mark.cell.y - corner.y, " {mark.text} ", tui.Style {})
     }
   }
 }
@@ -68,7 +74,7 @@ fn style_of(mark: Mark, lit: Set<Ink>) -> tui.Style {
 
 fn draw_diagram(app: App, route: Route?, edit frame: tui.Frame) {
   if route is none {
-    draw_guide_dots(edit frame, app.corner)
+    draw_guide_dots(edit frame, app.corner, app.sheet.picture.marks)
     cursor = picture.spot_cell(app.cursor)
     frame.cursor = (cursor.x - app.corner.x, cursor.y - app.corner.y)
   }

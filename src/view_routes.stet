@@ -13,8 +13,8 @@ const route_columns = [
 
 // Returns the selected route, while the keys go to the list.
 fn route_in_focus(app: App) -> Route? {
-  if not ui.has_focus("routes") { return none }
-  (try app.sheet.routes).get(app.selected)
+  if not ui.has_focus("routes") or app.sheet.listing.is_empty() { return none }
+  app.sheet.listed(app.selected).1
 }
 
 fn show_route_status(route: Route, is_lost: Bool, is_selected: Bool, focused: Route?) {
@@ -34,15 +34,16 @@ fn show_route_details(app: App, route: Route) {
   ui.text("Switches: {route.settings_text(app.sheet.plan)}   Sections: {route.sections_text()}")
 }
 
-fn show_route_list(edit app: App, all: [Route]) {
-  if ui.is_pressed(:char('j')) and app.selected + 1 < all.size { app.selected += 1 }
+fn show_route_list(edit app: App) {
+  count = app.sheet.listing.size
+  if ui.is_pressed(:char('j')) and app.selected + 1 < count { app.selected += 1 }
   if ui.is_pressed(:char('k')) and app.selected > 0 { app.selected -= 1 }
 
   focused = route_in_focus(app)
-  app.selected = ui.table_list("routes", route_columns, all.size, app.selected, (row, column) => {
-    route = all[row]
+  app.selected = ui.table_list("routes", route_columns, count, app.selected, (row, column) => {
+    (name, route) = app.sheet.listed(row)
     match column {
-      0 => ui.label(routes.name(row))
+      0 => ui.label(name)
       1 => ui.label(route.ends_text(app.sheet.plan))
       2 => show_route_status(route, app.sheet.closure.loses(route), row == app.selected, focused)
       3 => ui.label(route.settings_text(app.sheet.plan))
@@ -63,5 +64,5 @@ fn show_routes(edit app: App) {
     "Routes: {lost} of {all.size} lost"
   }
 
-  ui.panel(title, height: :percent(40), () => show_route_list(edit app, all))
+  ui.panel("{title} (Tab)", height: :percent(40), () => show_route_list(edit app))
 }
