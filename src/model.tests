@@ -1,0 +1,229 @@
+// Checks crowded random stations against a slow, plain model that's written from the spec's words.
+// The model reads what was drawn, and calls none of the program's geometry or tracing.
+import json
+import random
+import ./app { Sheet }
+import ./grid { Heading, Point, Rail, Slope, Spot }
+import ./plan { Plan, Signal }
+import ./routes { Route }
+
+// Erasing is among the edits, so that anything it leaves behind would show.
+fn random_plan(seed: u64) -> Plan {
+  var rng = random.new(seed), plan = Plan.new()
+  for _ in 0..rng.below(160) {
+    spot = Spot.at(rng.below(6) - 3, rng.below(5) - 2) else panic("it's on the sheet")
+    {
+      match rng.below(24) {
+        0..=13 => plan.lay(Rail { spot, slope: Slope.all[rng.below(3)] })
+        14..=16 => plan.toggle_joint(spot)
+        17..=19 => plan.toggle_signal(Signal { spot, heading: Heading.all[rng.below(2)] })
+        20..=21 => plan.toggle_slip(spot.point())
+        22 => plan.erase(spot)
+        else => plan.toggle_work(spot)
+      }
+    } catch _ {}  // A refused edit is just skipped, as it is for a planner.
+  }
+
+  // A random spot is seldom at a crossing, so slips get a turn of their own.
+  for point in plan.points() {
+    if plan.is_crossing(point) and rng.below(2) == 0 { plan.toggle_slip(point) }
+  }
+
+  plan
+}
+
+// A place on the paper, in characters.
+data Place { x: Int, y: Int }
+
+fn middle(rail: Rail) -> Place { Place { x: 2 * rail.spot.column + 1, y: rail.spot.row } }
+
+fn tips(rail: Rail) -> List<Place> {
+  rise = match rail.slope {
+    :rising => 1
+    :level => 0
+    :falling => -1
+  }
+
+  Place { x, y } = middle(rail)
+  [Place { x: x - 1, y: y + rise }, Place { x: x + 1, y: y - rise }]
+}
+
+fn other_tip(rail: Rail, tip: Place) -> Place {
+  tips(rail)[if tips(rail)[0] == tip { 1 } else { 0 }]
+}
+
+fn meeting_at(plan: Plan, place: Place) -> List<Rail> {
+  plan.rails.keys().filter(rail => tips(rail).has(place))
+}
+
+fn is_plain_crossing(plan: Plan, place: Place) -> Bool {
+  rails = meeting_at(plan, place)
+  rails.size >= 4
+    and rails.all(rail => rails.any(other => other != rail and other.slope == rail.slope))
+    and not plan.slips.any(slip => 2 * slip.column == place.x and slip.row == place.y)
+}
+
+// Rails on the same side of a place are branches of one switch.
+fn ways_on(plan: Plan, rail: Rail, place: Place) -> List<Rail> {
+  meeting_at(plan, place).filter(next => {
+    middle(next).x != middle(rail).x
+      and (next.slope == rail.slope or not is_plain_crossing(plan, place))
+  })
+}
+
+// A train's journey, and the places that it has passed between the rails.
+data Journey { rails: List<Rail>, places: List<Place> }
+
+fn drive(plan: Plan, so_far: Journey, toward: Place) -> List<Journey> {
+  rail = so_far.rails[so_far.rails.size - 1]
+  heading: Heading = if toward.x > middle(rail).x { :east } else { :west }
+  if so_far.rails.size > 1 and plan.signals.has(Signal { spot: rail.spot, heading }) {
+    return [so_far]
+  }
+
+  var further = copy so_far
+  further.places.push(toward)
+  ways = ways_on(plan, rail, toward)
+  if ways.is_empty() { return [further] }
+  ways.flat_map(next => {
+    var longer = copy further
+    longer.rails.push(next)
+    drive(plan, longer, other_tip(next, toward))
+  })
+}
+
+fn journeys(plan: Plan) -> List<Journey> {
+  plan.signals.keys().flat_map(signal => {
+    rail = Rail { spot: signal.spot, slope: :level }
+    drive(
+      plan,
+      Journey { rails: [rail], places: [] },
+      tips(rail)[if signal.heading is :east { 1 } else { 0 }],
+    )
+  })
+}
+
+// Returns every place that's connected to these without a joint. In a spot where two rails cross, a
+// joint runs from side to side.
+fn whole_sections(plan: Plan, places: [Place]) -> Set<Place> {
+  var found = Set.of(places), done = 0
+  while done < found.size {
+    place = copy found.key_at(done)
+    done += 1
+    for rail in meeting_at(plan, place) {
+      touching = plan.rails.keys().filter(other => other.spot == rail.spot).flat_map(tips)
+      if not plan.joints.has(rail.spot) {
+        found.extend(touching)
+      } else if rail.slope is not :level {
+        found.extend(touching.filter(tip => tip.y == place.y))
+      }
+    }
+  }
+
+  found
+}
+
+// Returns the plan's routes, each with the model's journey along the same rails.
+fn matched(sheet: Sheet) -> List<(Route, Journey)> {
+  all = sheet.routes else panic("a small plan has few routes")
+  expected = journeys(sheet.plan)
+  expect all.size == expected.size
+  expect Set.of(all.map(route => route.path)).size == all.size
+  all.map(route => {
+    journey = expected.first_where(each => {
+      each.rails == route.path.rails
+        and (each.places[0].x > middle(each.rails[0]).x) == (route.path.heading is :east)
+    })
+
+    (route, journey else panic("the model has no such route"))
+  })
+}
+
+test "routes conflict just when they share a section" (seed: u64) {
+  sheet = Sheet.of(random_plan(seed))
+  pairs = matched(sheet)
+  for (route, journey) in pairs {
+    occupied = whole_sections(sheet.plan, journey.places)
+    for (other, other_journey) in pairs {
+      expect route.conflicts_with(other) == other_journey.places.any(place => occupied.has(place))
+    }
+  }
+}
+
+test "a route is lost just when it shares a section with the work" (seed: u64) {
+  sheet = Sheet.of(random_plan(seed))
+  painted = sheet.plan.rails.keys().filter(rail => sheet.plan.work_area.has(rail.spot))
+  closed = whole_sections(sheet.plan, painted.flat_map(tips))
+  for (route, journey) in matched(sheet) {
+    expect sheet.closure.loses(route) == journey.places.any(place => closed.has(place))
+  }
+}
+
+// Returns how a switch at `place` has to lie for `rail`, or none if that isn't one of its branches.
+fn needed(plan: Plan, place: Place, rail: Rail) -> (Place, Bool, Text)? {
+  branches = meeting_at(plan, place).filter(other => middle(other).x == middle(rail).x)
+  if branches.size < 2 or is_plain_crossing(plan, place) { return none }
+
+  faces_east = middle(rail).x > place.x
+  is_north = middle(rail).y < place.y
+  position = if middle(rail).y == place.y {
+    "normal"
+  } else if branches.count(other => middle(other).y != place.y) == 1 {
+    "reverse"
+  } else if is_north == faces_east {
+    "left"
+  } else {
+    "right"
+  }
+
+  (place, faces_east, position)
+}
+
+test "a route sets every switch that it passes for the rail that it takes" (seed: u64) {
+  sheet = Sheet.of(random_plan(seed))
+  for (route, journey) in matched(sheet) {
+    var expected = List<(Place, Bool, Text)>()
+    for index, place in journey.places {
+      expected.append(
+        journey.rails[index..].first_items(2).filter_map(rail => needed(sheet.plan, place, rail))
+      )
+    }
+
+    expect expected == route.settings.map(setting => {
+      Point { column, row } = setting.switch.point
+      (
+        Place { x: 2 * column, y: row },
+        setting.switch.heading is :east,
+        Text(setting.position.name),
+      )
+    })
+
+    // These look up the name of everything on the route.
+    expect route.ends_text(sheet.plan).size > 0 and route.settings_text(sheet.plan).size > 0
+  }
+}
+
+test "any plan that can be drawn can be saved and opened again" (seed: u64) {
+  plan = random_plan(seed)
+  expect plan.is_sound() and json.decode_saved<Plan>(json.encode(plan)) == plan
+}
+
+test "names never hide each other, or any track that isn't plain" (seed: u64) {
+  sheet = Sheet.of(random_plan(seed))
+  var shown = Map<Place, Char>()
+  for mark in sheet.picture.marks {
+    for offset, letter in mark.text.char_list() {
+      place = Place { x: mark.cell.x + offset, y: mark.cell.y }
+      if shown.get(place) is some(under) { expect under is '─' | '═' or under == letter }
+      shown[place] = letter
+    }
+  }
+}
+
+test "the random plans have routes, slips, crossings and lost routes to check" {
+  sheets = List.filled_by(50, seed => Sheet.of(random_plan(u64(seed))))
+  expect sheets.count(sheet => sheet.listing.size >= 10) >= 10
+  expect sheets.any(sheet => not sheet.plan.slips.is_empty())
+  expect sheets.any(sheet => sheet.plan.points().any(point => sheet.plan.is_crossing(point)))
+  expect sheets.count(sheet => not sheet.closure.sections.is_empty()) >= 10
+}
