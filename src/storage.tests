@@ -1,12 +1,21 @@
 import sim
 import system { FakeDisk, FakeLog }
 import tasks
-import ./typing { drawn }
+import ./grid { Coordinate, Rail, Spot }
 
 with Fs, Disk, FileInfo, FileControl = FakeDisk.new(), Log = FakeLog.new()
 
+fn line_of(length: Coordinate) -> Plan {
+  var plan = Plan.new()
+  for column in 0..length {
+    plan.lay(Rail { spot: Spot { column, row: 0 }, slope: :level })
+  }
+
+  plan
+}
+
 test "of two editors that save at once, one is refused and the other's plan is kept" {
-  plans = [drawn("--"), drawn("//")]
+  plans = [line_of(1), line_of(2)]
   files = [open("alby.json").0, open("alby.json").0]
   results = tasks.map([0, 1], editor => {
     var file = copy files[editor]
@@ -19,7 +28,7 @@ test "of two editors that save at once, one is refused and the other's plan is k
 }
 
 test "whatever fails during a save, the file has the old plan or the new one" {
-  (before, after) = (drawn("--"), drawn("--|>--"))
+  (before, after) = (line_of(1), line_of(2))
   var first = open("alby.json").0
   first.save(before)
   simulate(() => sim.with_crashes(() => {
