@@ -24,8 +24,9 @@ pub data Naming { features: List<Feature>, typed: Text = "" }
 // A plan to go back or forward to, and where the cursor was.
 data Version { plan: Frozen<Plan>, cursor: Spot }
 
-// Each version holds a whole plan, so this bounds the memory that a long session takes.
+// Each version holds a whole plan, so these bound the memory that a long session takes.
 const max_undo_steps = 1000
+const max_undo_rails = 2_000_000
 
 pub type Page = diagram | conflicts | briefing(Frozen<List<Text>>) | help
 
@@ -87,11 +88,18 @@ fn App.change(edit self, apply: fn(edit Plan) fails Refusal) -> Bool {
 
   if changed == @sheet.plan { return true }
 
-  if @earlier.size == max_undo_steps { _ = @earlier.remove(0) }
+  forget_oldest(edit @earlier, max_undo_steps, max_undo_rails)
   @earlier.push(@version())
   @later.clear()
   @replace_plan(changed)
   true
+}
+
+// Makes room for one more version.
+fn forget_oldest(edit versions: List<Version>, max_count: Size, max_rails: Size) {
+  while versions.size >= max_count or versions.sum(version => version.plan.rails.size) > max_rails {
+    _ = versions.remove(0)
+  }
 }
 
 fn App.version(self) -> Version { Version { plan: Frozen.of(@sheet.plan), cursor: @cursor } }

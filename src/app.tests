@@ -24,3 +24,9 @@ test "only the oldest steps are forgotten" {
   for _ in 0..=max_undo_steps { app.undo() }
   expect app.sheet.plan == drawn("-")
 }
+
+test "fewer steps are kept of a huge plan" {
+  var versions = copy typing.Editor.new("-----").app.earlier
+  forget_oldest(edit versions, max_count: 10, max_rails: 7)
+  expect versions.map(version => version.plan.rails.size) == [3, 4]
+}
