@@ -1,6 +1,6 @@
 // Follows the rails from each signal to the next.
 import ./grid { Heading, Rail }
-import ./plan { Plan, Signal }
+import ./plan { Plan, Signal, Switch }
 
 // The rails that a train runs along, in order. The first has the signal that it starts from. The
 // last has the next signal, or else leads to a track end.
@@ -10,12 +10,63 @@ pub data Path { heading: Heading, rails: List<Rail> } where rails.size > 0
 // signals can have more than anyone could list.
 pub type TooManyPaths { limit: Size }
 
+// A train can run from `rail` onto `next` if that begins where `rail` ends, and doesn't turn off at
+// a plain crossing.
+pub spec fn can_follow(plan: Plan, heading: Heading, rail: Rail, next: Rail) -> Bool {
+  plan.rails.has(next)
+    and next.end(heading.opposite()) == rail.end(heading)
+    and (next.slope == rail.slope or not plan.is_crossing(rail.end(heading)))
+}
+
+pub spec fn has_signal_for(plan: Plan, heading: Heading, rail: Rail) -> Bool {
+  plan.signals.has(Signal { spot: rail.spot, heading })
+}
+
+// The path starts at a signal that faces its way, follows the rails, and passes no other such
+// signal.
+pub spec fn is_begun(plan: Plan, path: Path) -> Bool {
+  path.rails[0].slope is :level
+    and has_signal_for(plan, path.heading, path.rails[0])
+    and every i in 1..path.rails.size {
+      can_follow(plan, path.heading, path.rails[i - 1], path.rails[i])
+    }
+    and every i in 1..path.rails.size - 1 { not has_signal_for(plan, path.heading, path.rails[i]) }
+}
+
+// The path has also come to a signal that faces its way, or to where no rail follows.
+pub spec fn is_whole(plan: Plan, path: Path) -> Bool {
+  last = path.rails[path.rails.size - 1]
+  is_begun(plan, path)
+    and ((path.rails.size > 1 and has_signal_for(plan, path.heading, last))
+      or every next in plan.rails { not can_follow(plan, path.heading, last, next) })
+}
+
+spec fn is_branch(switch: Switch, rail: Rail) -> Bool {
+  rail.end(switch.heading.opposite()) == switch.point
+}
+
+// A path never passes from one branch of a switch directly into the other.
+pub proof fn never_joins_branches(plan: Plan, path: Path, switch: Switch) {
+  require is_whole(plan, path)
+  claim every i in 1..path.rails.size {
+    not (is_branch(switch, path.rails[i - 1]) and is_branch(switch, path.rails[i]))
+  }
+}
+
+spec fn leads_to(part: Path, whole: Path) -> Bool {
+  part.heading == whole.heading
+    and part.rails.size <= whole.rails.size
+    and every i in 0..part.rails.size { part.rails[i] == whole.rails[i] }
+}
+
 pub fn faces_signal(plan: Plan, rail: Rail, heading: Heading) -> Bool {
   plan.signals.has(Signal { spot: rail.spot, heading })
 }
 
 // Returns the rails that a train can go on to from this one.
 pub fn onward(plan: Plan, rail: Rail, heading: Heading) -> List<Rail> {
+  claim every next: Rail { result.has(next) == can_follow(plan, heading, rail, next) }
+
   point = rail.end(heading)
   is_crossing = plan.is_crossing(point)
   plan.rails_from(point, heading).filter(next => not is_crossing or next.slope == rail.slope)
@@ -29,27 +80,76 @@ pub fn Path.ends_at_signal(self, plan: Plan) -> Bool {
 
 // Returns every path in the plan, or fails if there are more than `limit`.
 pub fn trace_all(plan: Plan, limit: Size) -> List<Path> {
+  claim if succeeds {
+    every path in result { is_whole(plan, path) }
+  }
+
+  claim if succeeds {
+    every path: Path {
+      if is_whole(plan, path) { result.has(path) }
+    }
+  }
+
   var unfinished =
     plan.signals.map(signal => Path { heading: signal.heading, rails: [signal.rail()] })
   var finished = List<Path>()
   while unfinished.pop() is some(path) {
-    choices = if path.ends_at_signal(plan) {
-      []
-    } else {
-      onward(plan, path.last_rail(), path.heading)
+    invariant every begun in unfinished { is_begun(plan, begun) }
+    invariant every done in finished { is_whole(plan, done) }
+    invariant every whole: Path {
+      if is_whole(plan, whole) {
+        finished.has(whole) or any begun in unfinished { leads_to(begun, whole) }
+      }
     }
 
+    choices = path.choices(plan)
     if choices.is_empty() {
       if finished.size == limit { fail TooManyPaths { limit } }
       finished.push(path)
     } else {
-      // The last choice takes over the path, so that plain track costs no copy.
-      for next in choices[1..] { unfinished.push(path.followed_by(next)) }
-      unfinished.push(path.followed_by(choices[0]))
+      unfinished.append(path.continuations(choices))
     }
   }
 
   finished
+}
+
+// Returns the rails that could come next, which is none once the path is whole.
+fn Path.choices(self, plan: Plan) -> List<Rail> {
+  proved require is_begun(plan, self)
+  claim result.is_empty() == is_whole(plan, self)
+  claim every whole: Path {
+    if is_whole(plan, whole) and leads_to(self, whole) {
+      if result.is_empty() {
+        whole == self
+      } else {
+        @rails.size < whole.rails.size and result.has(whole.rails[@rails.size])
+      }
+    }
+  }
+
+  if @ends_at_signal(plan) { [] } else { onward(plan, @last_rail(), @heading) }
+}
+
+// Returns a longer path for each choice. The last takes over this one, so that plain track costs no
+// copy.
+fn Path.continuations(take self, choices: [Rail]) -> List<Path> {
+  require choices.size > 0
+  claim every path in result {
+    path.heading == @heading and any next in choices { path.rails == @rails + [next] }
+  }
+
+  claim every whole: Path {
+    if leads_to(self, whole)
+        and @rails.size < whole.rails.size
+        and choices.has(whole.rails[@rails.size]) {
+      any path in result { leads_to(path, whole) }
+    }
+  }
+
+  var longer = choices[1..].map(next => @followed_by(next))
+  longer.push(@followed_by(choices[0]))
+  longer
 }
 
 fn Path.followed_by(take self, next: Rail) -> Path {

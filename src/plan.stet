@@ -58,6 +58,10 @@ pub fn Plan.new() -> Plan {
 
 // Returns the rails that leave a point on one side.
 pub fn Plan.rails_from(self, point: Point, heading: Heading) -> List<Rail> {
+  claim every rail: Rail {
+    result.has(rail) == (@rails.has(rail) and rail.end(heading.opposite()) == point)
+  }
+
   Slope.all.filter_map(slope => point.rail_toward(heading, slope)).filter(rail => @rails.has(rail))
 }
 
