@@ -13,7 +13,19 @@ pub data Closure {
   unguarded_ends: List<Point>,
 }
 
+spec fn closes_the_work(plan: Plan, divided: Sections, closed: Set<Section>) -> Bool {
+  every rail in plan.rails {
+    if plan.work_area.has(rail.spot) {
+      every heading: Heading {
+        any section in closed { divided.holds(section, rail.end(heading)) }
+      }
+    }
+  }
+}
+
 fn closed_sections(plan: Plan, divided: Sections) -> Set<Section> {
+  claim closes_the_work(plan, divided, result)
+
   divided.of_rails(plan.rails.keys().filter(rail => plan.work_area.has(rail.spot)))
 }
 
@@ -32,6 +44,8 @@ fn approach_from(plan: Plan, end: Point) -> List<Point> {
 }
 
 pub fn Closure.of(plan: Plan, divided: Sections) -> Closure {
+  claim closes_the_work(plan, divided, result.sections)
+
   closed = closed_sections(plan, divided)
   unguarded_ends = plan.points().filter(point => {
     plan.is_end(point)
@@ -43,6 +57,29 @@ pub fn Closure.of(plan: Plan, divided: Sections) -> Closure {
 
 pub fn Closure.loses(self, route: Route) -> Bool {
   route.sections.any(section => @sections.has(section))
+}
+
+// No route that's still available runs on a painted rail, even up to a signal on it.
+pub proof fn work_is_kept_clear(
+  plan: Plan,
+  divided: Sections,
+  closure: Closure,
+  route: Route,
+  index: Size,
+) {
+  require paths.is_whole(plan, route.path) and routes.lists_its_sections(plan, divided, route)
+  require index < route.path.rails.size and plan.rails.has(route.path.rails[index])
+  require plan.work_area.has(route.path.rails[index].spot)
+  require closes_the_work(plan, divided, closure.sections)
+  claim closure.loses(route)
+
+  // The train passes the end of the first rail that's ahead of it, and the near end of any other.
+  heading = route.path.heading
+  side = if index == 0 { heading } else { heading.opposite() }
+  point = route.path.rails[index].end(side)
+  prove point == route.path.rails[max(index - 1, 0)].end(heading)
+  prove routes.passes(plan, route.path, point)
+  prove any section in closure.sections { divided.holds(section, point) }
 }
 
 // Returns the indexes of the routes, with the lost ones first.

@@ -26,6 +26,9 @@ pub type Plan {
 
 pub Plan is Json { is_saved = true }
 
+// What's saved reads back as the same plan.
+claim every plan: Plan { json.try_decode<Plan>(json.encode(plan)) == plan }
+
 // Why an edit can't be made.
 pub table Refusal | message: Str {
   wrong_row       | "Level track goes on every other row. Move up or down by one."

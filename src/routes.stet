@@ -26,6 +26,30 @@ pub data Route {
   sections: List<Section>,
 }
 
+// A train passes the far end of each rail, except the last if it stops at a signal there.
+pub spec fn passes(plan: Plan, path: Path, point: Point) -> Bool {
+  any i in 0..path.rails.size {
+    path.rails[i].end(path.heading) == point
+      and (i == 0
+        or i < path.rails.size - 1
+        or not paths.has_signal_for(plan, path.heading, path.rails[i]))
+  }
+}
+
+// The route lists the section of every point that it passes, and no other.
+pub spec fn lists_its_sections(plan: Plan, divided: Sections, route: Route) -> Bool {
+  (every point: Point {
+    if passes(plan, route.path, point) {
+      any section in route.sections { divided.holds(section, point) }
+    }
+  })
+    and every section in route.sections {
+      any point: Point {
+        passes(plan, route.path, point) and divided.holds(section, point)
+      }
+    }
+}
+
 fn position_for(plan: Plan, switch: Switch, branch: Rail) -> Position {
   if branch.slope is :level { return :normal }
   sloping = plan.rails_from(switch.point, switch.heading).count(rail => rail.slope is not :level)
@@ -35,6 +59,8 @@ fn position_for(plan: Plan, switch: Switch, branch: Rail) -> Position {
 // Returns the points that a train passes. One that stops at a signal doesn't reach the far end of
 // the last rail.
 fn points_passed(plan: Plan, path: Path) -> List<Point> {
+  claim every point: Point { result.has(point) == passes(plan, path, point) }
+
   count = if path.ends_at_signal(plan) { path.rails.size - 1 } else { path.rails.size }
   path.rails[..count].map(rail => rail.end(path.heading))
 }
@@ -59,6 +85,8 @@ fn settings_for(plan: Plan, path: Path, points: [Point]) -> List<Setting> {
 }
 
 fn Route.along(plan: Plan, divided: Sections, take path: Path) -> Route {
+  claim result.path == path and lists_its_sections(plan, divided, result)
+
   points = points_passed(plan, path)
   destination: Feature = if path.ends_at_signal(plan) {
     :signal(Signal { spot: path.last_rail().spot, heading: path.heading })
@@ -85,8 +113,21 @@ fn Route.rank(self) -> (Int, Int, Int, Int) {
 
 // Returns every route, or fails if there are more than `limit`.
 pub fn find_all(plan: Plan, divided: Sections, limit: Size = max_routes) -> List<Route> {
-  var found = List<Route>()
-  for path in take paths.trace_all(plan, limit) { found.push(Route.along(plan, divided, path)) }
+  claim if succeeds {
+    every route in result {
+      paths.is_whole(plan, route.path) and lists_its_sections(plan, divided, route)
+    }
+  }
+
+  claim if succeeds {
+    every path: Path {
+      if paths.is_whole(plan, path) {
+        any route in result { route.path == path }
+      }
+    }
+  }
+
+  var found = paths.trace_all(plan, limit).map(path => Route.along(plan, divided, path))
   found.sort_by(route => route.rank())
   found
 }
@@ -109,9 +150,25 @@ pub fn Route.sections_text(self) -> Text { @sections.map(sections.name).join(" "
 
 // Two routes can be used together unless they share a section.
 pub fn Route.conflicts_with(self, other: Route) -> Bool {
+  claim result == any section: Section { @sections.has(section) and other.sections.has(section) }
+
   @sections.any(section => other.sections.has(section))
 }
 
 pub fn too_many_text() -> Text {
   "There are more than {max_routes.with_commas()} routes, which is too many to list. Add signals between the switches."
+}
+
+// Two trains are never let into one section, whichever of its points each of them passes.
+pub proof fn sharing_is_conflict(
+  plan: Plan,
+  divided: Sections,
+  a: Route,
+  b: Route,
+  on_a: Point,
+  on_b: Point,
+) {
+  require lists_its_sections(plan, divided, a) and lists_its_sections(plan, divided, b)
+  require passes(plan, a.path, on_a) and passes(plan, b.path, on_b) and divided.joins(on_a, on_b)
+  claim a.conflicts_with(b)
 }

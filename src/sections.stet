@@ -1,12 +1,18 @@
 // Divides the track into sections. A joint is in the middle of a rail, so each point is in exactly
 // one section, and a rail is in the sections of its two ends.
-import ./grid { Point, Rail }
+import ./grid { Heading, Point, Rail }
 import ./plan { Plan }
 
 // Sections are numbered from west to east, starting at 0.
 pub type Section = Size
 
 pub type Sections { numbers: Map<Point, Section>, pub readonly count: Size }
+
+pub spec fn Sections.holds(self, section: Section, point: Point) -> Bool {
+  @numbers.get(point) == section
+}
+
+pub spec fn Sections.joins(self, a: Point, b: Point) -> Bool { @numbers.get(a) == @numbers.get(b) }
 
 pub fn name(section: Section) -> Text { "T{section + 1}" }
 
@@ -22,6 +28,10 @@ fn mirrored(rail: Rail) -> Rail? {
 // Returns the pairs of points that have no joint between them. Where two rails cross, a joint only
 // parts the upper half from the lower, so trains on the two always meet in a section.
 fn links(plan: Plan) -> List<(Point, Point)> {
+  claim every rail in plan.rails {
+    plan.joints.has(rail.spot) or result.has((rail.end(:west), rail.end(:east)))
+  }
+
   var found = List<(Point, Point)>()
   for rail in plan.rails {
     if not plan.joints.has(rail.spot) { found.push((rail.end(:west), rail.end(:east))) }
@@ -36,6 +46,9 @@ fn links(plan: Plan) -> List<(Point, Point)> {
 // Returns, for each of `count` items, the lowest item that it's linked to by any chain of pairs.
 // Each round carries the numbers along the pairs and back, so sorted pairs need few rounds.
 fn lowest_linked(count: Size, pairs: [(Size, Size)]) -> List<Size> {
+  claim result.size == count
+  claim every pair in pairs { result.get(pair.0) == result.get(pair.1) }
+
   var lowest: List<Size> = List.filled_by(count, item => item)
   while pairs.any(((a, b)) => lowest[a] != lowest[b]) {
     for (a, b) in pairs { level_pair(edit lowest, a, b) }
@@ -52,12 +65,29 @@ fn level_pair(edit numbers: List<Size>, a: Size, b: Size) {
 }
 
 pub fn Sections.of(plan: Plan) -> Sections {
-  points = Set.of(plan.points())
-  pairs = links(plan).map(((a, b)) => (index_of(points, a), index_of(points, b))).sorted()
-  lowest = lowest_linked(points.size, pairs)
+  // Only a joint can put the two ends of a rail in different sections.
+  claim every rail in plan.rails {
+    plan.joints.has(rail.spot) or result.joins(rail.end(:west), rail.end(:east))
+  }
+
+  Sections.joining(Set.of(plan.points()), links(plan))
+}
+
+fn Sections.joining(points: Set<Point>, linked: [(Point, Point)]) -> Sections {
+  claim every link in linked { result.joins(link.0, link.1) }
+
+  pairs = linked.map(((a, b)) => (index_of(points, a), index_of(points, b)))
+  spec unsorted = pairs
+  lowest = lowest_linked(points.size, pairs.sorted())
+  prove every i in 0..linked.size { lowest.get(unsorted[i].0) == lowest.get(unsorted[i].1) }
   firsts = Set.of(lowest)
   var numbers = Map<Point, Section>()
-  for index, first in lowest { numbers[points.key_at(index)] = index_of(firsts, first) }
+  for index, first in lowest {
+    invariant every i in 0..index { numbers.get(points.key_at(i)) == firsts.position(lowest[i]) }
+
+    numbers[points.key_at(index)] = index_of(firsts, first)
+  }
+
   Sections { numbers, count: firsts.size }
 }
 
@@ -78,5 +108,11 @@ pub fn Sections.points(self) -> List<List<Point>> {
 
 // Returns the sections that the rails are in, each once.
 pub fn Sections.of_rails(self, rails: [Rail]) -> Set<Section> {
+  claim every rail in rails {
+    every heading: Heading {
+      any section in result { @holds(section, rail.end(heading)) }
+    }
+  }
+
   Set.of(rails.flat_map(rail => [@at(rail.end(:west)), @at(rail.end(:east))]))
 }

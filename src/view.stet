@@ -7,7 +7,7 @@ import ./app { App, Page, Sheet }
 import ./grid { Point, Spot }
 import ./picture { Cell, Ink, Mark }
 import ./routes { Route }
-import ./sections
+import ./sections { Section }
 
 const alarm = tui.Style { color: :red, bold: true }
 

@@ -4,6 +4,13 @@ part of view
 type Pairing = same | conflicting | lost | compatible
 
 fn pairing(sheet: Sheet, row: Size, column: Size) -> Pairing {
+  // The table marks two routes as conflicting just when they share a section, lost or not.
+  claim (result is :conflicting)
+    == (row != column and sheet.routes is some(all) and any section: Section {
+      all[sheet.listing[row]].sections.has(section)
+        and all[sheet.listing[column]].sections.has(section)
+    })
+
   if row == column { return :same }
 
   (_, first) = sheet.listed(row)
