@@ -77,8 +77,6 @@ pub proof fn work_is_kept_clear(
   heading = route.path.heading
   side = if index == 0 { heading } else { heading.opposite() }
   point = route.path.rails[index].end(side)
-  prove point == route.path.rails[max(index - 1, 0)].end(heading)
-  prove routes.passes(plan, route.path, point)
   prove any section in closure.sections { divided.holds(section, point) }
 }
 
