@@ -110,3 +110,7 @@ test "a lost route comes to the top of a long list, and keeps its number" {
   var editor = Editor.new("|>---".repeat(20) + "\t" + "j".repeat(10) + "\t")
   expect editor.press("h ").contains("R20    S20 → E2  LOST")
 }
+
+test "a lost route is still listed as conflicting" {
+  expect screen_after(loop_station + " \tjj").contains("S1 → S6   LOST conflicts")
+}

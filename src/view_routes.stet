@@ -6,7 +6,7 @@ const no_routes_text = "There are no routes yet. Place a signal with > or <."
 const route_columns = [
   ui.TableColumn { title: "Route", width: :fixed(6) },
   ui.TableColumn { title: "From → to", width: :at_most(32) },
-  ui.TableColumn { title: "Status", width: :fixed(11) },
+  ui.TableColumn { title: "Status", width: :fixed(14) },
   ui.TableColumn { title: "Switches", width: :weighted(3) },
   ui.TableColumn { title: "Sections", width: :weighted(2) },
 ]
@@ -17,16 +17,28 @@ fn route_in_focus(app: App) -> Route? {
   app.sheet.listed(app.selected).1
 }
 
-fn show_route_status(route: Route, is_lost: Bool, is_selected: Bool, focused: Route?) {
-  if is_lost { return ui.label("LOST", style: alarm) }
-  chosen = focused else return ui.label("available")
+// How a route stands to the one in focus.
+type Relation = no_focus | selected | conflicting | compatible
+
+fn relation(route: Route, is_selected: Bool, focused: Route?) -> Relation {
+  chosen = focused else return :no_focus
   if is_selected {
-    ui.label("selected")
+    :selected
   } else if route.conflicts_with(chosen) {
-    ui.label("conflicts", style: tui.Style { color: :yellow })
+    :conflicting
   } else {
-    ui.label("compatible", style: tui.Style { color: :green })
+    :compatible
   }
+}
+
+// Being lost doesn't hide a conflict.
+table route_status(is_lost: Bool, relation: Relation) -> (Str, tui.Style) {
+  true  | :conflicting => ("LOST conflicts", alarm)
+  true  | _            => ("LOST", alarm)
+  false | :no_focus    => ("available", tui.Style {})
+  false | :selected    => ("selected", tui.Style {})
+  false | :conflicting => ("conflicts", tui.Style { color: :yellow })
+  false | :compatible  => ("compatible", tui.Style { color: :green })
 }
 
 // Shows the selected route in full, since the list may have cut it short.
@@ -45,7 +57,11 @@ fn show_route_list(edit app: App) {
     match column {
       0 => ui.label(name)
       1 => ui.label(route.ends_text(app.sheet.plan))
-      2 => show_route_status(route, app.sheet.closure.loses(route), row == app.selected, focused)
+      2 => {
+        is_lost = app.sheet.closure.loses(route)
+        (status, style) = route_status(is_lost, relation(route, row == app.selected, focused))
+        ui.label(status, style: style)
+      }
       3 => ui.label(route.settings_text(app.sheet.plan))
       else => ui.label(route.sections_text())
     }
