@@ -13,3 +13,19 @@
 4. Every route through the station is listed, with the position of every switch on it.
 5. A route that runs through the work area is never shown as available.
 6. My drawing is never lost or damaged.
+
+## Other rules
+- A switch is normal for its level branch, and reverse for its sloping one. If two branches slope, they're left and right as a driver facing them sees them.
+- Lines that meet at a point and all run straight on are a plain crossing, until they're made a slip, which counts as two switches.
+- Two sloping rails that cross between tracks always share a section. A joint there parts the upper half from the lower.
+- A signal stands on level track, and doesn't divide it. Without a joint it's drawn hollow, and the routes on both sides of it conflict.
+- A route uses the sections from its first signal up to its last, and not the one where the train waits.
+- Paint on a joint closes the sections on both sides.
+- If a train from a track end can reach a closed section without passing a signal, the screen and the briefing warn of it.
+- Signals, switches and track ends keep their names, which have to differ. A new one gets the lowest free number. A track end that's extended is a new one.
+- Sections (T1, T2 …) are numbered from the west, and routes (R1, R2 …) eastbound first. Drawing can renumber them, but painting can't.
+- With more than 10,000 routes, none are listed and no briefing is printed. Each pair of switches between two signals can double the count.
+- The sheet has columns and rows from -999 to 999.
+- Undo goes back 1,000 edits, or fewer in a station of over 2,000 rails.
+- The plan is saved within half a second of a change, and at exit. If something else has changed the file, it isn't overwritten. A plan that can't be saved is warned of, and printed as JSON at exit.
+- `p` writes NAME-briefing.txt in the working folder, and replaces an earlier one. A diagram wider than 76 columns is printed in overlapping parts. A name that has no room in it is listed below, with its column and row.
