@@ -42,3 +42,10 @@ test "a signal that faces away doesn't protect the work" {
     == "Warning: no signal protects the closed track from trains at E1."
   expect effects("-|>---|<-hhh ").2 is none
 }
+
+test "a train that reaches the work over a sloping rail is warned of" {
+  // The work is on the branch, between two joints. A signal protects it from the east.
+  branch = `-----hhh\-|--|<-hh `
+  expect effects(branch).2 == "Warning: no signal protects the closed track from trains at E1."
+  expect effects(branch + "h>").2 is none
+}

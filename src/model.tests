@@ -1,4 +1,4 @@
-// Checks crowded random stations against a slow, plain model that's written from the spec's words.
+// Checks random stations against a slow, plain model that's written from the spec's words.
 // The model reads what was drawn, and calls none of the program's geometry or tracing.
 import json
 import random
@@ -8,8 +8,8 @@ import ./plan { Plan, Signal }
 import ./routes { Route }
 
 // Erasing is among the edits, so that anything it leaves behind would show.
-fn random_plan(seed: u64) -> Plan {
-  var rng = random.new(seed), plan = Plan.new()
+fn crowded_plan(edit rng: random.Rng) -> Plan {
+  var plan = Plan.new()
   for _ in 0..rng.below(160) {
     spot = Spot.at(rng.below(6) - 3, rng.below(5) - 2) else panic("it's on the sheet")
     {
@@ -30,6 +30,45 @@ fn random_plan(seed: u64) -> Plan {
   }
 
   plan
+}
+
+// Three lines with crossovers, and many joints. A crowded plan is mostly one section, whereas here
+// the work closes only a part, and a train crosses others to reach it.
+fn open_plan(edit rng: random.Rng) -> Plan {
+  var plan = Plan.new()
+  for column in -4..4 {
+    for row in -2..=2 {
+      spot = Spot { column, row }
+      if spot.is_on_track_row() {
+        if rng.below(10) > 0 { plan.lay(Rail { spot, slope: :level }) }
+      } else {
+        for slope in [Slope.rising, Slope.falling] {
+          if rng.below(5) == 0 { plan.lay(Rail { spot, slope }) }
+        }
+      }
+
+      if not plan.has_rail_in(spot) { continue }
+      if rng.below(2) == 0 { plan.toggle_joint(spot) }
+      if rng.below(16) == 0 { plan.toggle_work(spot) }
+      for heading in Heading.all {
+        if spot.is_on_track_row() and rng.below(5) == 0 {
+          plan.toggle_signal(Signal { spot, heading })
+        }
+      }
+    }
+  }
+
+  plan
+}
+
+type Shape = crowded | open
+
+fn random_plan(shape: Shape, seed: u64) -> Plan {
+  var rng = random.new(seed)
+  match shape {
+    :crowded => crowded_plan(edit rng)
+    :open => open_plan(edit rng)
+  }
 }
 
 // A place on the paper, in characters.
@@ -140,7 +179,7 @@ fn matched(sheet: Sheet) -> List<(Route, Journey)> {
 }
 
 test "routes conflict just when they share a section" (seed: u64) {
-  sheet = Sheet.of(random_plan(seed))
+  sheet = Sheet.of(random_plan(each(Shape.all), seed))
   pairs = matched(sheet)
   for (route, journey) in pairs {
     occupied = whole_sections(sheet.plan, journey.places)
@@ -150,13 +189,52 @@ test "routes conflict just when they share a section" (seed: u64) {
   }
 }
 
+fn closed_places(plan: Plan) -> Set<Place> {
+  painted = plan.rails.keys().filter(rail => plan.work_area.has(rail.spot))
+  whole_sections(plan, painted.flat_map(tips))
+}
+
 test "a route is lost just when it shares a section with the work" (seed: u64) {
-  sheet = Sheet.of(random_plan(seed))
-  painted = sheet.plan.rails.keys().filter(rail => sheet.plan.work_area.has(rail.spot))
-  closed = whole_sections(sheet.plan, painted.flat_map(tips))
+  sheet = Sheet.of(random_plan(each(Shape.all), seed))
+  closed = closed_places(sheet.plan)
   for (route, journey) in matched(sheet) {
     expect sheet.closure.loses(route) == journey.places.any(place => closed.has(place))
   }
+}
+
+// Returns the tips of all the rails, from west to east.
+fn all_places(plan: Plan) -> List<Place> {
+  Set.of(plan.rails.keys().flat_map(tips)).keys().sorted_by(place => (place.x, place.y))
+}
+
+fn is_track_end(plan: Plan, place: Place) -> Bool {
+  Set.of(meeting_at(plan, place).map(rail => middle(rail).x)).size == 1
+}
+
+fn Place.point(self) -> Point { Point { column: @x / 2, row: @y } }
+
+// Returns the places that a train from a track end can come to before a signal stops it.
+fn entered_from(plan: Plan, end: Place) -> List<Place> {
+  [end] + meeting_at(plan, end).flat_map(rail => {
+    heading: Heading = if middle(rail).x > end.x { :east } else { :west }
+    if plan.signals.has(Signal { spot: rail.spot, heading }) { return List<Place>() }
+    drive(plan, Journey { rails: [rail], places: [] }, other_tip(rail, end))
+      .flat_map(journey => journey.places)
+  })
+}
+
+fn expected_warning(plan: Plan) -> Text? {
+  closed = closed_places(plan)
+  names = all_places(plan)
+    .filter(end => is_track_end(plan, end) and entered_from(plan, end).any(at => closed.has(at)))
+    .map(end => plan.name_of(:end(end.point())))
+  if names.is_empty() { return none }
+  "Warning: no signal protects the closed track from trains at {names.join(", ")}."
+}
+
+test "the warning names just the ends from which no signal protects the work" (seed: u64) {
+  sheet = Sheet.of(random_plan(each(Shape.all), seed))
+  expect sheet.closure.warning(sheet.plan) == expected_warning(sheet.plan)
 }
 
 // Returns how a switch at `place` has to lie for `rail`, or none if that isn't one of its branches.
@@ -180,7 +258,7 @@ fn needed(plan: Plan, place: Place, rail: Rail) -> (Place, Bool, Text)? {
 }
 
 test "a route sets every switch that it passes for the rail that it takes" (seed: u64) {
-  sheet = Sheet.of(random_plan(seed))
+  sheet = Sheet.of(random_plan(each(Shape.all), seed))
   for (route, journey) in matched(sheet) {
     var expected = List<(Place, Bool, Text)>()
     for index, place in journey.places {
@@ -204,12 +282,12 @@ test "a route sets every switch that it passes for the rail that it takes" (seed
 }
 
 test "any plan that can be drawn can be saved and opened again" (seed: u64) {
-  plan = random_plan(seed)
+  plan = random_plan(each(Shape.all), seed)
   expect plan.is_sound() and json.decode_saved<Plan>(json.encode(plan)) == plan
 }
 
 test "names never hide each other, or any track that isn't plain" (seed: u64) {
-  sheet = Sheet.of(random_plan(seed))
+  sheet = Sheet.of(random_plan(each(Shape.all), seed))
   var shown = Map<Place, Char>()
   for mark in sheet.picture.marks {
     for offset, letter in mark.text.char_list() {
@@ -220,10 +298,25 @@ test "names never hide each other, or any track that isn't plain" (seed: u64) {
   }
 }
 
-test "the random plans have routes, slips, crossings and lost routes to check" {
-  sheets = List.filled_by(50, seed => Sheet.of(random_plan(u64(seed))))
+test "the crowded plans have routes, slips, crossings and lost routes to check" {
+  sheets = List.filled_by(50, seed => Sheet.of(random_plan(:crowded, u64(seed))))
   expect sheets.count(sheet => sheet.listing.size >= 10) >= 10
   expect sheets.any(sheet => not sheet.plan.slips.is_empty())
   expect sheets.any(sheet => sheet.plan.points().any(point => sheet.plan.is_crossing(point)))
   expect sheets.count(sheet => not sheet.closure.sections.is_empty()) >= 10
+}
+
+test "the open plans have work that only some track ends can reach, and only some routes" {
+  worked = List
+    .filled_by(50, seed => Sheet.of(random_plan(:open, u64(seed))))
+    .filter(sheet => not sheet.plan.work_area.is_empty())
+  expect worked.count(sheet => {
+    ends = all_places(sheet.plan).count(place => is_track_end(sheet.plan, place))
+    0 < sheet.closure.unguarded_ends.size < ends
+  }) >= 10
+
+  expect worked.count(sheet => {
+    all = sheet.routes else panic("a small plan has few routes")
+    0 < all.count(route => sheet.closure.loses(route)) < all.size
+  }) >= 10
 }

@@ -114,3 +114,12 @@ test "a lost route comes to the top of a long list, and keeps its number" {
 test "a lost route is still listed as conflicting" {
   expect screen_after(loop_station + " \tjj").contains("S1 → S6   LOST conflicts")
 }
+
+test "the screen warns of unprotected work until a signal protects it" {
+  warning = "Warning: no signal protects the closed track from trains at E1."
+  var editor = Editor.new("-|---|<-hhh")
+  expect not editor.press("").contains("Warning")
+  expect editor.press(" ").contains(warning)
+  expect editor.press("\t").contains(warning)
+  expect not editor.press("\thh>").contains("Warning")
+}
