@@ -4,7 +4,7 @@ import json
 import random
 import ./app { Sheet }
 import ./grid { Heading, Point, Rail, Slope, Spot }
-import ./plan { Plan, Signal }
+import ./plan { Feature, Plan, Signal, Switch }
 import ./routes { Route }
 
 // Erasing is among the edits, so that anything it leaves behind would show.
@@ -61,9 +61,9 @@ fn open_plan(edit rng: random.Rng) -> Plan {
   plan
 }
 
-type Shape = crowded | open
+pub type Shape = crowded | open
 
-fn random_plan(shape: Shape, seed: u64) -> Plan {
+pub fn random_plan(shape: Shape, seed: u64) -> Plan {
   var rng = random.new(seed)
   match shape {
     :crowded => crowded_plan(edit rng)
@@ -72,7 +72,7 @@ fn random_plan(shape: Shape, seed: u64) -> Plan {
 }
 
 // A place on the paper, in characters.
-data Place { x: Int, y: Int }
+pub data Place { x: Int, y: Int }
 
 fn middle(rail: Rail) -> Place { Place { x: 2 * rail.spot.column + 1, y: rail.spot.row } }
 
@@ -111,7 +111,7 @@ fn ways_on(plan: Plan, rail: Rail, place: Place) -> List<Rail> {
 }
 
 // A train's journey, and the places that it has passed between the rails.
-data Journey { rails: List<Rail>, places: List<Place> }
+pub data Journey { rails: List<Rail>, places: List<Place> }
 
 fn drive(plan: Plan, so_far: Journey, toward: Place) -> List<Journey> {
   rail = so_far.rails[so_far.rails.size - 1]
@@ -223,7 +223,7 @@ fn entered_from(plan: Plan, end: Place) -> List<Place> {
   })
 }
 
-fn expected_warning(plan: Plan) -> Text? {
+pub fn expected_warning(plan: Plan) -> Text? {
   closed = closed_places(plan)
   names = all_places(plan)
     .filter(end => is_track_end(plan, end) and entered_from(plan, end).any(at => closed.has(at)))
@@ -257,17 +257,19 @@ fn needed(plan: Plan, place: Place, rail: Rail) -> (Place, Bool, Text)? {
   (place, faces_east, position)
 }
 
+fn needed_along(plan: Plan, journey: Journey) -> List<(Place, Bool, Text)> {
+  var all = List<(Place, Bool, Text)>()
+  for index, place in journey.places {
+    all.append(journey.rails[index..].first_items(2).filter_map(rail => needed(plan, place, rail)))
+  }
+
+  all
+}
+
 test "a route sets every switch that it passes for the rail that it takes" (seed: u64) {
   sheet = Sheet.of(random_plan(each(Shape.all), seed))
   for (route, journey) in matched(sheet) {
-    var expected = List<(Place, Bool, Text)>()
-    for index, place in journey.places {
-      expected.append(
-        journey.rails[index..].first_items(2).filter_map(rail => needed(sheet.plan, place, rail))
-      )
-    }
-
-    expect expected == route.settings.map(setting => {
+    expect needed_along(sheet.plan, journey) == route.settings.map(setting => {
       Point { column, row } = setting.switch.point
       (
         Place { x: 2 * column, y: row },
@@ -280,6 +282,73 @@ test "a route sets every switch that it passes for the rail that it takes" (seed
     expect route.ends_text(sheet.plan).size > 0 and route.settings_text(sheet.plan).size > 0
   }
 }
+
+// Returns the name of each place's section. They're numbered from the west.
+fn section_names(plan: Plan) -> Map<Place, Text> {
+  var names = Map<Place, Text>(), count = 0
+  for first in all_places(plan) {
+    if names.has(first) { continue }
+    count += 1
+    for place in whole_sections(plan, [first]) { names[place] = "T{count}" }
+  }
+
+  names
+}
+
+fn settings_in_words(plan: Plan, journey: Journey) -> Text {
+  words = needed_along(plan, journey).map(((place, faces_east, position)) => {
+    switch = Switch { point: place.point(), heading: if faces_east { :east } else { :west } }
+    "{plan.name_of(:switch(switch))}:{position.replace("normal", "N").replace("reverse", "R")}"
+  })
+
+  if words.is_empty() { "-" } else { words.join(" ") }
+}
+
+// What a planner should be told about a route.
+pub data Entry {
+  name: Text,
+  start: Text,
+  destination: Text,
+  switches: Text,
+  sections: List<Text>,
+  is_lost: Bool,
+  journey: Journey,
+}
+
+// Returns an entry for each route. Only their order comes from the program.
+pub fn entries(sheet: Sheet) -> List<Entry> {
+  plan = sheet.plan
+  (closed, names) = (closed_places(plan), section_names(plan))
+  var found = List<Entry>()
+  for (_, journey) in matched(sheet) {
+    (rails, places) = (journey.rails, journey.places)
+    heading: Heading = if places[0].x > middle(rails[0]).x { :east } else { :west }
+    destination: Feature = if places.size < rails.size {
+      :signal(Signal { spot: rails[rails.size - 1].spot, heading })
+    } else {
+      :end(places[places.size - 1].point())
+    }
+
+    found.push(Entry {
+      name: "R{found.size + 1}",
+      start: plan.name_of(:signal(Signal { spot: rails[0].spot, heading })),
+      destination: plan.name_of(destination),
+      switches: settings_in_words(plan, journey),
+      sections: Set.of(places.map(place => names.get(place) else panic("it has a section"))).keys(),
+      is_lost: places.any(place => closed.has(place)),
+      journey,
+    })
+  }
+
+  found
+}
+
+pub fn Entry.shares_with(self, other: Entry) -> List<Text> {
+  @sections.filter(section => other.sections.has(section))
+}
+
+// Returns the entries in the order that the screen lists them.
+pub fn lost_first(all: [Entry]) -> List<Entry> { all.sorted_by(entry => not entry.is_lost) }
 
 test "any plan that can be drawn can be saved and opened again" (seed: u64) {
   plan = random_plan(each(Shape.all), seed)

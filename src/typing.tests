@@ -7,8 +7,12 @@ import ./view
 
 pub type Editor { pub app: App, pub session: ui.Session }
 
+pub fn Editor.open(plan: Plan, columns: Int, rows: Int) -> Editor {
+  Editor { app: App.new(plan), session: ui.Session.new((columns, rows)) }
+}
+
 pub fn Editor.new(keys: Str) -> Editor {
-  var editor = Editor { app: App.new(Plan.new()), session: ui.Session.new((80, 24)) }
+  var editor = Editor.open(Plan.new(), 80, 24)
   _ = editor.press(keys)
   editor
 }

@@ -1,0 +1,130 @@
+// Reads the list of routes and the table of conflicts off the screen, and compares them with the
+// model's, on random stations.
+import ./app { Sheet }
+import ./model { Entry, Shape, random_plan }
+import ./typing { Editor }
+
+// Returns an editor with room for every route, and the entries that it should list.
+fn opened(shape: Shape, seed: u64) -> (Editor, List<Entry>) {
+  plan = random_plan(shape, seed)
+  listed = model.lost_first(model.entries(Sheet.of(plan)))
+  (Editor.open(plan, 2 * listed.size + 200, 3 * listed.size + 30), listed)
+}
+
+// Returns the lines that begin with a route's name, without their borders and padding.
+fn route_rows(screen: Str) -> List<Text> {
+  screen.lines()
+    .filter(line => line.starts_with("│R") and line.contains(" → ") and not line.contains("From"))
+    .map(line => line.replace("│", "").words().list().join(" "))
+}
+
+fn list_row(entry: Entry, status: Str) -> Text {
+  "{entry.name} {entry.start} → {entry.destination} {status} {entry.switches} {entry.sections.join(" ")}"
+}
+
+test "the list has every route, and each is lost or available" (seed: u64) {
+  var (editor, listed) = opened(each(Shape.all), seed)
+  screen = editor.press("")
+  expect route_rows(screen)
+    == listed.map(entry => list_row(entry, if entry.is_lost { "LOST" } else { "available" }))
+
+  plan = editor.app.sheet.plan
+  title = if listed.is_empty() {
+    "There are no routes yet"
+  } else if plan.work_area.is_empty() {
+    "Routes: {listed.size} (Tab)"
+  } else {
+    "Routes: {listed.count(entry => entry.is_lost)} of {listed.size} lost (Tab)"
+  }
+
+  expect screen.contains(title)
+  expect screen.lines().filter(line => line.contains("Warning")).join("")
+    == (model.expected_warning(plan) else "")
+}
+
+fn status_beside(chosen: Entry, entry: Entry) -> Str {
+  is_chosen = entry.name == chosen.name
+  conflicts = not is_chosen and not entry.shares_with(chosen).is_empty()
+  if entry.is_lost {
+    return if conflicts { "LOST conflicts" } else { "LOST" }
+  }
+
+  if is_chosen { "selected" } else if conflicts { "conflicts" } else { "compatible" }
+}
+
+test "whichever route is selected, the list marks each loss and each conflict" (
+  seed: u64,
+  choice: u8,
+) {
+  var (editor, listed) = opened(each(Shape.all), seed)
+  if listed.is_empty() { return }
+
+  // This goes one too far, if there's room, and comes back.
+  place = choice % listed.size
+  screen = editor.press("\t" + "j".repeat(place) + if place + 1 < listed.size { "jk" } else { "j" })
+  chosen = listed[place]
+  expect route_rows(screen) == listed.map(entry => list_row(entry, status_beside(chosen, entry)))
+  expect screen.contains("Switches: {chosen.switches}   Sections: {chosen.sections.join(" ")}\n")
+}
+
+fn pair_mark(first: Entry, second: Entry) -> Str {
+  if first.name == second.name { return "·" }
+  if not first.shares_with(second).is_empty() { return "X" }
+  if first.is_lost or second.is_lost { "-" } else { "o" }
+}
+
+fn pair_sentence(first: Entry, second: Entry) -> Text {
+  pair = "{first.name} and {second.name}"
+  match pair_mark(first, second) {
+    "·" => "{first.name} uses {first.sections.join(" ")}."
+    "X" => "{pair} conflict: both use {first.shares_with(second).join(" ")}."
+    "-" => "{pair} could be used together, but for the work."
+    else => "{pair} can be used together."
+  }
+}
+
+test "the table marks every pair, and explains the selected one" (seed: u64, choice: (u8, u8)) {
+  var (editor, listed) = opened(each(Shape.all), seed)
+  if listed.is_empty() {
+    expect editor.press("c").contains("There are no routes yet")
+    return
+  }
+
+  (row, column) = (choice.0 % listed.size, choice.1 % listed.size)
+  screen = editor.press("c" + "j".repeat(row) + "l".repeat(column))
+  expect route_rows(screen) == listed.map(first => {
+    marks = listed.map(second => pair_mark(first, second)).join(" ")
+    "{first.name} {first.start} → {first.destination} {marks}"
+  })
+
+  expect screen.contains(pair_sentence(listed[row], listed[column]))
+}
+
+fn entry_named(listed: [Entry], name: Str) -> Entry {
+  listed.first_where(entry => entry.name == name) else panic("there's no route {name}")
+}
+
+test "on a small screen, each mark is under the right name" (seed: u64, choice: (u8, u8)) {
+  var (editor, listed) = opened(each(Shape.all), seed)
+  if listed.is_empty() { return }
+
+  editor.session.resize((24, 16))
+  (row, column) = (choice.0 % listed.size, choice.1 % listed.size)
+  lines = editor.press("c" + "j".repeat(row) + "l".repeat(column)).lines().map(line => Text(line))
+  name_height = "R{listed.size}".size
+  headings = lines[1..1 + name_height].map(line => line.char_list())
+  var shown = Set<(Text, Text)>()
+  for line in lines[1 + name_height..] {
+    cells = line.char_list()
+    if not line.starts_with("│R") or line.contains(" and ") or line.contains(" uses ") { break }
+    first = entry_named(listed, line.trim_prefix("│").words().list()[0])
+    for x, foot in headings[name_height - 1] {
+      if not foot.is_digit() { continue }
+      second = entry_named(listed, headings.map(heading => "{heading[x]}").join("").trim())
+      expect "{cells[x]}" == pair_mark(first, second)
+      shown.add((first.name, second.name))
+    }
+  }
+
+  expect shown.has((listed[row].name, listed[column].name))
+}
