@@ -74,9 +74,9 @@ pub fn random_plan(shape: Shape, seed: u64) -> Plan {
 // A place on the paper, in characters.
 pub data Place { x: Int, y: Int }
 
-fn middle(rail: Rail) -> Place { Place { x: 2 * rail.spot.column + 1, y: rail.spot.row } }
+pub fn middle(rail: Rail) -> Place { Place { x: 2 * rail.spot.column + 1, y: rail.spot.row } }
 
-fn tips(rail: Rail) -> List<Place> {
+pub fn tips(rail: Rail) -> List<Place> {
   rise = match rail.slope {
     :rising => 1
     :level => 0
@@ -91,11 +91,11 @@ fn other_tip(rail: Rail, tip: Place) -> Place {
   tips(rail)[if tips(rail)[0] == tip { 1 } else { 0 }]
 }
 
-fn meeting_at(plan: Plan, place: Place) -> List<Rail> {
+pub fn meeting_at(plan: Plan, place: Place) -> List<Rail> {
   plan.rails.keys().filter(rail => tips(rail).has(place))
 }
 
-fn is_plain_crossing(plan: Plan, place: Place) -> Bool {
+pub fn is_plain_crossing(plan: Plan, place: Place) -> Bool {
   rails = meeting_at(plan, place)
   rails.size >= 4
     and rails.all(rail => rails.any(other => other != rail and other.slope == rail.slope))
@@ -189,7 +189,7 @@ test "routes conflict just when they share a section" (seed: u64) {
   }
 }
 
-fn closed_places(plan: Plan) -> Set<Place> {
+pub fn closed_places(plan: Plan) -> Set<Place> {
   painted = plan.rails.keys().filter(rail => plan.work_area.has(rail.spot))
   whole_sections(plan, painted.flat_map(tips))
 }
@@ -203,7 +203,7 @@ test "a route is lost just when it shares a section with the work" (seed: u64) {
 }
 
 // Returns the tips of all the rails, from west to east.
-fn all_places(plan: Plan) -> List<Place> {
+pub fn all_places(plan: Plan) -> List<Place> {
   Set.of(plan.rails.keys().flat_map(tips)).keys().sorted_by(place => (place.x, place.y))
 }
 

@@ -49,3 +49,11 @@ test "a signal points the way it faces, and is solid at a joint" {
 test "the work area and the rest of its section have symbols of their own" {
   expect picture_of("-|--------|-hhhwhw").contains("■──╫══════T2═▓▓▓═══╫■")
 }
+
+test "paint shows on a sloping rail" {
+  expect picture_of(`-\-hhk `) == """
+    E1 ■═╮
+          ▓┌T1
+           ╰═■ E2
+    """
+}

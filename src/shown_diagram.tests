@@ -1,0 +1,171 @@
+// Reads the track off the screen and off the printed diagram, and compares each cell with what the
+// model puts there, on random stations.
+import extra/tui
+import ./app { Sheet }
+import ./briefing
+import ./grid { Rail }
+import ./model { Place, Shape, middle, random_plan, tips }
+import ./picture
+import ./plan { Plan, Signal }
+import ./typing { Editor, with_slashes }
+
+// The symbol at a place, and the state of the track there.
+data Expected { symbol: Text, is_painted: Bool, is_closed: Bool }
+
+fn rail_symbol(plan: Plan, rail: Rail, is_closed: Bool) -> Str {
+  has_joint = plan.joints.has(rail.spot)
+  for_eastbound = plan.signals.has(Signal { spot: rail.spot, heading: :east })
+  for_westbound = plan.signals.has(Signal { spot: rail.spot, heading: :west })
+  if plan.work_area.has(rail.spot) { return "▓" }
+  if for_eastbound and for_westbound {
+    return if has_joint { "◆" } else { "◇" }
+  }
+
+  if for_eastbound {
+    return if has_joint { "►" } else { "▷" }
+  }
+
+  if for_westbound {
+    return if has_joint { "◄" } else { "◁" }
+  }
+
+  if plan.rails.count(other => other.spot == rail.spot) == 2 {
+    return if has_joint { "⊗" } else { "╳" }
+  }
+
+  match rail.slope {
+    :level => if has_joint { "╫" } else if is_closed { "═" } else { "─" }
+    :rising => if has_joint { "╪" } else { "/" }
+    :falling => if has_joint { "╪" } else { "`" }
+  }
+}
+
+// A bend is named by where its two rails lie: above the place, level with it or below it.
+table bend_symbol(west: Int, east: Int) -> Str {
+  -1 | -1 => "∨"
+  -1 | 0  => "╰"
+  -1 | 1  => "`"
+  0  | -1 => "╯"
+  0  | 1  => "╮"
+  1  | -1 => "/"
+  1  | 0  => "╭"
+  1  | 1  => "∧"
+  _  | _  => "─"
+}
+
+fn place_symbol(plan: Plan, place: Place, is_painted: Bool, is_closed: Bool) -> Str {
+  middles = model.meeting_at(plan, place).map(middle)
+  (west, east) = (middles.filter(at => at.x < place.x), middles.filter(at => at.x > place.x))
+  if model.is_plain_crossing(plan, place) {
+    return if is_painted { "▓" } else { "╳" }
+  }
+
+  if west.size > 1 and east.size > 1 { return "◉" }
+  if west.size > 1 or east.size > 1 { return "●" }
+  if middles.size == 1 { return "■" }
+  if is_painted { return "▓" }
+  bend = bend_symbol(west[0].y - place.y, east[0].y - place.y)
+  if bend == "─" and is_closed { "═" } else { bend }
+}
+
+fn expected_track(plan: Plan) -> Map<Place, Expected> {
+  closed = model.closed_places(plan)
+  var track = Map<Place, Expected>()
+  for rail in plan.rails {
+    is_closed =
+      plan.rails.any(other => other.spot == rail.spot and tips(other).any(tip => closed.has(tip)))
+    symbol = rail_symbol(plan, rail, is_closed)
+    track[middle(rail)] = Expected { symbol, is_painted: plan.work_area.has(rail.spot), is_closed }
+  }
+
+  for place in model.all_places(plan) {
+    is_painted = model.meeting_at(plan, place).all(rail => plan.work_area.has(rail.spot))
+    symbol = place_symbol(plan, place, is_painted, closed.has(place))
+    track[place] = Expected { symbol, is_painted, is_closed: closed.has(place) }
+  }
+
+  track
+}
+
+// A section's name may stand on plain track, and nothing else may hide any track.
+fn Expected.is_hidden_by(self, letter: Char) -> Bool {
+  (@symbol == "─" or @symbol == "═") and letter is 'T' | '0'..='9'
+}
+
+// Returns what the screen shows at each place of the diagram.
+fn Editor.cells(edit self) -> Map<Place, (Char, tui.Style)> {
+  var cells = Map<Place, (Char, tui.Style)>()
+  for row, runs in @frame().runs() {
+    letters =
+      runs.flat_map(run => with_slashes(run.text).char_list().map(letter => (letter, run.style)))
+    for column, cell in letters {
+      // The panel's border takes a row and a column.
+      cells[Place { x: @app.corner.x + column - 1, y: @app.corner.y + row - 1 }] = cell
+    }
+  }
+
+  cells
+}
+
+// Checks the symbol and the style of all the track, of which `lit` is the selected route's.
+fn check_screen(edit editor: Editor, lit: [Place]) {
+  cells = editor.cells()
+  for place, expected in expected_track(editor.app.sheet.plan) {
+    (letter, style) = cells.get(place) else panic("nothing is drawn at {place}")
+    if expected.is_hidden_by(letter) { continue }
+
+    expected_style = if lit.has(place) {
+      tui.Style { color: if expected.is_closed { :red } else { :green }, reverse: true }
+    } else if expected.is_painted {
+      tui.Style { color: :yellow, bold: true }
+    } else {
+      tui.Style { color: if expected.is_closed { :red } else { :usual } }
+    }
+
+    expect (place, "{letter}", style) == (place, expected.symbol, expected_style)
+  }
+}
+
+// Returns an editor that shows the whole of a small plan.
+fn opened(plan: Plan) -> Editor {
+  var editor = Editor.open(plan, 80, 60)
+  editor.app.corner = picture.Cell { x: -30, y: -8 }
+  editor
+}
+
+test "the screen shows each rail as open, closed or painted" (seed: u64) {
+  var editor = opened(random_plan(each(Shape.all), seed))
+  check_screen(edit editor, [])
+}
+
+test "just the selected route lights up, and never green on closed track" (seed: u64, choice: u8) {
+  var editor = opened(random_plan(each(Shape.all), seed))
+  listed = model.lost_first(model.entries(editor.app.sheet.value))
+  if listed.is_empty() { return }
+
+  // The first is lost if any is.
+  for place in [0, choice % listed.size] {
+    _ = editor.press(
+      if editor.session.focused_name() == "routes" { "j".repeat(place) } else { "\t" }
+    )
+    journey = listed[place].journey
+    between = journey.places.first_items(journey.rails.size - 1)
+    check_screen(edit editor, journey.rails.map(middle) + between)
+  }
+}
+
+test "the briefing shows each rail as open, closed or painted" (seed: u64) {
+  sheet = Sheet.of(random_plan(each(Shape.all), seed))
+  printed = briefing.text(sheet, "alby", Moment.epoch()) else panic("a small plan has few routes")
+  (corner, _) = sheet.picture.bounds() else return
+
+  // The diagram follows the summary. It has rulers if it's followed by names that didn't fit.
+  lines = with_slashes(printed.split_text("\n\n").list()[2..].join("\n\n"))
+    .lines()
+    .map(line => line.char_list())
+  (left, top) = if printed.contains("No room to label") { (5, 1) } else { (0, 0) }
+  for place, expected in expected_track(sheet.plan) {
+    letter = lines[top + place.y - corner.y][left + place.x - corner.x]
+    expect expected.is_hidden_by(letter) or (place, "{letter}") == (place, expected.symbol)
+  }
+}
