@@ -71,3 +71,8 @@ test "the summary names the closed switches and the signals that can't be cleare
   expect briefing_after(loop_station + "hhhh ")
     .contains("Closed sections: T2\nSwitches in them: P1\nSignals with no route left: S1, S2, S5\n")
 }
+
+test "the summary names every closed section, and switches that face either way" {
+  expect briefing_after(loop_station + "hhhh Ll ")
+    .contains("Closed sections: T2, T5\nSwitches in them: P1, P2\n")
+}

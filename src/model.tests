@@ -211,7 +211,7 @@ fn is_track_end(plan: Plan, place: Place) -> Bool {
   Set.of(meeting_at(plan, place).map(rail => middle(rail).x)).size == 1
 }
 
-fn Place.point(self) -> Point { Point { column: @x / 2, row: @y } }
+pub fn Place.point(self) -> Point { Point { column: @x / 2, row: @y } }
 
 // Returns the places that a train from a track end can come to before a signal stops it.
 fn entered_from(plan: Plan, end: Place) -> List<Place> {
@@ -284,7 +284,7 @@ test "a route sets every switch that it passes for the rail that it takes" (seed
 }
 
 // Returns the name of each place's section. They're numbered from the west.
-fn section_names(plan: Plan) -> Map<Place, Text> {
+pub fn section_names(plan: Plan) -> Map<Place, Text> {
   var names = Map<Place, Text>(), count = 0
   for first in all_places(plan) {
     if names.has(first) { continue }
@@ -295,13 +295,24 @@ fn section_names(plan: Plan) -> Map<Place, Text> {
   names
 }
 
+fn switch_name(plan: Plan, place: Place, faces_east: Bool) -> Text {
+  switch = Switch { point: place.point(), heading: if faces_east { :east } else { :west } }
+  plan.name_of(:switch(switch))
+}
+
 fn settings_in_words(plan: Plan, journey: Journey) -> Text {
   words = needed_along(plan, journey).map(((place, faces_east, position)) => {
-    switch = Switch { point: place.point(), heading: if faces_east { :east } else { :west } }
-    "{plan.name_of(:switch(switch))}:{position.replace("normal", "N").replace("reverse", "R")}"
+    letter = position.replace("normal", "N").replace("reverse", "R")
+    "{switch_name(plan, place, faces_east)}:{letter}"
   })
 
   if words.is_empty() { "-" } else { words.join(" ") }
+}
+
+// Returns the names of the switches at a place.
+pub fn switches_at(plan: Plan, place: Place) -> List<Text> {
+  sides = Set.of(meeting_at(plan, place).filter_map(rail => needed(plan, place, rail)?.1))
+  sides.map(faces_east => switch_name(plan, place, faces_east))
 }
 
 // What a planner should be told about a route.
@@ -349,6 +360,15 @@ pub fn Entry.shares_with(self, other: Entry) -> List<Text> {
 
 // Returns the entries in the order that the screen lists them.
 pub fn lost_first(all: [Entry]) -> List<Entry> { all.sorted_by(entry => not entry.is_lost) }
+
+test "eastbound routes are numbered first, and painting renumbers nothing" (seed: u64) {
+  painted = Sheet.of(random_plan(each(Shape.all), seed))
+  var plan = copy painted.plan
+  plan.clear_work()
+  clear = Sheet.of(plan)
+  expect clear.routes == painted.routes and clear.sections.points() == painted.sections.points()
+  expect matched(clear).map(((route, _)) => route.path.heading is :west).is_sorted()
+}
 
 test "any plan that can be drawn can be saved and opened again" (seed: u64) {
   plan = random_plan(each(Shape.all), seed)

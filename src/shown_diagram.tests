@@ -6,7 +6,7 @@ import ./briefing
 import ./grid { Rail }
 import ./model { Place, Shape, middle, random_plan, tips }
 import ./picture
-import ./plan { Plan, Signal }
+import ./plan { Plan, Signal, Switch }
 import ./typing { Editor, with_slashes }
 
 // The symbol at a place, and the state of the track there.
@@ -167,5 +167,59 @@ test "the briefing shows each rail as open, closed or painted" (seed: u64) {
   for place, expected in expected_track(sheet.plan) {
     letter = lines[top + place.y - corner.y][left + place.x - corner.x]
     expect expected.is_hidden_by(letter) or (place, "{letter}") == (place, expected.symbol)
+  }
+}
+
+// Returns each name as the diagram writes it, and the places that it may point to.
+fn expected_names(plan: Plan) -> Map<Text, List<Place>> {
+  var names = Map<Text, List<Place>>()
+  for place, name in model.section_names(plan) { names.get_or_insert(name, []).push(place) }
+  for feature, name in plan.names {
+    match feature {
+      :signal(signal) => {
+        text = if signal.heading is :east { "{name}→" } else { "←{name}" }
+        names[text] = [middle(signal.rail())]
+      }
+      :switch(Switch { point, .. }) | :end(point) => {
+        names[name] = [Place { x: 2 * point.column, y: point.row }]
+      }
+    }
+  }
+
+  names
+}
+
+// Returns the places that a reader could take a name for: the track under it, a track end that's
+// just beyond it, and whatever a hook beside it points to.
+fn pointed_to(shown: Map<Place, Char>, start: Place, width: Size) -> List<Place> {
+  var places = List.filled_by(width, offset => Place { ..start, x: start.x + offset })
+  for (x, step, up, down) in [(start.x - 1, -1, "└┴", "┌┬"), (start.x + width, 1, "┘┴", "┐┬")] {
+    if shown.get(Place { ..start, x }) is some(hook) {
+      if up.contains("{hook}") { places.push(Place { x, y: start.y - 1 }) }
+      if down.contains("{hook}") { places.push(Place { x, y: start.y + 1 }) }
+    } else if shown.get(Place { ..start, x: x + step }) is some('■' | '●') {
+      // Track that ends at the toe of a switch is drawn as the switch.
+      places.push(Place { ..start, x: x + step })
+    }
+  }
+
+  places
+}
+
+test "each name points to what it names, or else is printed with its place" (seed: u64) {
+  sheet = Sheet.of(random_plan(each(Shape.all), seed))
+  printed = briefing.text(sheet, "alby", Moment.epoch()) else panic("a small plan has few routes")
+  var shown = Map<Place, Char>()
+  for mark in sheet.picture.marks {
+    shown[Place { x: mark.cell.x, y: mark.cell.y }] = mark.text.char_list()[0]
+  }
+
+  for name, places in expected_names(sheet.plan) {
+    if sheet.picture.marks.first_where(mark => mark.text == name) is some(mark) {
+      start = Place { x: mark.cell.x, y: mark.cell.y }
+      expect pointed_to(shown, start, name.char_count()).any(place => places.has(place))
+    } else {
+      expect places.any(at => printed.contains(" {name} (column {at.x.floor_div(2)}, row {at.y})"))
+    }
   }
 }
