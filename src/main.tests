@@ -96,3 +96,11 @@ test "there's no briefing for a plan that doesn't exist" {
   Env.arguments.push("--briefing")
   expect main() == 1 and Stdout.out.is_empty()
 }
+
+test "a file that can't be read isn't taken for a new plan" {
+  run_as_written()
+  io.save("alby.json", json.encode(drawn("--")))
+  Fs.denied = ["alby.json"]
+  Stdin.after(1s, "q")
+  expect main() == 1 and Log.lines.any(line => line.contains("can't read the plan"))
+}

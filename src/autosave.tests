@@ -1,0 +1,117 @@
+// Runs the real main on a simulated machine, and looks at its file and its screen while it runs.
+import json
+import extra/tui
+import server/scenarios { HostProcess, main_host, read_file, start_command, write_file }
+import ./main
+import ./plan { Plan }
+import ./typing { drawn, loop_station }
+
+fn start_editor() -> HostProcess {
+  editor = start_command("alby.json", has_terminal: true)
+  scenarios.wait(1s)
+  editor
+}
+
+// Types the keys, and waits for as long as a save may take to come.
+fn press(editor: HostProcess, keys: Str) {
+  editor.type_text(keys)
+  scenarios.wait(510ms)
+}
+
+fn screen(editor: HostProcess) -> Text {
+  var pane = tui.Pane.new(80, 24, 0)
+  _ = pane.push(editor.terminal_output().bytes)
+  pane.frame(0).text()
+}
+
+fn plan_on_disk() -> Plan? { json.decode_saved<Plan>(try read_file("alby.json")) }
+
+test "a change survives a power cut half a second later, whatever is on the screen" with scenarios {
+  run_as_written()
+  (delay, next_key) = (each(1ms, 499ms), each("", "\t", "n", "c", "p", "?"))
+  scenarios.run(main.main, autostart: false, () => {
+    editor = start_editor()
+    scenarios.wait(delay)
+    press(editor, "->" + next_key)
+    scenarios.power_loss()
+    expect plan_on_disk() == drawn("->")
+  })
+}
+
+test "every kind of change is saved" with scenarios {
+  run_as_written()
+  scenarios.run(main.main, autostart: false, () => {
+    editor = start_editor()
+    var typed = ""
+    for keys in [`----hhhkk\\hkk`, "s", "|", ">", "nHome\r\r\r", " ", "W", "u", "r", "x"] {
+      press(editor, keys)
+      typed.add(keys)
+      expect plan_on_disk() == drawn(typed)
+    }
+
+    press(editor, "u".repeat(20))
+    expect plan_on_disk() == Plan.new()
+  })
+}
+
+test "a save that failed is tried again, and then the warning goes" with scenarios {
+  run_as_written()
+  scenarios.run(main.main, autostart: false, () => {
+    editor = start_editor()
+    main_host().edit_disk((edit disk) => { disk.free_bytes = 0 })
+    press(editor, "--")
+    expect plan_on_disk() is none and screen(editor).contains("Not saved")
+
+    main_host().edit_disk((edit disk) => { disk.free_bytes = 1_000_000 })
+    press(editor, "")
+    expect plan_on_disk() == drawn("--") and not screen(editor).contains("Not saved")
+  })
+}
+
+test "an undone change leaves the file, even if its save seemed to fail" with scenarios {
+  run_as_written()
+  scenarios.run(main.main, autostart: false, () => {
+    editor = start_editor()
+    press(editor, "-")
+
+    // The new file is synced and takes its place, but then its folder can't be synced.
+    main_host().edit_disk((edit disk) => { disk.syncs_before_failure = 1 })
+    press(editor, "-")
+    expect plan_on_disk() == drawn("--") and screen(editor).contains("Not saved")
+
+    main_host().edit_disk((edit disk) => { disk.syncs_before_failure = none })
+    press(editor, "u")
+    expect plan_on_disk() == drawn("-") and not screen(editor).contains("Not saved")
+  })
+}
+
+test "if someone else saves the file, both their plan and mine survive" with scenarios {
+  run_as_written()
+
+  // Theirs may be one that I saved earlier.
+  theirs = json.encode(drawn(each(">", "-")))
+  scenarios.run(main.main, autostart: false, () => {
+    editor = start_editor()
+    press(editor, "-")
+    press(editor, "-")
+    write_file("alby.json", theirs)
+    press(editor, "-")
+    expect screen(editor).contains("Not saved: something else has changed the file")
+
+    editor.type_text("q")
+    expect editor.wait_for_exit(2s) == 1 and read_file("alby.json") == theirs
+    expect editor.stdout().contains(json.encode(drawn("---")))
+  })
+}
+
+test "looking at a plan doesn't write its file" with scenarios {
+  run_as_written()
+  spaced = " {json.encode(drawn(loop_station))}\n"
+  scenarios.run(main.main, autostart: false, () => {
+    write_file("alby.json", spaced)
+    editor = start_editor()
+    press(editor, "jl\tjc?p")
+    editor.type_text("q")
+    expect editor.wait_for_exit(2s) == 0 and read_file("alby.json") == spaced
+  })
+}
