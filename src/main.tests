@@ -2,7 +2,7 @@
 import sockets { FakeSignals }
 import system { FakeDisk, FakeEnv, FakeLog, FakeStdin, FakeStdout }
 import unix { FakeTerminal }
-import ./typing { drawn, loop_station }
+import ./typing { drawn, loop_station, maze }
 
 with Env = FakeEnv { vars: Map(), arguments: ["alby.json"] },
   Fs, Disk = FakeDisk.new(),
@@ -103,4 +103,26 @@ test "a file that can't be read isn't taken for a new plan" {
   Fs.denied = ["alby.json"]
   Stdin.after(1s, "q")
   expect main() == 1 and Log.lines.any(line => line.contains("can't read the plan"))
+}
+
+test "with too many routes to list, no briefing is printed" {
+  run_as_written()
+  io.save("alby.json", json.encode(maze()))
+  Stdin.after(1s, "p")
+  Stdin.after(2s, "q")
+  expect main() == 0 and Stdout.out.contains("Not printed.") and not io.exists("alby-briefing.txt")
+
+  Env.arguments.push("--briefing")
+  expect main() == 1 and not Stdout.out.contains("WORK BRIEFING")
+  expect Log.lines.any(line => line.contains("more than 10,000 routes"))
+}
+
+test "a briefing has the latest work area, and replaces the one in the working folder" {
+  run_as_written()
+  Env.arguments = ["plans/alby.json"]
+  io.make_folders("plans")
+  Stdin.after(1s, loop_station + "p\x1b")
+  Stdin.after(2s, " p")
+  Stdin.after(3s, "q")
+  expect main() == 0 and io.read_text("alby-briefing.txt").contains("LOST ROUTES: 2 of 8")
 }

@@ -43,3 +43,7 @@ pub fn picture_of(keys: Str) -> Text {
 
 // A single line with a passing loop below it, and signals both ways. The cursor ends on the loop.
 pub const loop_station = `---|>-----|<------|>-----|<---HHh\--|<------|>---/jjhhhhhhh`
+
+// One signal before 14 loops, which makes 16,384 routes. The signal is placed last, since each key
+// after it would trace them all.
+pub fn maze() -> Plan { drawn("-" + `---hh\/`.repeat(14) + "H".repeat(5) + "hhh>") }

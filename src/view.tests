@@ -1,4 +1,4 @@
-import ./typing { Editor, drawn, loop_station, screen_after }
+import ./typing { Editor, drawn, loop_station, maze, screen_after }
 
 test "level track is refused between the track rows" {
   var editor = Editor.new("j")
@@ -122,4 +122,13 @@ test "the screen warns of unprotected work until a signal protects it" {
   expect editor.press(" ").contains(warning)
   expect editor.press("\t").contains(warning)
   expect not editor.press("\thh>").contains("Warning")
+}
+
+test "too many routes are never passed off as none, and drawing can go on" {
+  var editor = Editor.open(maze(), 80, 24)
+  expect editor.press("").contains("There are more than 10,000 routes")
+  expect editor.press("c").contains("There are more than 10,000 routes")
+
+  // A signal after the seventh loop leaves 128 routes to it, and 128 from it.
+  expect editor.press("cLLllllll>").contains("Routes: 256")
 }
