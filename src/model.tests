@@ -95,10 +95,14 @@ pub fn meeting_at(plan: Plan, place: Place) -> List<Rail> {
   plan.rails.keys().filter(rail => tips(rail).has(place))
 }
 
-pub fn is_plain_crossing(plan: Plan, place: Place) -> Bool {
+pub fn lines_cross(plan: Plan, place: Place) -> Bool {
   rails = meeting_at(plan, place)
   rails.size >= 4
     and rails.all(rail => rails.any(other => other != rail and other.slope == rail.slope))
+}
+
+pub fn is_plain_crossing(plan: Plan, place: Place) -> Bool {
+  lines_cross(plan, place)
     and not plan.slips.any(slip => 2 * slip.column == place.x and slip.row == place.y)
 }
 
