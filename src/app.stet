@@ -7,16 +7,27 @@ import ./routes { Route }
 import ./sections { Sections }
 
 // A plan, and all that's worked out from it.
-pub data Sheet {
-  plan: Plan,
-  sections: Sections,
+pub type Sheet {
+  pub readonly plan: Plan,
+  pub readonly sections: Sections,
   // None if there are too many to list.
-  routes: List<Route>?,
-  closure: Closure,
+  pub readonly routes: List<Route>?,
+  pub readonly closure: Closure,
   // The index of each route, in the order that they're shown: the lost ones, and then the rest.
-  listing: List<Size>,
-  picture: Picture,
+  pub readonly listing: List<Size>,
+  pub readonly picture: Picture,
 }
+  // All of it is about this plan, and never an earlier one.
+  claim sections.divides(@plan, @sections)
+  claim closure.closes_the_work(@plan, @sections, @closure.sections)
+  claim if @routes is some(all) { routes.are_all_routes(@plan, @sections, all) }
+
+  // The listing has each route once.
+  claim if @routes is some(all) {
+    closure.lists_each_once(@listing, all.size)
+  } else {
+    @listing.is_empty()
+  }
 
 // The features that are still to be named, and what's been typed for the first of them.
 pub data Naming { features: List<Feature>, typed: Text = "" }

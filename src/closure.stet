@@ -13,7 +13,7 @@ pub data Closure {
   unguarded_ends: List<Point>,
 }
 
-spec fn closes_the_work(plan: Plan, divided: Sections, closed: Set<Section>) -> Bool {
+pub spec fn closes_the_work(plan: Plan, divided: Sections, closed: Set<Section>) -> Bool {
   every rail in plan.rails {
     if plan.work_area.has(rail.spot) {
       every heading: Heading {
@@ -80,8 +80,16 @@ pub proof fn work_is_kept_clear(
   prove any section in closure.sections { divided.holds(section, point) }
 }
 
+pub spec fn lists_each_once(indexes: [Size], count: Size) -> Bool {
+  indexes.size == count
+    and (every index in indexes { index < count })
+    and every index in 0..count { indexes.has(index) }
+}
+
 // Returns the indexes of the routes, with the lost ones first.
 pub fn Closure.lost_first(self, all: [Route]) -> List<Size> {
+  claim lists_each_once(result, all.size)
+
   indexes: List<Size> = List.filled_by(all.size, index => index)
   indexes.filter(index => @loses(all[index])) + indexes.filter(index => not @loses(all[index]))
 }

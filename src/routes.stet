@@ -111,21 +111,21 @@ fn Route.rank(self) -> (Int, Int, Int, Int) {
   (-step, step * @start.spot.column, @start.spot.row, turns)
 }
 
-// Returns every route, or fails if there are more than `limit`.
-pub fn find_all(plan: Plan, divided: Sections, limit: Size = max_routes) -> List<Route> {
-  claim if succeeds {
-    every route in result {
-      paths.is_whole(plan, route.path) and lists_its_sections(plan, divided, route)
-    }
-  }
-
-  claim if succeeds {
-    every path: Path {
+// Each of the routes is one that a train could take, and none is missing.
+pub spec fn are_all_routes(plan: Plan, divided: Sections, all: [Route]) -> Bool {
+  (every route in all {
+    paths.is_whole(plan, route.path) and lists_its_sections(plan, divided, route)
+  })
+    and every path: Path {
       if paths.is_whole(plan, path) {
-        any route in result { route.path == path }
+        any route in all { route.path == path }
       }
     }
-  }
+}
+
+// Returns every route, or fails if there are more than `limit`.
+pub fn find_all(plan: Plan, divided: Sections, limit: Size = max_routes) -> List<Route> {
+  claim if succeeds { are_all_routes(plan, divided, result) }
 
   var found = paths.trace_all(plan, limit).map(path => Route.along(plan, divided, path))
   found.sort_by(route => route.rank())

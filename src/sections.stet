@@ -64,11 +64,15 @@ fn level_pair(edit numbers: List<Size>, a: Size, b: Size) {
   numbers[b] = lower
 }
 
-pub fn Sections.of(plan: Plan) -> Sections {
-  // Only a joint can put the two ends of a rail in different sections.
-  claim every rail in plan.rails {
-    plan.joints.has(rail.spot) or result.joins(rail.end(:west), rail.end(:east))
+// Only a joint can put the two ends of a rail in different sections.
+pub spec fn divides(plan: Plan, divided: Sections) -> Bool {
+  every rail in plan.rails {
+    plan.joints.has(rail.spot) or divided.joins(rail.end(:west), rail.end(:east))
   }
+}
+
+pub fn Sections.of(plan: Plan) -> Sections {
+  claim divides(plan, result)
 
   Sections.joining(Set.of(plan.points()), links(plan))
 }
