@@ -78,6 +78,39 @@ pub fn Sheet.listed(self, place: Size) -> (Text, read Route) {
   (routes.name(@listing[place]), all[@listing[place]])
 }
 
+// Returns whether the work takes the route at this place in the listing out of use.
+pub fn Sheet.is_lost(self, place: Size) -> Bool {
+  claim result == @meets_the_work(place)
+  claim if @runs_on_paint(place) { result }
+
+  @closure.loses(@listed(place).1)
+}
+
+pub spec fn Sheet.meets_the_work(self, place: Size) -> Bool {
+  @routes is some(all) and closure.meets_the_work(@plan, @sections, all[@listing[place]].path)
+}
+
+pub spec fn Sheet.runs_on_paint(self, place: Size) -> Bool {
+  @routes is some(all) and closure.runs_on_paint(@plan, all[@listing[place]].path)
+}
+
+pub spec fn Sheet.share_a_section(self, first: Size, second: Size) -> Bool {
+  @routes is some(all)
+    and routes.share_a_section(
+      @plan,
+      @sections,
+      all[@listing[first]].path,
+      all[@listing[second]].path,
+    )
+}
+
+// Returns whether the routes at two places in the listing can't be used together.
+pub fn Sheet.are_in_conflict(self, first: Size, second: Size) -> Bool {
+  claim result == @share_a_section(first, second)
+
+  @listed(first).1.conflicts_with(@listed(second).1)
+}
+
 pub fn App.new(plan: Plan) -> App { App { sheet: Frozen.of(Sheet.of(plan)) } }
 
 // The routes may have changed, so the lists go back to the top, where the lost ones are.

@@ -1,6 +1,6 @@
 // What the work area takes out of use.
 import ./grid { Heading, Point, Rail }
-import ./paths
+import ./paths { Path }
 import ./plan { Plan, Signal }
 import ./routes { Route }
 import ./sections { Section, Sections }
@@ -13,14 +13,35 @@ pub data Closure {
   unguarded_ends: List<Point>,
 }
 
+// The sections at both ends of each painted rail are closed, and no others.
 pub spec fn closes_the_work(plan: Plan, divided: Sections, closed: Set<Section>) -> Bool {
-  every rail in plan.rails {
+  (every rail in plan.rails {
     if plan.work_area.has(rail.spot) {
       every heading: Heading {
         any section in closed { divided.holds(section, rail.end(heading)) }
       }
     }
+  })
+    and every section in closed {
+      any rail in plan.rails {
+        plan.work_area.has(rail.spot)
+          and (divided.holds(section, rail.end(:west)) or divided.holds(section, rail.end(:east)))
+      }
+    }
+}
+
+// A train on this path passes through a section that has a painted rail.
+pub spec fn meets_the_work(plan: Plan, divided: Sections, path: Path) -> Bool {
+  any point: Point {
+    routes.passes(plan, path, point) and any rail in plan.rails {
+      plan.work_area.has(rail.spot)
+        and (divided.joins(point, rail.end(:west)) or divided.joins(point, rail.end(:east)))
+    }
   }
+}
+
+pub spec fn runs_on_paint(plan: Plan, path: Path) -> Bool {
+  any rail in path.rails { plan.rails.has(rail) and plan.work_area.has(rail.spot) }
 }
 
 fn closed_sections(plan: Plan, divided: Sections) -> Set<Section> {

@@ -50,6 +50,15 @@ pub spec fn lists_its_sections(plan: Plan, divided: Sections, route: Route) -> B
     }
 }
 
+// Trains on these two paths pass through one section.
+pub spec fn share_a_section(plan: Plan, divided: Sections, a: Path, b: Path) -> Bool {
+  any on_a: Point {
+    any on_b: Point {
+      passes(plan, a, on_a) and passes(plan, b, on_b) and divided.joins(on_a, on_b)
+    }
+  }
+}
+
 fn position_for(plan: Plan, switch: Switch, branch: Rail) -> Position {
   if branch.slope is :level { return :normal }
   sloping = plan.rails_from(switch.point, switch.heading).count(rail => rail.slope is not :level)

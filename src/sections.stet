@@ -118,5 +118,11 @@ pub fn Sections.of_rails(self, rails: [Rail]) -> Set<Section> {
     }
   }
 
+  claim every section in result {
+    any rail in rails {
+      @holds(section, rail.end(:west)) or @holds(section, rail.end(:east))
+    }
+  }
+
   Set.of(rails.flat_map(rail => [@at(rail.end(:west)), @at(rail.end(:east))]))
 }

@@ -4,19 +4,22 @@ part of view
 type Pairing = same | conflicting | lost | compatible
 
 fn pairing(sheet: Sheet, row: Size, column: Size) -> Pairing {
+  require row < sheet.listing.size and column < sheet.listing.size
+
   // The table marks two routes as conflicting just when they share a section, lost or not.
-  claim (result is :conflicting)
-    == (row != column and sheet.routes is some(all) and any section: Section {
-      all[sheet.listing[row]].sections.has(section)
-        and all[sheet.listing[column]].sections.has(section)
-    })
+  claim (result is :conflicting) == (row != column and sheet.share_a_section(row, column))
+
+  // It lets two routes be used together just when they're clear of each other and of the work.
+  claim (result is :compatible)
+    == (row != column
+      and not sheet.share_a_section(row, column)
+      and not sheet.meets_the_work(row)
+      and not sheet.meets_the_work(column))
+  claim if sheet.runs_on_paint(row) or sheet.runs_on_paint(column) { result is not :compatible }
 
   if row == column { return :same }
-
-  (_, first) = sheet.listed(row)
-  (_, second) = sheet.listed(column)
-  if first.conflicts_with(second) { return :conflicting }
-  if sheet.closure.loses(first) or sheet.closure.loses(second) { :lost } else { :compatible }
+  if sheet.are_in_conflict(row, column) { return :conflicting }
+  if sheet.is_lost(row) or sheet.is_lost(column) { :lost } else { :compatible }
 }
 
 table Pairing.mark(self) -> (Str, tui.Color) {

@@ -20,11 +20,11 @@ fn route_in_focus(app: App) -> Route? {
 // How a route stands to the one in focus.
 type Relation = no_focus | selected | conflicting | compatible
 
-fn relation(route: Route, is_selected: Bool, focused: Route?) -> Relation {
-  chosen = focused else return :no_focus
-  if is_selected {
+fn relation(sheet: Sheet, place: Size, focus: Size?) -> Relation {
+  chosen = focus else return :no_focus
+  if place == chosen {
     :selected
-  } else if route.conflicts_with(chosen) {
+  } else if sheet.are_in_conflict(place, chosen) {
     :conflicting
   } else {
     :compatible
@@ -41,6 +41,18 @@ table route_status(is_lost: Bool, relation: Relation) -> (Str, tui.Style) {
   false | :compatible  => ("compatible", tui.Style { color: :green })
 }
 
+// Returns the status of the route at `place` in the listing, while the one at `focus` is selected.
+fn status_at(sheet: Sheet, place: Size, focus: Size?) -> (Str, tui.Style) {
+  claim (result.0 == "LOST" or result.0 == "LOST conflicts") == sheet.meets_the_work(place)
+  claim (result.0 == "conflicts" or result.0 == "LOST conflicts")
+    == (focus is some(chosen) and chosen != place and sheet.share_a_section(place, chosen))
+
+  // Nobody is told that they may send a train over a painted rail.
+  claim if sheet.runs_on_paint(place) { result.0 == "LOST" or result.0 == "LOST conflicts" }
+
+  route_status(sheet.is_lost(place), relation(sheet, place, focus))
+}
+
 // Shows the selected route in full, since the list may have cut it short.
 fn show_route_details(app: App, route: Route) {
   ui.text("Switches: {route.settings_text(app.sheet.plan)}   Sections: {route.sections_text()}")
@@ -51,15 +63,14 @@ fn show_route_list(edit app: App) {
   if ui.is_pressed(:char('j')) and app.selected + 1 < count { app.selected += 1 }
   if ui.is_pressed(:char('k')) and app.selected > 0 { app.selected -= 1 }
 
-  focused = route_in_focus(app)
+  focus: Size? = if ui.has_focus("routes") { app.selected } else { none }
   app.selected = ui.table_list("routes", route_columns, count, app.selected, (row, column) => {
     (name, route) = app.sheet.listed(row)
     match column {
       0 => ui.label(name)
       1 => ui.label(route.ends_text(app.sheet.plan))
       2 => {
-        is_lost = app.sheet.closure.loses(route)
-        (status, style) = route_status(is_lost, relation(route, row == app.selected, focused))
+        (status, style) = status_at(app.sheet.value, row, focus)
         ui.label(status, style: style)
       }
       3 => ui.label(route.settings_text(app.sheet.plan))
