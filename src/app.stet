@@ -18,7 +18,7 @@ pub type Sheet {
   pub readonly picture: Picture,
 }
   // All of it is about this plan, and never an earlier one.
-  claim sections.divides(@plan, @sections)
+  claim sections.joins_the_track(@plan, @sections)
   claim closure.closes_the_work(@plan, @sections, @closure.sections)
   claim if @routes is some(all) { routes.are_all_routes(@plan, @sections, all) }
 
@@ -109,6 +109,28 @@ pub fn Sheet.are_in_conflict(self, first: Size, second: Size) -> Bool {
   claim result == @share_a_section(first, second)
 
   @listed(first).1.conflicts_with(@listed(second).1)
+}
+
+// Two routes on which trains could collide always share a section, wherever the joints are.
+pub proof fn trains_never_meet(sheet: Sheet, first: Size, second: Size) {
+  require first < sheet.listing.size and second < sheet.listing.size
+  claim if sheet.routes is some(all)
+      and routes.could_collide(
+        sheet.plan,
+        all[sheet.listing[first]].path,
+        all[sheet.listing[second]].path,
+      ) {
+    sheet.share_a_section(first, second)
+  }
+
+  if sheet.routes is some(all) {
+    routes.colliding_is_sharing(
+      sheet.plan,
+      sheet.sections,
+      all[sheet.listing[first]].path,
+      all[sheet.listing[second]].path,
+    )
+  }
 }
 
 pub fn App.new(plan: Plan) -> App { App { sheet: Frozen.of(Sheet.of(plan)) } }

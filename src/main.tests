@@ -66,6 +66,9 @@ test "a file that isn't a sound plan is left alone" {
     sound.replace("E2", "E1"),
     sound.replace("S1", ""),
     sound.replace(`"joints":[{"column":1`, `"joints":[{"column":7`),
+    sound.replace(`"row":0},"heading"`, `"row":1},"heading"`),
+    sound.replace(`"work_area":[]`, `"work_area":[{"column":7,"row":0}]`),
+    sound.replace(`"slips":[]`, `"slips":[{"column":1,"row":0}]`),
   )
   Fs.files["alby.json"] = copy contents.bytes
   Stdin.after(1s, "-q")

@@ -23,6 +23,9 @@ pub type Plan {
   pub readonly work_area: Set<Spot>,
   pub readonly names: Map<Feature, Text>,
 }
+  // So a signal in a rail's spot never stands on a sloping rail.
+  claim every rail in @rails { rail.fits_its_row() }
+  claim every signal in @signals { signal.spot.is_on_track_row() }
 
 pub Plan is Json { is_saved = true }
 

@@ -59,6 +59,30 @@ pub spec fn share_a_section(plan: Plan, divided: Sections, a: Path, b: Path) -> 
   }
 }
 
+// Trains on these two paths pass one point, such as a switch, or run on rails that cross.
+pub spec fn could_collide(plan: Plan, a: Path, b: Path) -> Bool {
+  (any point: Point { passes(plan, a, point) and passes(plan, b, point) })
+    or any i in 1..a.rails.size {
+      any j in 1..b.rails.size { sections.cross(a.rails[i], b.rails[j]) }
+    }
+}
+
+pub proof fn colliding_is_sharing(plan: Plan, divided: Sections, a: Path, b: Path) {
+  require paths.is_whole(plan, a)
+    and paths.is_whole(plan, b)
+    and sections.joins_the_track(plan, divided)
+  claim if could_collide(plan, a, b) { share_a_section(plan, divided, a, b) }
+
+  prove every i in 1..a.rails.size {
+    every j in 1..b.rails.size {
+      if sections.cross(a.rails[i], b.rails[j]) { share_a_section(plan, divided, a, b) }
+    }
+  } by {
+    prove passes(plan, a, a.rails[i].end(:west)) or a.rails[i].slope is :level
+    prove passes(plan, b, b.rails[j].end(:east)) or b.rails[j].slope is :level
+  }
+}
+
 fn position_for(plan: Plan, switch: Switch, branch: Rail) -> Position {
   if branch.slope is :level { return :normal }
   sloping = plan.rails_from(switch.point, switch.heading).count(rail => rail.slope is not :level)
