@@ -1,6 +1,6 @@
 // The state of the editor, and what the planner can do to it. It uses no ports.
 import ./closure { Closure }
-import ./grid { Heading, Rail, Slope, Spot }
+import ./grid { Heading, Point, Rail, Slope, Spot }
 import ./picture { Cell, Picture }
 import ./plan { Feature, Plan, Refusal, Signal }
 import ./routes { Route }
@@ -20,6 +20,11 @@ pub type Sheet {
   // All of it is about this plan, and never an earlier one.
   claim sections.joins_the_track(@plan, @sections)
   claim closure.closes_the_work(@plan, @sections, @closure.sections)
+  claim every end: Point {
+    if closure.is_unguarded(@plan, @sections, @closure.sections, end) {
+      @closure.unguarded_ends.has(end)
+    }
+  }
   claim if @routes is some(all) { routes.are_all_routes(@plan, @sections, all) }
 
   // The listing has each route once.

@@ -80,6 +80,8 @@ pub fn Plan.has_rail_in(self, spot: Spot) -> Bool { not @rails_in(spot).is_empty
 
 // Returns every point that has a rail, from west to east.
 pub fn Plan.points(self) -> List<Point> {
+  claim every rail in @rails { result.has(rail.end(:west)) and result.has(rail.end(:east)) }
+
   var points = Set<Point>()
   for rail in @rails { points.extend([rail.end(:west), rail.end(:east)]) }
   points.keys().sorted_by(point => (point.column, point.row))
@@ -101,6 +103,10 @@ pub fn Plan.has_switch(self, switch: Switch) -> Bool {
 }
 
 pub fn Plan.is_end(self, point: Point) -> Bool {
+  claim result
+    == ((any rail in @rails { rail.end(:west) == point })
+      != (any rail in @rails { rail.end(:east) == point }))
+
   @rails_from(point, :west).is_empty() != @rails_from(point, :east).is_empty()
 }
 
