@@ -41,7 +41,7 @@ pub spec fn is_whole(plan: Plan, path: Path) -> Bool {
       or every next in plan.rails { not can_follow(plan, path.heading, last, next) })
 }
 
-spec fn is_branch(switch: Switch, rail: Rail) -> Bool {
+pub spec fn is_branch(switch: Switch, rail: Rail) -> Bool {
   rail.end(switch.heading.opposite()) == switch.point
 }
 

@@ -87,18 +87,55 @@ pub fn Plan.points(self) -> List<Point> {
   points.keys().sorted_by(point => (point.column, point.row))
 }
 
+// A rail of this slope leaves the point toward `heading`.
+pub spec fn Plan.has_leg(self, point: Point, heading: Heading, slope: Slope) -> Bool {
+  any rail in @rails {
+    rail.slope == slope and rail.end(heading.opposite()) == point
+  }
+}
+
+pub spec fn Plan.forks(self, point: Point, heading: Heading) -> Bool {
+  any a: Slope {
+    any b: Slope {
+      a != b and @has_leg(point, heading, a) and @has_leg(point, heading, b)
+    }
+  }
+}
+
+// Several lines meet here, and each has a rail of the same slope on both sides.
+pub spec fn Plan.lines_cross(self, point: Point) -> Bool {
+  @forks(point, :west) and every slope: Slope {
+    @has_leg(point, :west, slope) == @has_leg(point, :east, slope)
+  }
+}
+
+fn Plan.slopes_from(self, point: Point, heading: Heading) -> List<Slope> {
+  claim every slope: Slope { result.has(slope) == @has_leg(point, heading, slope) }
+  claim (result.size > 1) == @forks(point, heading)
+
+  @rails_from(point, heading).map(rail => rail.slope)
+}
+
 // Returns whether several lines meet here, and all of them run straight on.
 fn Plan.lines_cross_at(self, point: Point) -> Bool {
-  west = @rails_from(point, :west).map(rail => rail.slope)
-  west.size > 1 and west == @rails_from(point, :east).map(rail => rail.slope)
+  claim result == @lines_cross(point)
+
+  west = @slopes_from(point, :west)
+  if west.size < 2 { return false }
+  east = @slopes_from(point, :east)
+  Slope.all.all(slope => west.has(slope) == east.has(slope))
 }
 
 // Returns whether this is a plain crossing, where a train can only go straight on.
 pub fn Plan.is_crossing(self, point: Point) -> Bool {
+  claim result == (@lines_cross(point) and not @slips.has(point))
+
   @lines_cross_at(point) and not @slips.has(point)
 }
 
 pub fn Plan.has_switch(self, switch: Switch) -> Bool {
+  claim result == (@forks(switch.point, switch.heading) and not @is_crossing(switch.point))
+
   @rails_from(switch.point, switch.heading).size > 1 and not @is_crossing(switch.point)
 }
 

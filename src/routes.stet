@@ -27,12 +27,15 @@ pub data Route {
 }
 
 // A train passes the far end of each rail, except the last if it stops at a signal there.
+spec fn leaves(plan: Plan, path: Path, index: Int) -> Bool {
+  index == 0
+    or index < path.rails.size - 1
+    or not paths.has_signal_for(plan, path.heading, path.last_rail())
+}
+
 pub spec fn passes(plan: Plan, path: Path, point: Point) -> Bool {
   any i in 0..path.rails.size {
-    path.rails[i].end(path.heading) == point
-      and (i == 0
-        or i < path.rails.size - 1
-        or not paths.has_signal_for(plan, path.heading, path.rails[i]))
+    path.rails[i].end(path.heading) == point and leaves(plan, path, i)
   }
 }
 
@@ -67,6 +70,17 @@ pub spec fn could_collide(plan: Plan, a: Path, b: Path) -> Bool {
     }
 }
 
+// A route neither starts nor stops on a sloping rail, since no signal stands there.
+proof fn passes_both_ends(plan: Plan, path: Path, index: Size) {
+  require paths.is_whole(plan, path) and 0 < index < path.rails.size
+  require path.rails[index].slope is not :level
+  claim plan.rails.has(path.rails[index])
+  claim passes(plan, path, path.rails[index].end(:west))
+    and passes(plan, path, path.rails[index].end(:east))
+
+  prove leaves(plan, path, index - 1) and leaves(plan, path, index)
+}
+
 pub proof fn colliding_is_sharing(plan: Plan, divided: Sections, a: Path, b: Path) {
   require paths.is_whole(plan, a)
     and paths.is_whole(plan, b)
@@ -78,29 +92,92 @@ pub proof fn colliding_is_sharing(plan: Plan, divided: Sections, a: Path, b: Pat
       if sections.cross(a.rails[i], b.rails[j]) { share_a_section(plan, divided, a, b) }
     }
   } by {
-    prove passes(plan, a, a.rails[i].end(:west)) or a.rails[i].slope is :level
-    prove passes(plan, b, b.rails[j].end(:east)) or b.rails[j].slope is :level
+    if sections.cross(a.rails[i], b.rails[j]) {
+      passes_both_ends(plan, a, i)
+      passes_both_ends(plan, b, j)
+      prove divided.joins(a.rails[i].end(:west), b.rails[j].end(:east))
+    }
+  }
+}
+
+// The switch has to lie this way for a train on `branch`.
+spec fn leads_onto(plan: Plan, setting: Setting, branch: Rail) -> Bool {
+  Switch { point, heading } = setting.switch
+  both_slope = plan.has_leg(point, heading, :rising) and plan.has_leg(point, heading, :falling)
+  is_north = branch.spot.row < point.row
+  match setting.position {
+    :normal => branch.spot.row == point.row
+    :reverse => branch.spot.row != point.row and not both_slope
+    :left => branch.spot.row != point.row and both_slope and is_north == (heading is :east)
+    :right => branch.spot.row != point.row and both_slope and is_north != (heading is :east)
+  }
+}
+
+// A train runs through this switch, onto or off the rail at `index`, and that needs this setting.
+spec fn needs_at(plan: Plan, path: Path, index: Int, setting: Setting) -> Bool {
+  0 <= index < path.rails.size
+    and plan.has_switch(setting.switch)
+    and paths.is_branch(setting.switch, path.rails[index])
+    and (if setting.switch.heading == path.heading { index > 0 } else { leaves(plan, path, index) })
+    and leads_onto(plan, setting, path.rails[index])
+}
+
+// The settings are just those that a train on this path needs.
+pub spec fn sets_its_switches(plan: Plan, path: Path, settings: [Setting]) -> Bool {
+  every setting: Setting {
+    settings.has(setting)
+      == any index in 0..path.rails.size { needs_at(plan, path, index, setting) }
   }
 }
 
 fn position_for(plan: Plan, switch: Switch, branch: Rail) -> Position {
+  proved require plan.rails.has(branch) or branch.slope is :level
+  proved require paths.is_branch(switch, branch)
+  claim every position: Position {
+    leads_onto(plan, Setting { switch, position }, branch) == (position == result)
+  }
+
   if branch.slope is :level { return :normal }
   sloping = plan.rails_from(switch.point, switch.heading).count(rail => rail.slope is not :level)
   if sloping == 1 { :reverse } else if branch.slope is :rising { :left } else { :right }
+}
+
+spec fn are_passed_in_turn(plan: Plan, path: Path, points: [Point]) -> Bool {
+  points.size <= path.rails.size and every i in 0..path.rails.size {
+    (i < points.size) == leaves(plan, path, i)
+      and if i < points.size { points[i] == path.rails[i].end(path.heading) }
+  }
 }
 
 // Returns the points that a train passes. One that stops at a signal doesn't reach the far end of
 // the last rail.
 fn points_passed(plan: Plan, path: Path) -> List<Point> {
   claim every point: Point { result.has(point) == passes(plan, path, point) }
+  claim are_passed_in_turn(plan, path, result)
 
   count = if path.ends_at_signal(plan) { path.rails.size - 1 } else { path.rails.size }
   path.rails[..count].map(rail => rail.end(path.heading))
 }
 
 fn settings_for(plan: Plan, path: Path, points: [Point]) -> List<Setting> {
+  proved require paths.is_whole(plan, path) and are_passed_in_turn(plan, path, points)
+  claim sets_its_switches(plan, path, result)
+
   var settings = List<Setting>()
   for index, point in points {
+    invariant every setting in settings {
+      any i in 0..path.rails.size { needs_at(plan, path, i, setting) }
+    }
+
+    invariant every setting: Setting {
+      every i in 0..path.rails.size {
+        if needs_at(plan, path, i, setting)
+            and (i < index or (i == index and setting.switch.heading == path.heading)) {
+          settings.has(setting)
+        }
+      }
+    }
+
     trailing = Switch { point, heading: path.heading.opposite() }
     if plan.has_switch(trailing) {
       position = position_for(plan, trailing, path.rails[index])
@@ -118,7 +195,9 @@ fn settings_for(plan: Plan, path: Path, points: [Point]) -> List<Setting> {
 }
 
 fn Route.along(plan: Plan, divided: Sections, take path: Path) -> Route {
+  proved require paths.is_whole(plan, path)
   claim result.path == path and lists_its_sections(plan, divided, result)
+  claim sets_its_switches(plan, path, result.settings)
 
   points = points_passed(plan, path)
   destination: Feature = if path.ends_at_signal(plan) {
@@ -147,7 +226,9 @@ fn Route.rank(self) -> (Int, Int, Int, Int) {
 // Each of the routes is one that a train could take, and none is missing.
 pub spec fn are_all_routes(plan: Plan, divided: Sections, all: [Route]) -> Bool {
   (every route in all {
-    paths.is_whole(plan, route.path) and lists_its_sections(plan, divided, route)
+    paths.is_whole(plan, route.path)
+      and lists_its_sections(plan, divided, route)
+      and sets_its_switches(plan, route.path, route.settings)
   })
     and every path: Path {
       if paths.is_whole(plan, path) {
