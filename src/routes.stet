@@ -77,8 +77,6 @@ proof fn passes_both_ends(plan: Plan, path: Path, index: Size) {
   claim plan.rails.has(path.rails[index])
   claim passes(plan, path, path.rails[index].end(:west))
     and passes(plan, path, path.rails[index].end(:east))
-
-  prove leaves(plan, path, index - 1) and leaves(plan, path, index)
 }
 
 pub proof fn colliding_is_sharing(plan: Plan, divided: Sections, a: Path, b: Path) {

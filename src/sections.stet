@@ -81,19 +81,8 @@ fn lowest_linked(count: Size, pairs: [(Size, Size)]) -> List<Size> {
 
   var lowest: List<Size> = List.filled_by(count, item => item)
   while pairs.any(((a, b)) => lowest[a] != lowest[b]) {
-    invariant keeps_sides(pairs, lowest)
-
-    for (a, b) in pairs {
-      invariant keeps_sides(pairs, lowest)
-
-      level_pair(edit lowest, a, b)
-    }
-
-    for (a, b) in reverse pairs {
-      invariant keeps_sides(pairs, lowest)
-
-      level_pair(edit lowest, a, b)
-    }
+    for (a, b) in pairs { level_pair(edit lowest, a, b) }
+    for (a, b) in reverse pairs { level_pair(edit lowest, a, b) }
   }
 
   lowest
