@@ -25,6 +25,15 @@ test "only the oldest steps are forgotten" {
   expect app.sheet.plan == drawn("-")
 }
 
+test "a station of 2,000 rails has 1,000 steps of undo" {
+  expect max_undo_steps == 1000 and max_undo_rails == 1000 * 2000
+}
+
+test "undo and Esc each put the brush down" {
+  expect drawn("-----hwhuhh") == drawn("-----h ")
+  expect drawn("-----hwh\x1bhh") == drawn("-----h h ")
+}
+
 test "fewer steps are kept of a huge plan" {
   var versions = copy typing.Editor.new("-----").app.earlier
   forget_oldest(edit versions, max_count: 10, max_rails: 7)

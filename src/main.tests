@@ -69,6 +69,9 @@ test "a file that isn't a sound plan is left alone" {
     sound.replace(`"row":0},"heading"`, `"row":1},"heading"`),
     sound.replace(`"work_area":[]`, `"work_area":[{"column":7,"row":0}]`),
     sound.replace(`"slips":[]`, `"slips":[{"column":1,"row":0}]`),
+    sound.replace("S1", `S\u001b[2J`),
+    // A later version may have saved this, and saving the plan again would drop it.
+    sound.replace(`"slips":[]`, `"slips":[],"platforms":[1]`),
   )
   Fs.files["alby.json"] = copy contents.bytes
   Stdin.after(1s, "-q")

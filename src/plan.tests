@@ -47,3 +47,7 @@ test "two things can't have one name, and a name can't be blank" {
 test "a new feature isn't given a name that the planner has used" {
   expect names("->nS2\r-->->") == ["E1", "E2", "S1", "S2", "S3"]
 }
+
+test "a feature can be given the name that it already has" {
+  expect not typing.screen_after(">nS1\r").contains("already has that name")
+}

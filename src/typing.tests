@@ -27,6 +27,13 @@ pub fn Editor.press(edit self, keys: Str) -> Text {
   @frame().text()
 }
 
+// Returns the colors that a word has on the screen, in lines that have `beside`.
+pub fn Editor.colors_of(edit self, word: Str, beside: Str = "") -> List<tui.Color> {
+  lines = @frame().runs().filter(runs => runs.map(run => run.text).join("").contains(beside))
+  runs = lines.flat_map(runs => runs.filter(run => run.text.words().has(word)))
+  runs.map(run => run.style.color)
+}
+
 pub fn screen_after(keys: Str) -> Text {
   var editor = Editor.new(keys)
   editor.frame().text()

@@ -132,3 +132,49 @@ test "too many routes are never passed off as none, and drawing can go on" {
   // A signal after the seventh loop leaves 128 routes to it, and 128 from it.
   expect editor.press("cLLllllll>").contains("Routes: 256")
 }
+
+test "the list shows a loss in red, a conflict in yellow, and only a usable route in green" {
+  var editor = Editor.new(loop_station + " ")
+  expect editor.colors_of("LOST") == [:red, :red]
+
+  // This selects R3. Of the lost routes, R2 is clear of it and R6 is not.
+  _ = editor.press("\tjjj")
+  expect editor.colors_of("LOST") == [:red, :red]
+  expect editor.colors_of("conflicts", beside: "R4") == [:yellow]
+  expect editor.colors_of("compatible", beside: "R1") == [:green]
+}
+
+test "the table shows a lost route and its pairs in red" {
+  var editor = Editor.new(loop_station + " c")
+  expect editor.colors_of("R6", beside: "S4 → S5") == [:red]
+  expect editor.colors_of("-", beside: "S4 → S5") == [:red, :red, :red]
+  expect editor.colors_of("S3", beside: "R1 S1") == [:usual]
+}
+
+test "the table highlights the pair that it explains" {
+  var editor = Editor.new(loop_station + "cll")
+  expect ui.highlighted_text(editor.frame()).words().list().join(" ") == "R 3 R1 S1 → S3o"
+}
+
+test "a selected route scrolls into view, and its signals and switches light up" {
+  var editor = Editor.new(loop_station + "L".repeat(20) + "\tj")
+  lit = ui.highlighted_text(editor.frame())
+  expect ["S1→", "P1", "S6→"].all(name => lit.contains(name)) and not lit.contains("S3→")
+
+  // This one just fits, so both of its ends have to be brought into view.
+  var long = Editor.new(">" + "-".repeat(30) + ">" + "H".repeat(20) + "\t")
+  expect ui.highlighted_text(long.frame()).count("▷") == 2
+}
+
+test "a plan that isn't saved is warned of on every page" {
+  var editor = Editor.new(loop_station)
+  editor.app.save_problem = "Not saved: the disk is full"
+  expect editor.press(each("", "\t", "c", "?")).contains("Not saved: the disk is full")
+}
+
+test "the page of the briefing shows its lines in order" {
+  var editor = Editor.new("")
+  editor.app.page = :briefing(Frozen.of(["first", "second", "third"]))
+  expect editor.press("").lines()[1..4].map(line => Text(line.replace("│", "").trim_end()))
+    == ["first", "second", "third"]
+}
