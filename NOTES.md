@@ -20,7 +20,7 @@
 - Two sloping rails that cross between tracks always share a section. A joint there parts the upper half from the lower.
 - A signal stands on level track, and doesn't divide it. Without a joint it's drawn hollow, and the routes on both sides of it conflict.
 - A route uses the sections from its first signal up to its last, and not the one where the train waits.
-- Paint on a joint closes the sections on both sides.
+- Paint on a joint closes the sections on both sides. In the diagram, paint covers the symbol of a joint, a signal or a crossing, but not of a switch or a track end.
 - If a train from a track end can reach a closed section without passing a signal, the screen and the briefing warn of it.
 - Signals, switches and track ends keep their names, which have to differ. A new one gets the lowest free number. A track end that's extended is a new one.
 - Sections (T1, T2 …) are numbered from the west, and routes (R1, R2 …) eastbound first. Drawing can renumber them, but painting can't.
@@ -28,4 +28,5 @@
 - The sheet has columns and rows from -999 to 999.
 - Undo goes back 1,000 edits, or fewer in a station of over 2,000 rails.
 - The plan is saved within half a second of a change, and at exit. If something else has changed the file, it isn't overwritten. A plan that can't be saved is warned of, and printed as JSON at exit.
-- `p` writes NAME-briefing.txt in the working folder, and replaces an earlier one. A diagram wider than 76 columns is printed in overlapping parts. A name that has no room in it is listed below, with its column and row.
+- A file isn't opened if it has fields that this version doesn't know, or if it's a link in the working folder that leads out of it.
+- `p` writes NAME-briefing.txt in the working folder, and replaces an earlier one. A diagram wider than 76 columns is printed in parts that overlap by 12 columns, so a longer name may be cut in both. A name that has no room in it is listed below, with its column and row.

@@ -41,20 +41,29 @@ The plan is saved as you go. Track is typed like text, from west to east, and sw
 | `c`, `p`, `?`, `q` | table of conflicts, print the briefing, help, quit |
 
 ## What's proved
-These are about the routes that are worked out. Putting them on the screen and in the briefing is only tested.
+These hold for the routes that the editor and the briefing work from, after any edit. The proofs stop short of the drawing of the screen and the wording of the briefing. They also take for granted which two points each rail joins. Those three are only tested.
 
 - A route never passes from one branch of a switch directly into the other.
 - A route starts at a signal that faces its way, and ends at the next such signal or where the track gives out. Signals that face the other way don't stop it.
-- Tracing finds every such route, unless it reports that there are too many. Telling a plain crossing from a pair of switches is only tested.
-- A route lists the sections of just the track that it passes, and the table of conflicts marks two routes as conflicting just when they share a section.
-- A rail with no joint has both ends in one section. That joints do divide the track, and that rails which cross between two tracks share a section, is only tested.
-- A route that runs on a painted rail is lost.
-- A plan reads back from its JSON unchanged.
+- Tracing finds every such route, unless it reports that there are too many. That it reports this only above 10,000, and finds no route twice, is only tested.
+- Lines make a plain crossing just where they all run straight on and there's no slip. Anywhere else that track forks, there's a switch.
+- A route has the position that it needs of every switch that it runs through, and no other. Their order is only tested.
+- A rail with no joint has both ends in one section, and track that can only be reached through joints shares no section with the rest.
+- A route lists the sections of just the track that it passes. Two routes that pass one point, or run on rails that cross, always share a section.
+- The list of routes and the table of conflicts each give two routes the status of a conflict just when they share a section.
+- A route's status in the list is LOST just when it passes through a section that has a painted rail, and always if it runs on one. The table never lets such a route be used with another. Sorting the briefing's routes into lost and available is only tested.
+- If a train from a track end can reach a closed section without passing a signal, that end is among those found for the warning. That no other end is, and that the warning names them and is shown, is only tested.
+- A plan reads back from its JSON unchanged. Writing and opening its file is only tested.
 
 ## What's only tested
-- Switch positions, sections, conflicts and lost routes are compared with a separate, plain model on random stations.
-- Examples cover the editor, the rest of what the screen and the briefing show, the warning about unprotected work, and the refusal to list more than 10,000 routes.
-- Saving is tested with a failing disk, a power cut, a kill, and two editors on one file. A plan is checked whenever it's opened, and a damaged file is left alone.
+- On random stations, the screen and the briefing are read back and compared with a separate, plain model: every row of the list, every mark in the table of conflicts, the symbol and color of all the track, the route that lights up, the warning, and the briefing's summary and tables. Each name has to point to what it names.
+- Random edits, undo and redo are compared with a plain model of the sheet, to check that an edit changes nothing else.
+- Examples cover the other keys, scrolling, the colors of the list and the table, a briefing in several parts, and the refusal to list more than 10,000 routes.
+- Saving is tested with a failing disk, a power cut half a second after a change, a kill, and another writer of the same file.
 - A station of 32,800 rails is run through the built program.
+
+## What's checked as it runs
+- A plan is checked whenever it's opened, and a damaged file is left alone.
+- A save first checks that nothing else has changed the file.
 
 It's a planning aid, and doesn't stand in for a railway's own protection rules. NOTES.md says what it assumes.
