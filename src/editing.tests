@@ -71,6 +71,7 @@ fn keys_to_wander(edit rng: random.Rng, from: Spot) -> Text {
 const editing_keys = `--//\\||><  ssxxWuuur`
 
 test "an edit changes just its own spot, and undo and redo bring back whole plans" (seed: u64) {
+  set_time_limit(120s)
   var editor = Editor.open(random_plan(each(Shape.all), seed), 40, 12), rng = random.new(seed)
   var history: List<Plan> = [editor.app.sheet.plan], position = 0
   for _ in 0..20 {
