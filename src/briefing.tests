@@ -76,3 +76,12 @@ test "the summary names every closed section, and switches that face either way"
   expect briefing_after(loop_station + "hhhh Ll ")
     .contains("Closed sections: T2, T5\nSwitches in them: P1, P2\n")
 }
+
+test "T24 isn't printed as T2 where a part ends in the middle of it" {
+  expect briefing_after("|>---".repeat(40)).contains("─T23─►─T…\n")
+}
+
+test "a name that's longer than the overlap of two parts is whole in one of them" {
+  printed = briefing_after("|>---".repeat(9) + "|>nPlatform 2 Up Starter\r" + "-".repeat(20))
+  expect printed.contains("└Platform 2 Up Starter→")
+}
