@@ -57,3 +57,10 @@ test "paint shows on a sloping rail" {
            ╰═■ E2
     """
 }
+
+test "a name in wide letters shows that it's cut, even if the edge is inside a letter" {
+  sheet = typing.Editor.new(">n東京駅\r\r").app.sheet
+  var frame = tui.Frame.new((each(3, 4), 1))
+  sheet.picture.draw(edit frame, Cell { x: each(3, 4), y: 1 }, _ => tui.Style {})
+  expect frame.text().starts_with("…") and frame.text().trim_end().ends_with("…")
+}

@@ -1,5 +1,6 @@
 // Reads the track off the screen and off the printed diagram, and compares each cell with what the
 // model puts there, on random stations.
+import random
 import extra/tui
 import ./app { Sheet }
 import ./briefing
@@ -220,6 +221,82 @@ test "each name points to what it names, or else is printed with its place" (see
       expect pointed_to(shown, start, name.char_count()).any(place => places.has(place))
     } else {
       expect places.any(at => printed.contains(" {name} (column {at.x.floor_div(2)}, row {at.y})"))
+    }
+  }
+}
+
+// Returns a random station in which some of the names are longer, by up to 16 letters.
+fn with_long_names(shape: Shape, seed: u64) -> Plan {
+  var plan = random_plan(shape, seed), rng = random.new(seed)
+  for feature, name in copy plan.names {
+    if rng.below(4) == 0 { plan.rename(feature, "a".repeat(rng.below(16)) + "{name}z") }
+  }
+
+  plan
+}
+
+// Each word in these lines of a diagram has to be a whole name, or else show that it was cut.
+fn check_words(lines: [List<Char>], plan: Plan) {
+  names = expected_names(plan)
+  for line in lines {
+    for letters in line.split_where(letter => not is_part_of_name(letter)) {
+      word = letters.map(letter => "{letter}").join("")
+      expect word.is_empty() or names.has(word) or word.starts_with("…") or word.ends_with("…")
+    }
+  }
+}
+
+fn is_part_of_name(letter: Char) -> Bool {
+  letter is 'a'..='z' | 'A'..='Z' | '0'..='9' | '←' | '→' | '…'
+}
+
+// Returns the lines of each printed part of the diagram, without any rulers.
+fn printed_parts(sheet: Sheet, width: Size) -> List<List<List<Char>>> {
+  (left, top) = if sheet.picture.left_out.is_empty() { (0, 0) } else { (5, 1) }
+  sheet.picture.strips(width).map(strip => {
+    lines = strip.lines().map(line => line.char_list())
+    lines[min(top, lines.size)..].map(line => copy line[min(left, line.size)..])
+  })
+}
+
+test "no edge of the screen makes a piece of a name look whole" (seed: u64, size: (u8, u8)) {
+  var editor = Editor.open(with_long_names(each(Shape.all), seed), size.0 % 30 + 16, 60)
+  editor.app.corner = picture.Cell { x: -Int(size.1 % 30), y: -8 }
+  screen = editor.press("")
+  panel = screen.cut_text("╯\n").0
+  check_words(panel.lines()[1..].map(line => line.char_list()), editor.app.sheet.plan)
+}
+
+test "no edge of a printed part makes a piece of a name look whole" (seed: u64, width: u8) {
+  sheet = Sheet.of(with_long_names(each(Shape.all), seed))
+  for lines in printed_parts(sheet, width % 30 + 18) { check_words(lines, sheet.plan) }
+}
+
+// Returns whether a part has this name, and the hook or the track end that it belongs to.
+fn is_pointed_from(lines: [List<Char>], name: Str) -> Bool {
+  var shown = Map<Place, Char>()
+  for y, line in lines {
+    for x, letter in line {
+      if letter != ' ' { shown[Place { x, y }] = letter }
+    }
+  }
+
+  letters = name.char_list()
+  shown.any((start, _) => {
+    lines[start.y][start.x..].first_items(letters.size) == letters
+      and pointed_to(shown, start, letters.size).size > letters.size
+  })
+}
+
+test "each name is whole in some printed part, along with what it points to" (
+  seed: u64,
+  width: u8,
+) {
+  sheet = Sheet.of(with_long_names(each(Shape.all), seed))
+  parts = printed_parts(sheet, width % 10 + 30)
+  for mark in sheet.picture.marks {
+    if mark.ink is :name(_) and mark.text.char_count() > 1 {
+      expect parts.any(lines => is_pointed_from(lines, mark.text))
     }
   }
 }
