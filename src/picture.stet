@@ -126,17 +126,46 @@ pub fn Picture.bounds(self) -> (Cell, Cell)? {
   bounds_of(@marks.map(mark => mark.cell) + @marks.map(mark => mark.last_cell()))
 }
 
-// Draws the part of the picture that has `corner` at its top left.
+// Draws the part of the picture that has `corner` at its top left. A name that's cut by an edge has
+// an ellipsis there, since what's left of T24 could be taken for T2.
 pub fn Picture.draw(self, edit frame: tui.Frame, corner: Cell, style_of: fn(Mark) -> tui.Style) {
   for mark in @marks {
     (x, y) = (mark.cell.x - corner.x, mark.cell.y - corner.y)
-    if x < frame.columns and 0 <= y < frame.rows { frame.put(x, y, mark.text, style_of(mark)) }
+    if x >= frame.columns or not 0 <= y < frame.rows { continue }
+
+    (last_x, style) = (mark.last_cell().x - corner.x, style_of(mark))
+    frame.put(x, y, mark.text, style)
+    if x < 0 <= last_x { frame.put(0, y, "…", style) }
+    if last_x >= frame.columns { frame.put(frame.columns - 1, y, "…", style) }
   }
 }
 
-// Each strip repeats this much of the one before, so that a name that's cut off is whole in the
-// next.
+// Each strip repeats at least this much of the one before.
 const strip_overlap = 12
+
+// A name's hook or track end is within this many cells of it.
+const name_reach = 2
+
+// Returns where each strip starts, to cover `first_x..=last_x`. One starts early if the strip
+// before cuts a name, or parts it from what it names, so that it has both.
+fn Picture.strip_starts(self, first_x: Int, last_x: Int, width: Size) -> List<Int> {
+  require width > strip_overlap
+
+  spans = @marks.map(mark => (mark.cell.x - name_reach, mark.last_cell().x + name_reach))
+  var starts: List<Int> = [first_x], start = first_x
+  while start + width <= last_x {
+    end = start + width
+    var next = end - strip_overlap
+    for (left, right) in spans {
+      if start < left and end <= right { next = min(next, left) }
+    }
+
+    start = next
+    starts.push(start)
+  }
+
+  starts
+}
 
 const row_ruler_width = 5
 
@@ -163,10 +192,8 @@ pub fn Picture.strips(self, max_width: Size) -> List<Text> {
   (first, last) = @bounds() else return []
   has_rulers = not @left_out.is_empty()
   width = if has_rulers { max_width - row_ruler_width } else { max_width }
-  stride = width - strip_overlap
-  width_after_first = max(last.x - first.x + 1 - width, 0)
-  List.filled_by(1 + width_after_first.ceil_div(stride), strip => {
-    corner = Cell { x: first.x + strip * stride, y: first.y }
+  @strip_starts(first.x, last.x, width).map(x => {
+    corner = Cell { x, y: first.y }
     var frame = tui.Frame.new((width, last.y - first.y + 1))
     @draw(edit frame, corner, _ => tui.Style {})
     if has_rulers { frame = with_rulers(frame, corner) }
