@@ -115,3 +115,14 @@ test "looking at a plan doesn't write its file" with scenarios {
     expect editor.wait_for_exit(2s) == 0 and read_file("alby.json") == spaced
   })
 }
+
+test "work that's painted just before Ctrl-Z is in the file while the editor is stopped"
+    with scenarios {
+  run_as_written()
+  scenarios.run(main.main, autostart: false, () => {
+    editor = start_editor()
+    press(editor, loop_station)
+    press(editor, " \x1a")
+    expect plan_on_disk() == drawn(loop_station + " ")
+  })
+}
