@@ -1,5 +1,6 @@
 // Runs the real main on a simulated machine, and looks at its file and its screen while it runs.
 import json
+import unix { SignalKind }
 import extra/tui
 import server/scenarios { HostProcess, main_host, read_file, start_command, write_file }
 import ./main
@@ -124,5 +125,36 @@ test "work that's painted just before Ctrl-Z is in the file while the editor is 
     press(editor, loop_station)
     press(editor, " \x1a")
     expect plan_on_disk() == drawn(loop_station + " ")
+  })
+}
+
+type Departure = keys(Text) | signal(SignalKind) | closed_input
+
+test "however the editor is left, from any page, the last change is in the file" with scenarios {
+  run_as_written()
+  page_key = each("", "\t", "n", "c", "p", "?")
+  departure: Departure = each(
+    :keys("\x1bq"),
+    :keys("\x03"),
+    :keys("\x1a"),
+    :signal(:term),
+    :signal(:int),
+    :signal(:hup),
+    :closed_input,
+  )
+  scenarios.run(main.main, autostart: false, () => {
+    editor = start_editor()
+    scenarios.wait(10ms)
+    editor.type_text("->" + page_key)
+    scenarios.wait(10ms)
+    match departure {
+      :keys(keys) => editor.type_text(keys)
+      :signal(kind) => editor.signal(kind)
+      :closed_input => editor.close_input()
+    }
+
+    scenarios.wait(490ms)
+    scenarios.power_loss()
+    expect plan_on_disk() == drawn("->")
   })
 }
