@@ -27,7 +27,7 @@
 - With more than 10,000 routes, none are listed and no briefing is printed. Each pair of switches between two signals can double the count.
 - The sheet has columns and rows from -999 to 999.
 - Undo goes back 1,000 edits, or fewer in a station of over 2,000 rails.
-- The plan is saved within half a second of a change, and at exit. If something else has changed the file, it isn't overwritten. A plan that can't be saved is warned of, and printed as JSON at exit.
+- The plan is saved within half a second of showing a change, at Ctrl-Z and at exit. If something else has changed the file, it isn't overwritten. A plan that can't be saved is warned of, and printed as JSON at exit.
 - A file isn't opened if it has fields that this version doesn't know, or if it's a link in the working folder that leads out of it.
 - `p` writes NAME-briefing.txt in the working folder, and replaces an earlier one. A diagram wider than 76 columns is printed in parts that overlap, so that each name of up to 66 columns is whole in one of them. A name that has no room in it is listed below, with its column and row.
 - A name that's cut by the edge of the screen or of a printed part has … there.

@@ -48,10 +48,18 @@ fn State.save_changes(edit self) {
 }
 
 // After a failure the drawing goes on, with a warning, and the save is tried again.
+fn State.save_or_warn(edit self) {
+  @save_changes() catch e { @app.save_problem = "Not saved: {e.message}" }
+}
+
 fn autosave(edit state: State) {
-  if ui.every("save", save_interval) {
-    state.save_changes() catch e { state.app.save_problem = "Not saved: {e.message}" }
-  }
+  if ui.every("save", save_interval) { state.save_or_warn() }
+
+  // Ctrl-Z goes on to stop the program, and the timer with it.
+  ui.intercept_keys(event => {
+    if event is :key(:char('z'), :ctrl) { state.save_or_warn() }
+    false
+  })
 }
 
 // The station is known by its file's name, without the folder or ".json".
