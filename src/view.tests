@@ -1,3 +1,5 @@
+import ./grid { Rail }
+import ./plan { Signal }
 import ./typing { Editor, drawn, loop_station, maze, screen_after }
 
 test "level track is refused between the track rows" {
@@ -177,4 +179,19 @@ test "the page of the briefing shows its lines in order" {
   editor.app.page = :briefing(Frozen.of(["first", "second", "third"]))
   expect editor.press("").lines()[1..4].map(line => Text(line.replace("│", "").trim_end()))
     == ["first", "second", "third"]
+}
+
+test "a warning that names many track ends leaves the diagram on the screen" {
+  // The work is on a line with a signal at its far end, and 80 sidings that have none.
+  var plan = drawn("- h ")
+  for column in 1..=80 {
+    plan.lay(Rail { spot: Spot { column, row: 0 }, slope: :level })
+    plan.lay(Rail { spot: Spot { column, row: 1 }, slope: :falling })
+    plan.rename(:end(Point { column: column + 1, row: 2 }), "Siding {column}")
+  }
+
+  plan.toggle_signal(Signal { spot: Spot { column: 80, row: 0 }, heading: :east })
+  var editor = Editor.open(plan, 80, 24)
+  screen = editor.press("")
+  expect screen.contains("Warning") and screen.contains("■▓")
 }
