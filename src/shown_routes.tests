@@ -128,3 +128,27 @@ test "on a small screen, each mark is under the right name" (seed: u64, choice: 
 
   expect shown.has((listed[row].name, listed[column].name))
 }
+
+test "however long its texts are, a screen of 80x24 still shows every part" (
+  seed: u64,
+  name_length: u8,
+) {
+  var plan = random_plan(each(Shape.all), seed)
+  for feature, name in copy plan.names { plan.rename(feature, name + " x".repeat(name_length)) }
+
+  var editor = Editor.open(plan, 80, 24)
+  editor.app.save_problem = "Not saved: the disk is full"
+  has_routes = not editor.app.sheet.listing.is_empty()
+  for key in ["", "\t"] {
+    screen = editor.press(key)
+    diagram_rows = screen.cut_text("╯\n").0.lines().count(line => line.starts_with("│"))
+    expect diagram_rows >= 4
+    expect screen.contains(if has_routes and key == "\t" { "Switches: " } else { "Column 0" })
+    expect screen.contains("Warning: no signal") == (model.expected_warning(plan) is not none)
+    expect screen.contains("LOST")
+      or screen.contains("selected")
+      or screen.contains("available")
+      or screen.contains("no routes yet")
+    expect screen.contains("Not saved")
+  }
+}
