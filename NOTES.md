@@ -25,6 +25,7 @@
 - Signals, switches and track ends keep their names, which have to differ. A new one gets the lowest free number. A track end that's extended is a new one.
 - Sections (T1, T2 …) are numbered from the west, and routes (R1, R2 …) eastbound first. Drawing can renumber them, but painting can't.
 - With more than 10,000 routes, none are listed and no briefing is printed. Each pair of switches between two signals can double the count.
+- The warning and the selected route's details share at most 7 rows of the screen, and end in … if they're cut. The briefing has both in full.
 - The sheet has columns and rows from -999 to 999.
 - Undo goes back 1,000 edits, or fewer in a station of over 2,000 rails.
 - The plan is saved within half a second of showing a change, at Ctrl-Z and at exit. If something else has changed the file, it isn't overwritten. A plan that can't be saved is warned of, and printed as JSON at exit.

@@ -14,6 +14,9 @@ const alarm = tui.Style { color: :red, bold: true }
 // The columns and rows that a capital H, J, K or L moves by.
 const long_step = 8
 
+// The status and the warning grow with the station, and this leaves room for the diagram at 80x24.
+const max_message_rows = 7
+
 const moves: List<(tui.Key, Char, Int, Int)> = [
   (:left, 'h', -1, 0),
   (:down, 'j', 0, 1),
@@ -105,8 +108,11 @@ fn handle_page_key(edit app: App, key: Char, page: Page) {
 
 fn show_main_page(edit app: App) {
   show_diagram(edit app)
-  show_status(app)
-  if app.sheet.closure.warning(app.sheet.plan) is some(warning) { ui.text(warning, style: alarm) }
+  ui.column(height: :at_most(max_message_rows), () => {
+    show_status(app)
+    if app.sheet.closure.warning(app.sheet.plan) is some(warning) { ui.text(warning, style: alarm) }
+  })
+
   show_routes(edit app)
 }
 
