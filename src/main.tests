@@ -132,3 +132,11 @@ test "a briefing has the latest work area, and replaces the one in the working f
   Stdin.after(3s, "q")
   expect main() == 0 and io.read_text("alby-briefing.txt").contains("LOST ROUTES: 2 of 8")
 }
+
+test "p on the help page says so if it prints nothing" {
+  run_as_written()
+  io.save("alby.json", json.encode(maze()))
+  Stdin.after(1s, "?p")
+  Stdin.after(2s, "q")
+  expect main() == 0 and Stdout.out.contains("Not printed.")
+}
