@@ -195,3 +195,10 @@ test "a warning that names many track ends leaves the diagram on the screen" {
   screen = editor.press("")
   expect screen.contains("Warning") and screen.contains("■▓")
 }
+
+test "the reply to a key is shown once, on every page" {
+  var editor = Editor.new(loop_station)
+  editor.app.page = each(:diagram, :conflicts, :help, :briefing(Frozen.of(["first"])))
+  editor.app.notice = "That didn't work."
+  expect editor.press("").count("That didn't work.") == 1
+}
