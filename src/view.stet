@@ -116,12 +116,11 @@ fn show_main_page(edit app: App) {
   show_routes(edit app)
 }
 
-fn show_briefing(lines: Frozen<List<Text>>, notice: Str) {
+fn show_briefing(lines: Frozen<List<Text>>) {
   ui.panel(
     "Briefing",
     () => ui.scroll_list("briefing", lines.size, row => ui.text(lines.value[row])),
   )
-  show_notice(notice)
 }
 
 table key_hints(page: Page) -> Str {
@@ -140,10 +139,12 @@ pub fn show(edit app: App) -> Bool {
   match app.page {
     :diagram => show_main_page(edit app)
     :conflicts => ui.panel("Conflicts", height: :fill, () => show_conflicts(edit app))
-    :briefing(lines) => show_briefing(copy lines, app.notice)
+    :briefing(lines) => show_briefing(copy lines)
     :help => ui.panel("Help", () => ui.scroll("help", () => ui.text(help_text)))
   }
 
+  // The diagram's page has the notice in its status line.
+  if app.page is not :diagram and not app.notice.is_empty() { show_notice(app.notice) }
   if app.save_problem is some(problem) { ui.text(problem, style: alarm) }
   ui.label(key_hints(app.page), style: ui.theme().muted)
   handle_page_key(edit app, 'c', :conflicts)
