@@ -19,6 +19,7 @@ pub type Sheet {
 }
   // All of it is about this plan, and never an earlier one.
   claim sections.joins_the_track(@plan, @sections)
+  claim sections.parts_at_joints(@plan, @sections)
   claim closure.closes_the_work(@plan, @sections, @closure.sections)
   claim every end: Point {
     if closure.is_unguarded(@plan, @sections, @closure.sections, end) {

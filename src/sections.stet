@@ -124,13 +124,16 @@ spec fn Sections.stay_within(self, area: Set<Point>) -> Bool {
   }
 }
 
+// Track that can only be reached through joints shares no section with the rest.
+pub spec fn parts_at_joints(plan: Plan, divided: Sections) -> Bool {
+  every area: Set<Point> {
+    if is_behind_joints(plan, area) { divided.stay_within(area) }
+  }
+}
+
 pub fn Sections.of(plan: Plan) -> Sections {
   claim joins_the_track(plan, result)
-
-  // Joints do divide the track.
-  claim every area: Set<Point> {
-    if is_behind_joints(plan, area) { result.stay_within(area) }
-  }
+  claim parts_at_joints(plan, result)
 
   Sections.joining(Set.of(plan.points()), links(plan))
 }
