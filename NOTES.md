@@ -5,6 +5,11 @@
 - **What if there's no next signal?** The route runs to the end of the track, and is listed with that end's name. Otherwise bay platforms and departures would be missing from the briefing.
 - **Do overlaps past a signal, or flank protection, count?** The spec names neither, so they don't. Routes conflict only when they share a section.
 - **Are reversing loops and triangles needed?** The diagram is the usual schematic, in which every train runs east or west, so they can't be drawn.
+- **Is a route lost if a train could only wait for it on closed track?** No, it's available. In examples/alby.json that's R9 and R10, whose signal S5 stands at the end of the closed T8. The alternative is to mark such routes.
+- **Should a plan that can't be saved go to a second file?** It doesn't. It's printed at exit, so it's lost if the terminal is closed instead.
+- **Should a joint or a signal show through the paint?** They don't, so a crew can't see from the diagram where the joints are inside the work area.
+- **Does the printer wrap long lines?** The briefing assumes so. Its warning and its tables of routes aren't wrapped, and a ladder of nine tracks makes them 90 columns wide.
+- **Should the table of conflicts say that it has more pages?** It doesn't. At 80x24 it shows about 16 rows and 26 columns, and the rest appear as the cursor reaches them.
 
 ## Rules that must always hold
 1. A route never passes from one branch of a switch directly into the other.
@@ -22,13 +27,13 @@
 - A route uses the sections from its first signal up to its last, and not the one where the train waits.
 - Paint on a joint closes the sections on both sides. In the diagram, paint covers the symbol of a joint, a signal or a crossing, but not of a switch or a track end.
 - If a train from a track end can reach a closed section without passing a signal, the screen and the briefing warn of it.
-- Signals, switches and track ends keep their names, which have to differ. A new one gets the lowest free number. A track end that's extended is a new one.
+- Signals, switches and track ends keep their names, which have to differ from each other, but may be the same as a section's or a route's. A new one gets the lowest free number. A track end that's extended is a new one.
 - Sections (T1, T2 …) are numbered from the west, and routes (R1, R2 …) eastbound first. Drawing can renumber them, but painting can't.
 - With more than 10,000 routes, none are listed and no briefing is printed. Each pair of switches between two signals can double the count.
 - The warning and the selected route's details share at most 7 rows of the screen, and end in … if they're cut. The briefing has both in full.
 - The sheet has columns and rows from -999 to 999.
 - Undo goes back 1,000 edits, or fewer in a station of over 2,000 rails.
 - The plan is saved within half a second of showing a change, at Ctrl-Z and at exit. If something else has changed the file, it isn't overwritten. A plan that can't be saved is warned of, and printed as JSON at exit.
-- A file isn't opened if it has fields that this version doesn't know, or if it's a link in the working folder that leads out of it.
+- A file isn't opened if it has fields that this version doesn't know, or if its path goes through a link that leads out of the working folder. Its real path works.
 - `p` writes NAME-briefing.txt in the working folder, and replaces an earlier one. A diagram wider than 76 columns is printed in parts that overlap, so that each name of up to 66 columns is whole in one of them. A name that has no room in it is listed below, with its column and row.
 - A name that's cut by the edge of the screen or of a printed part has … there.

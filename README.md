@@ -44,7 +44,7 @@ The plan is saved as you go. Track is typed like text, from west to east, and sw
 These hold for the routes that the editor and the briefing work from, after any edit. The proofs stop short of the drawing of the screen and the wording of the briefing. They also take for granted which two points each rail joins. Those three are only tested.
 
 - A route never passes from one branch of a switch directly into the other.
-- A route starts at a signal that faces its way, and ends at the next such signal or where the track gives out. Signals that face the other way don't stop it.
+- A route starts at a signal that faces its way, and ends at the next such signal or where the track gives out. Signals that face the other way don't stop it. That it's listed under the names of those two places is only tested.
 - Tracing finds every such route, unless it reports that there are too many. That it reports this only above 10,000, and finds no route twice, is only tested.
 - Lines make a plain crossing just where they all run straight on and there's no slip. Anywhere else that track forks, there's a switch.
 - A route has the position that it needs of every switch that it runs through, and no other. Their order is only tested.
@@ -56,7 +56,7 @@ These hold for the routes that the editor and the briefing work from, after any 
 - A plan reads back from its JSON unchanged. Writing and opening its file is only tested.
 
 ## What's only tested
-- On random stations, the screen and the briefing are read back and compared with a separate, plain model: every row of the list, every mark in the table of conflicts, the symbol and color of all the track, the route that lights up, the warning, and the briefing's summary and tables. Each name has to point to what it names. At any width, a name that's cut has to show it, and be whole in another part of the briefing.
+- On random stations, the screen and the briefing are read back and compared with a separate, plain model: every row of the list, every mark in the table of conflicts, the symbol and color of all the track, the route that lights up, the warning, and the briefing's summary and tables. Each name has to point to what it names. A name that's cut by an edge has to show it, and be whole in another part of the briefing.
 - Random edits, undo and redo are compared with a plain model of the sheet, to check that an edit changes nothing else.
 - Examples cover the other keys, scrolling, the colors of the list and the table, a briefing in several parts, and the refusal to list more than 10,000 routes.
 - At 80x24, no length of names pushes the diagram, the routes or a warning off the screen.
