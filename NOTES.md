@@ -1,15 +1,7 @@
 # Notes
 
 ## Open questions about the spec
-- **Does work close only the painted rails, or their whole sections?** Their whole sections, which is the safer reading. A route is lost if it uses any part of one.
-- **What if there's no next signal?** The route runs to the end of the track, and is listed with that end's name. Otherwise bay platforms and departures would be missing from the briefing.
-- **Do overlaps past a signal, or flank protection, count?** The spec names neither, so they don't. Routes conflict only when they share a section.
-- **Are reversing loops and triangles needed?** The diagram is the usual schematic, in which every train runs east or west, so they can't be drawn.
-- **Is a route lost if a train could only wait for it on closed track?** No, it's available. In examples/alby.json that's R9 and R10, whose signal S5 stands at the end of the closed T8. The alternative is to mark such routes.
-- **Should a plan that can't be saved go to a second file?** It doesn't. It's printed at exit, so it's lost if the terminal is closed instead.
-- **Should a joint or a signal show through the paint?** They don't, so a crew can't see from the diagram where the joints are inside the work area.
-- **Does the printer wrap long lines?** The briefing assumes so. Its warning and its tables of routes aren't wrapped, and a ladder of nine tracks makes them 90 columns wide.
-- **Should the table of conflicts say that it has more pages?** It doesn't. At 80x24 it shows about 16 rows and 26 columns, and the rest appear as the cursor reaches them.
+None.
 
 ## Rules that must always hold
 1. A route never passes from one branch of a switch directly into the other.
@@ -17,15 +9,21 @@
 3. A signal applies only to trains traveling in the direction it faces.
 4. Every route through the station is listed, with the position of every switch on it.
 5. A route that runs through the work area is never shown as available.
-6. My drawing is never lost or damaged.
+6. My drawing is never lost or damaged, and saving it never destroys another.
+7. Every route, switch position and section is in the briefing, within 76 columns.
 
 ## Other rules
+- Work closes whole sections, and a route is lost if it uses any part of one. It isn't lost just because its train would wait on closed track.
+- A route with no next signal runs to the track's end, and is listed with that end's name.
+- Overlaps and flank protection don't count. Routes conflict only when they share a section.
+- Every train runs east or west, so there are no reversing loops or triangles.
 - A switch is normal for its level branch, and reverse for its sloping one. If two branches slope, they're left and right as a driver facing them sees them.
 - Lines that meet at a point and all run straight on are a plain crossing, until they're made a slip, which counts as two switches.
 - Two sloping rails that cross between tracks always share a section. A joint there parts the upper half from the lower.
 - A signal stands on level track, and doesn't divide it. Without a joint it's drawn hollow, and the routes on both sides of it conflict.
 - A route uses the sections from its first signal up to its last, and not the one where the train waits.
-- Paint on a joint closes the sections on both sides. In the diagram, paint covers the symbol of a joint, a signal or a crossing, but not of a switch or a track end.
+- Paint on a joint closes the sections on both sides.
+- In the diagram, paint covers a crossing that has no joint, but never a switch or a track end. A painted joint or signal keeps its symbol, in the paint's color. The cells to its left and right show ▓, even beside a sloping rail, except where a switch or a track end stands. If one stands on both sides, paint covers the symbol.
 - If a train from a track end can reach a closed section without passing a signal, the screen and the briefing warn of it.
 - Signals, switches and track ends keep their names, which have to differ from each other, but may be the same as a section's or a route's. A new one gets the lowest free number. A track end that's extended is a new one.
 - Sections (T1, T2 …) are numbered from the west, and routes (R1, R2 …) eastbound first. Drawing can renumber them, but painting can't.
