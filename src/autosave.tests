@@ -5,7 +5,7 @@ import extra/tui
 import server/scenarios { HostProcess, main_host, read_file, start_command, write_file }
 import ./main
 import ./plan { Plan }
-import ./typing { drawn, loop_station }
+import ./typing { Editor, drawn, loop_station }
 
 fn start_editor() -> HostProcess {
   editor = start_command("alby.json", has_terminal: true)
@@ -25,7 +25,7 @@ fn screen(editor: HostProcess) -> Text {
   pane.frame(0).text()
 }
 
-fn plan_on_disk() -> Plan? { json.decode_saved<Plan>(try read_file("alby.json")) }
+fn plan_on_disk(name: Str = "alby.json") -> Plan? { json.decode_saved<Plan>(try read_file(name)) }
 
 test "a change survives a power cut half a second later, whatever is on the screen" with scenarios {
   run_as_written()
@@ -156,5 +156,51 @@ test "however the editor is left, from any page, the last change is in the file"
     scenarios.wait(490ms)
     scenarios.power_loss()
     expect plan_on_disk() == drawn("->")
+  })
+}
+
+// Opens one plan in two editors. The second draws and quits, and then the first draws, which is
+// the one that's returned.
+fn start_overtaken_editor() -> HostProcess {
+  write_file("alby.json", json.encode(drawn(loop_station)))
+  (first, second) = (start_editor(), start_editor())
+  second.type_text("JJ---q")
+  expect second.wait_for_exit(2s) == 0
+  press(first, "KK---")
+  first
+}
+
+fn station_after(keys: Str) -> Plan {
+  var editor = Editor.open(drawn(loop_station), 80, 24)
+  _ = editor.press(keys)
+  editor.app.sheet.plan
+}
+
+test "a drawing that can't go in its own file outlives its terminal" with scenarios {
+  run_as_written()
+  scenarios.run(main.main, autostart: false, () => {
+    editor = start_overtaken_editor()
+    expect screen(editor).contains("Not saved") and screen(editor).contains("alby-unsaved.json")
+
+    editor.signal(:hup)
+    expect editor.wait_for_exit(2s) is not none
+    expect plan_on_disk() == station_after("JJ---")
+    expect plan_on_disk("alby-unsaved.json") == station_after("KK---")
+    expect scenarios.run_command("alby-unsaved.json --briefing").stdout.contains("ROUTES: 8 of 8")
+  })
+}
+
+test "an earlier copy is left alone, and the message at exit names the new one" with scenarios {
+  run_as_written()
+
+  // Even a copy of the same drawing isn't this run's to replace.
+  earlier = json.encode(each(drawn(">"), station_after("KK---")))
+  scenarios.run(main.main, autostart: false, () => {
+    write_file("alby-unsaved.json", earlier)
+    editor = start_overtaken_editor()
+    editor.type_text("-q")
+    expect editor.wait_for_exit(2s) == 1 and read_file("alby-unsaved.json") == earlier
+    expect plan_on_disk("alby-unsaved-2.json") == station_after("KK----")
+    expect editor.stderr().contains("alby-unsaved-2.json") and not editor.stdout().contains("rails")
   })
 }
