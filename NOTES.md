@@ -1,7 +1,7 @@
 # Notes
 
 ## Open questions about the spec
-None.
+- **What if someone else changes NAME-unsaved.json during the run?** The ticket says to keep to one name, and also that no drawing may be lost or destroyed. The changed file is left to them, and the copy moves to the next free name.
 
 ## Rules that must always hold
 1. A route never passes from one branch of a switch directly into the other.
@@ -31,7 +31,9 @@ None.
 - The warning and the selected route's details share at most 7 rows of the screen, and end in … if they're cut. The briefing has both in full.
 - The sheet has columns and rows from -999 to 999.
 - Undo goes back 1,000 edits, or fewer in a station of over 2,000 rails.
-- The plan is saved within half a second of showing a change, at Ctrl-Z and at exit. If something else has changed the file, it isn't overwritten. A plan that can't be saved is warned of, and printed as JSON at exit.
+- The plan is saved within half a second of showing a change, at Ctrl-Z and at exit. If something else has changed the file, it isn't overwritten.
+- A plan that can't be saved to its own file is saved just as promptly to NAME-unsaved.json in the working folder, or to the first free name of NAME-unsaved-2.json, NAME-unsaved-3.json and so on. The run keeps to that name, goes on trying the plan's own file, and never deletes the copy.
+- The warning and the message at exit name the copy, and quitting with the plan unsaved exits with 1. The plan is printed as JSON at exit only if the copy can't be saved either.
 - A file isn't opened if it has fields that this version doesn't know, or if its path goes through a link that leads out of the working folder. Its real path works.
 - `p` writes NAME-briefing.txt in the working folder, and replaces an earlier one. A diagram wider than 76 columns is printed in parts that overlap, so that each name of up to 66 columns is whole in one of them. A name that has no room in it is listed below, with its column and row.
 - A name that's cut by the edge of the screen or of a printed part has … there.

@@ -20,7 +20,9 @@ Build it with `stet build`, which writes tmp/main. Then:
     cp examples/alby.json tmp/ && tmp/main tmp/alby.json    # opens a copy of the station above
     tmp/main examples/alby.json --briefing   # prints its briefing, which you can pipe to a printer
 
-The plan is saved as you go. Track is typed like text, from west to east, and switches appear where rails meet. In a new station, type these in turn:
+The plan is saved as you go. If its file can't take it, as when another editor has changed that, a warning names a copy in the working folder, such as halt-unsaved.json. A copy opens like any other plan.
+
+Track is typed like text, from west to east, and switches appear where rails meet. In a new station, type these in turn:
 
 1. `---|>-----|<------|>-----|<---` draws a line with four signals, each at a joint.
 2. `HHh` goes back, and `\--|<------|>---/` adds a passing loop. There are now 8 routes.
@@ -60,11 +62,11 @@ These hold for the routes that the editor and the briefing work from, after any 
 - Random edits, undo and redo are compared with a plain model of the sheet, to check that an edit changes nothing else.
 - Examples cover the other keys, scrolling, the colors of the list and the table, a briefing in several parts, and the refusal to list more than 10,000 routes.
 - At 80x24, no length of names pushes the diagram, the routes or a warning off the screen.
-- Saving is tested with a failing disk, a power cut half a second after a change, a kill, Ctrl-Z, a hangup, and another writer of the same file.
+- Saving is tested with a failing disk, a power cut half a second after a change, a kill, Ctrl-Z, a hangup, and another writer of the same file. So is the copy of a plan that can't be saved, with up to four editors drawing at once.
 - A station of 32,800 rails is run through the built program.
 
 ## What's checked as it runs
 - A plan is checked whenever it's opened, and a damaged file is left alone.
-- A save first checks that nothing else has changed the file.
+- A save first checks that nothing else has changed the file, or the copy.
 
 It's a planning aid, and doesn't stand in for a railway's own protection rules. NOTES.md says what it assumes.

@@ -29,7 +29,7 @@ fn plan_on_disk(name: Str = "alby.json") -> Plan? { json.decode_saved<Plan>(try 
 
 test "a change survives a power cut half a second later, whatever is on the screen" with scenarios {
   run_as_written()
-  (delay, next_key) = (each(1ms, 499ms), each("", "\t", "n", "c", "p", "?"))
+  (delay, next_key) = (each(1ms, 201ms, 499ms), each("", "\t", "n", "c", "p", "?"))
   scenarios.run(main.main, autostart: false, () => {
     editor = start_editor()
     scenarios.wait(delay)
@@ -101,7 +101,7 @@ test "if someone else saves the file, both their plan and mine survive" with sce
 
     editor.type_text("q")
     expect editor.wait_for_exit(2s) == 1 and read_file("alby.json") == theirs
-    expect editor.stdout().contains(json.encode(drawn("---")))
+    expect plan_on_disk("alby-unsaved.json") == drawn("---")
   })
 }
 
@@ -130,8 +130,10 @@ test "work that's painted just before Ctrl-Z is in the file while the editor is 
 
 type Departure = keys(Text) | signal(SignalKind) | closed_input
 
-test "however the editor is left, from any page, the last change is in the file" with scenarios {
+test "however the editor is left, from any page, the last change is in the file or its copy"
+    with scenarios {
   run_as_written()
+  is_denied = each(false, true)
   page_key = each("", "\t", "n", "c", "p", "?")
   departure: Departure = each(
     :keys("\x1bq"),
@@ -144,6 +146,7 @@ test "however the editor is left, from any page, the last change is in the file"
   )
   scenarios.run(main.main, autostart: false, () => {
     editor = start_editor()
+    if is_denied { deny(["alby.json"]) }
     scenarios.wait(10ms)
     editor.type_text("->" + page_key)
     scenarios.wait(10ms)
@@ -155,7 +158,7 @@ test "however the editor is left, from any page, the last change is in the file"
 
     scenarios.wait(490ms)
     scenarios.power_loss()
-    expect plan_on_disk() == drawn("->")
+    expect plan_on_disk(if is_denied { "alby-unsaved.json" } else { "alby.json" }) == drawn("->")
   })
 }
 
@@ -202,5 +205,46 @@ test "an earlier copy is left alone, and the message at exit names the new one" 
     expect editor.wait_for_exit(2s) == 1 and read_file("alby-unsaved.json") == earlier
     expect plan_on_disk("alby-unsaved-2.json") == station_after("KK----")
     expect editor.stderr().contains("alby-unsaved-2.json") and not editor.stdout().contains("rails")
+  })
+}
+
+fn deny(names: List<Text>) {
+  main_host().edit_disk((edit disk) => { disk.denied = names })
+}
+
+test "the plan's own file is tried again, and one copy serves for the whole run" with scenarios {
+  run_as_written()
+  scenarios.run(main.main, autostart: false, () => {
+    write_file("alby-unsaved.json", "earlier")
+    editor = start_editor()
+    deny(["alby.json"])
+    press(editor, "-")
+    deny([])
+    press(editor, "-")
+    expect plan_on_disk() == drawn("--") and not screen(editor).contains("Not saved")
+    expect plan_on_disk("alby-unsaved-2.json") == drawn("-")
+
+    scenarios.remove_file("alby-unsaved.json")
+    deny(["alby.json"])
+    press(editor, "-")
+    expect plan_on_disk("alby-unsaved-2.json") == drawn("---")
+
+    deny([])
+    editor.type_text("q")
+    expect editor.wait_for_exit(2s) == 0 and plan_on_disk() == drawn("---")
+    expect plan_on_disk("alby-unsaved-2.json") == drawn("---")
+    expect read_file("alby-unsaved.json") is none
+  })
+}
+
+test "a copy that someone else has changed is left to them" with scenarios {
+  run_as_written()
+  scenarios.run(main.main, autostart: false, () => {
+    editor = start_overtaken_editor()
+    write_file("alby-unsaved.json", "theirs")
+    press(editor, "")
+    expect screen(editor).contains("alby-unsaved-2.json")
+    expect read_file("alby-unsaved.json") == "theirs"
+    expect plan_on_disk("alby-unsaved-2.json") == station_after("KK---")
   })
 }

@@ -14,7 +14,7 @@ import ./app { App, Sheet }
 import ./briefing
 import ./plan { Plan }
 import ./routes
-import ./storage { PlanFile }
+import ./storage { PlanFile, SpareFile }
 import ./view
 
 // Draws a station's track diagram, and lists its routes. The plan is kept in FILE.
@@ -28,12 +28,13 @@ Options is cli.Cli { file as "FILE" }
 // How long the program has to finish after a signal such as SIGTERM.
 const time_to_stop = 5s
 
-const save_interval = 500ms
+// A change has to be saved within half a second, and this leaves time to write it, or its copy.
+const save_interval = 400ms
 
 type Failure { message: LogLine }
 
 // `saved` is the plan that the file holds, or none if a failed save has left that unknown.
-type State { app: App, file: PlanFile, saved: Frozen<Plan>? }
+type State { app: App, file: PlanFile, spare: SpareFile, saved: Frozen<Plan>? }
 
 fn State.has_changes(self) -> Bool {
   if @saved is some(saved) { saved.value != @app.sheet.plan } else { true }
@@ -47,9 +48,15 @@ fn State.save_changes(edit self) {
   @app.save_problem = none
 }
 
-// After a failure the drawing goes on, with a warning, and the save is tried again.
+// After a failure the plan goes to a copy, with a warning, and its own file is tried again.
 fn State.save_or_warn(edit self) {
-  @save_changes() catch e { @app.save_problem = "Not saved: {e.message}" }
+  @save_changes() catch e {
+    outcome = "A copy is in {@spare.save(@app.sheet.plan)}." catch problem {
+      "No copy either: {problem}"
+    }
+
+    @app.save_problem = "Not saved: {e.message}. {outcome}"
+  }
 }
 
 fn autosave(edit state: State) {
@@ -100,15 +107,21 @@ fn run_on_screen(edit state: State, station: Str) -> ui.Ending {
 }
 
 fn edit_plan(take file: PlanFile, plan: Plan, station: Str) -> u8 {
-  var state = State { app: App.new(plan), file, saved: Frozen.of(plan) }
+  var state = State { app: App.new(plan), file, spare: SpareFile(station), saved: Frozen.of(plan) }
   ending: ui.Ending? = run_on_screen(edit state, station) catch e {
     Log.line("trackplan: can't use the terminal: {e}")
     none
   }
 
   state.save_changes() catch e {
-    Console.print(json.encode(state.app.sheet.plan))
-    fail Failure { message: "can't save the plan, so it's printed above: {e.message}" }
+    name = state.spare.save(state.app.sheet.plan) catch _ {
+      Console.print(json.encode(state.app.sheet.plan))
+      fail Failure { message: "can't save the plan, so it's printed above: {e.message}" }
+    }
+
+    fail Failure {
+      message: "can't save the plan, so it's in {system.unquoted_line(name)}: {e.message}",
+    }
   }
 
   match ending {

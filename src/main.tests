@@ -47,13 +47,21 @@ test "it says so if there's no terminal" {
   expect main() == 1 and Log.lines.any(line => line.contains("can't use the terminal"))
 }
 
-test "a plan that can't be saved is warned of, and printed at the end" {
+test "a plan that can't be saved or copied is warned of, and printed at the end" {
   run_as_written()
   Fs.free_bytes = 0
   Stdin.after(1s, "--")
   Stdin.after(3s, "q")
   expect main() == 1
   expect Stdout.out.contains("Not saved") and Stdout.out.contains(json.encode(drawn("--")))
+  expect Stdout.out.contains("No copy either")
+}
+
+test "the copy is in the working folder, wherever the plan is" {
+  run_as_written()
+  Env.arguments = ["missing/alby.json"]
+  Stdin.after(1s, "--q")
+  expect main() == 1 and storage.open("alby-unsaved.json").1 == drawn("--")
 }
 
 test "a file that isn't a sound plan is left alone" {

@@ -1,4 +1,4 @@
-// Keeps a plan in its file.
+// Keeps a plan in its file, or else in a copy.
 import io
 import json
 import ./plan { Plan }
@@ -32,22 +32,64 @@ pub fn open(take path: Path) -> (PlanFile, Plan?) {
 
 type ChangedElsewhere {}
 
+// This is short, since a file that's locked mustn't hold up the copy.
+const lock_wait = 50ms
+
 // Replaces the whole file at once, unless that would erase what someone else has saved in it.
-pub fn PlanFile.save(edit self, plan: Plan) {
-  bytes = json.encode(plan).into_bytes()
-  @own_contents.push_unique(bytes)
-  io.update(@path, wait: 1s, found => {
-    if found is some(contents) and not @own_contents.any(own => own == contents) {
+fn PlanFile.replace(edit self, bytes: List<u8>) {
+  io.update(@path, wait: lock_wait, found => {
+    if found is some(contents) and contents != bytes and not @own_contents.has(contents) {
       fail ChangedElsewhere {}
     }
 
+    @own_contents = if found is some(contents) { [contents, bytes] } else { [bytes] }
     bytes
-  }) catch e {
+  })
+
+  @own_contents = [bytes]
+}
+
+pub fn PlanFile.save(edit self, plan: Plan) {
+  @replace(json.encode(plan).into_bytes()) catch e {
     fail match e {
       ChangedElsewhere(_) => StorageError { message: "something else has changed the file" }
       io.Error(problem) => StorageError { message: "{problem}" }
     }
   }
+}
 
-  @own_contents = [bytes]
+type NamedFile { name: Text, file: PlanFile }
+
+// Where a plan goes when its own file can't take it. It has no name until it's first needed.
+pub type SpareFile { station: Text, chosen: NamedFile? = none }
+
+pub fn SpareFile.new(station: Str) -> SpareFile { SpareFile { station } }
+
+// Saves a copy of the plan in the working folder, and returns its name.
+pub fn SpareFile.save(edit self, plan: Plan) -> Text fails io.Error {
+  bytes = json.encode(plan).into_bytes()
+  edit chosen = @chosen else return @save_under_free_name(bytes)
+
+  // Once someone else has changed the copy, it holds their drawing.
+  chosen.file.replace(bytes) catch ChangedElsewhere { .. } { return @save_under_free_name(bytes) }
+  chosen.name
+}
+
+fn SpareFile.save_under_free_name(edit self, bytes: List<u8>) -> Text {
+  var number = 0
+  loop {
+    number += 1
+    name = if number == 1 { "{@station}-unsaved.json" } else { "{@station}-unsaved-{number}.json" }
+    path: Path = "./{name}"
+    if io.exists(path) { continue }
+
+    // A save that fails may still have made the file, so the next one has to come back to it.
+    @chosen = NamedFile { name, file: PlanFile { path, own_contents: [bytes] } }
+    io.save_new(path, bytes, wait: lock_wait) catch io.Error { reason: :exists, .. } {
+      @chosen = none
+      continue
+    }
+
+    return name
+  }
 }
