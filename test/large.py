@@ -1,9 +1,16 @@
 #!/usr/bin/env python3
 """Runs very large stations through the built program, $PROGRAM."""
 import collections
+import fcntl
 import json
 import os
+import pty
+import select
+import signal
+import struct
 import subprocess
+import termios
+import time
 
 FALL = {"rising": -1, "level": 0, "falling": 1}
 
@@ -20,7 +27,7 @@ def write_plan(name, rails, signals, joints, work):
         sides[column + 1, row + FALL[slope]]["west"] += 1
 
     signals = [{"spot": place(column, row), "heading": heading} for column, row, heading in signals]
-    features = [("S", {"signal": signal}) for signal in signals]
+    features = [("S", {"signal": post}) for post in signals]
     for point, counts in sides.items():
         if 0 in counts.values():
             features.append(("E", {"end": place(*point)}))
@@ -63,11 +70,47 @@ def briefing(name):
     return subprocess.run(command, capture_output=True, text=True, timeout=50)
 
 
+def rail_count(name):
+    with open(name) as file:
+        return file.read().count('"slope"')
+
+
+def check_saves_while_keys_wait(name):
+    """Sends 200 rails at once, and hangs up when three saves have each had some of them."""
+    counts = [rail_count(name)]
+    keyboard, terminal = pty.openpty()
+    fcntl.ioctl(terminal, termios.TIOCSWINSZ, struct.pack("4H", 24, 80, 0, 0))
+    editor = subprocess.Popen([os.environ["PROGRAM"], name], stdin=terminal, stdout=terminal)
+    os.close(terminal)
+    try:
+        screen = b""
+        while b"Diagram" not in screen:
+            screen += os.read(keyboard, 4096)
+
+        os.write(keyboard, b"KK" + b"-" * 200)
+        deadline = time.monotonic() + 50
+        while len(counts) <= 3:
+            assert time.monotonic() < deadline, "the plan wasn't saved"
+            if select.select([keyboard], [], [], 0.05)[0]:
+                os.read(keyboard, 65536)
+            if (count := rail_count(name)) != counts[-1]:
+                assert count < counts[0] + 200, f"saves waited for the keys to run out: {counts}"
+                counts.append(count)
+
+        # The editor has 5 s to stop, which isn't enough for the keys that are left.
+        editor.send_signal(signal.SIGHUP)
+        assert editor.wait(timeout=4) == -signal.SIGHUP and rail_count(name) >= counts[-1]
+    finally:
+        editor.kill()
+        editor.wait()
+
+
 # Each signal has a route straight on. Each crossover adds an eastbound route, and a westbound one
 # unless it is in the last block, which has no signal at its east end.
 write_yard("yard.json", tracks=40, blocks=40)
 printed = briefing("yard.json").stdout
 assert f"LOST ROUTES: 4 of {40 * 40 * 2 + 20 * 40 + 20 * 39}\n" in printed, printed[-300:]
+check_saves_while_keys_wait("yard.json")
 
 write_loops("loops.json", loops=13, length=999)
 assert "AVAILABLE ROUTES: 8192 of 8192\n" in briefing("loops.json").stdout
