@@ -1,6 +1,7 @@
 // These tests run the real main on a fake terminal. Time is simulated, so waiting takes no time.
 import sockets { FakeSignals }
 import system { FakeDisk, FakeEnv, FakeLog, FakeStdin, FakeStdout }
+import tasks
 import unix { FakeTerminal }
 import ./typing { drawn, loop_station, maze }
 
@@ -147,4 +148,39 @@ test "p on the help page says so if it prints nothing" {
   Stdin.after(1s, "?p")
   Stdin.after(2s, "q")
   expect main() == 0 and Stdout.out.contains("Not printed.")
+}
+
+fn rails_on_disk(name: Path) -> Size { storage.open(name).1?.rails.size else 0 }
+
+// A session takes all of its keys before any timer, as the real event loop does. Each key takes up
+// to a second here, as it might in a large station.
+test "no key is begun while a change of half a second ago is unsaved" (steps: List<(u8, Bool)>) {
+  run_as_written()
+  is_overtaken = each(false, true)
+  (file, plan) = (storage.open("alby.json").0, Plan.new())
+  var state = State { app: App.new(plan), file, spare: SpareFile("alby"), saved: Frozen.of(plan) }
+  if is_overtaken { io.save("alby.json", "theirs") }
+
+  var session = ui.Session.new((80, 24)), history = List<(MonotonicTime, Size)>()
+  for (_, lays_rail) in steps.first_items(30) {
+    session.send_keys(if lays_rail { "-" } else { "?" })
+  }
+
+  _ = session.render((edit provider) => with ui.View = edit provider {
+    _ = view.show(edit state.app)
+    autosave(edit state)
+    ui.intercept_keys(_ => {
+      saved = rails_on_disk(if is_overtaken { "alby-unsaved.json" } else { "alby.json" }) catch _ {
+        -1
+      }
+
+      for (time, rails) in history { expect saved >= rails or Clock.monotonic() - time < 500ms }
+      delay = 4ms * steps[history.size].0
+      history.push((Clock.monotonic(), state.app.sheet.plan.rails.size))
+      _ = tasks.sleep(delay)
+      false
+    })
+  })
+
+  expect history.size == min(steps.size, 30)
 }
