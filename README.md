@@ -63,7 +63,8 @@ These hold for the routes that the editor and the briefing work from, after any 
 - Examples cover the other keys, scrolling, the colors of the list and the table, a briefing in several parts, and the refusal to list more than 10,000 routes.
 - At 80x24, no length of names pushes the diagram, the routes or a warning off the screen.
 - Saving is tested with a failing disk, a power cut half a second after a change, a kill, Ctrl-Z, a hangup, and another writer of the same file. So is the copy of a plan that can't be saved, with up to four editors drawing at once.
-- A station of 32,800 rails is run through the built program.
+- With keys that each take up to a second, no key is begun while a change of half a second ago is unsaved.
+- A station of 32,800 rails is run through the built program, which has to save it while 200 keys wait.
 
 ## What's checked as it runs
 - A plan is checked whenever it's opened, and a damaged file is left alone.

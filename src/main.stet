@@ -8,6 +8,7 @@ import json
 import printf
 import screen_io { ScreenIo }
 import system
+import tasks
 import terminal
 import extra/term_ui as ui
 import ./app { App, Sheet }
@@ -33,8 +34,24 @@ const save_interval = 400ms
 
 type Failure { message: LogLine }
 
-// `saved` is the plan that the file holds, or none if a failed save has left that unknown.
-type State { app: App, file: PlanFile, spare: SpareFile, saved: Frozen<Plan>? }
+type State {
+  app: App,
+  file: PlanFile,
+  spare: SpareFile,
+  // The plan that the file holds, or none if a failed save has left that unknown.
+  saved: Frozen<Plan>?,
+  next_save: MonotonicTime,
+}
+
+fn State.new(take file: PlanFile, plan: Plan, station: Str) -> State {
+  State {
+    app: App.new(plan),
+    file,
+    spare: SpareFile(station),
+    saved: Frozen.of(plan),
+    next_save: Clock.monotonic() + save_interval,
+  }
+}
 
 fn State.has_changes(self) -> Bool {
   if @saved is some(saved) { saved.value != @app.sheet.plan } else { true }
@@ -57,14 +74,22 @@ fn State.save_or_warn(edit self) {
 
     @app.save_problem = "Not saved: {e.message}. {outcome}"
   }
+
+  @next_save = Clock.monotonic() + save_interval
 }
 
 fn autosave(edit state: State) {
   if ui.every("save", save_interval) { state.save_or_warn() }
 
-  // Ctrl-Z goes on to stop the program, and the timer with it.
   ui.intercept_keys(event => {
-    if event is :key(:char('z'), :ctrl) { state.save_or_warn() }
+    // Keys that are waiting hold up the timer, and Ctrl-Z goes on to stop it with the program.
+    if Clock.monotonic() >= state.next_save or event is :key(:char('z'), :ctrl) {
+      state.save_or_warn()
+
+      // They would hold up a signal too, for longer than the program has to stop.
+      if not tasks.yield_now() { ui.quit() }
+    }
+
     false
   })
 }
@@ -107,7 +132,7 @@ fn run_on_screen(edit state: State, station: Str) -> ui.Ending {
 }
 
 fn edit_plan(take file: PlanFile, plan: Plan, station: Str) -> u8 {
-  var state = State { app: App.new(plan), file, spare: SpareFile(station), saved: Frozen.of(plan) }
+  var state = State(file, plan, station)
   ending: ui.Ending? = run_on_screen(edit state, station) catch e {
     Log.line("trackplan: can't use the terminal: {e}")
     none

@@ -157,8 +157,7 @@ fn rails_on_disk(name: Path) -> Size { storage.open(name).1?.rails.size else 0 }
 test "no key is begun while a change of half a second ago is unsaved" (steps: List<(u8, Bool)>) {
   run_as_written()
   is_overtaken = each(false, true)
-  (file, plan) = (storage.open("alby.json").0, Plan.new())
-  var state = State { app: App.new(plan), file, spare: SpareFile("alby"), saved: Frozen.of(plan) }
+  var state = State(storage.open("alby.json").0, Plan.new(), "alby")
   if is_overtaken { io.save("alby.json", "theirs") }
 
   var session = ui.Session.new((80, 24)), history = List<(MonotonicTime, Size)>()
