@@ -51,3 +51,11 @@ test "a new feature isn't given a name that the planner has used" {
 test "a feature can be given the name that it already has" {
   expect not typing.screen_after(">nS1\r").contains("already has that name")
 }
+
+test "a track end keeps its name when the track is lengthened or shortened" {
+  var editor = typing.Editor.new("---|>---nUp Main\r")
+  for keys in ["--", "hx", "u", "r"] {
+    screen = editor.press(keys)
+    expect screen.contains("Routes: 1 ") and screen.contains("S1 → Up Main")
+  }
+}
