@@ -4,7 +4,7 @@ import json
 import random
 import ./grid { Point, Rail, Slope, Spot }
 import ./model { Place, Shape, random_plan }
-import ./plan { Plan, Signal }
+import ./plan { Feature, Plan, Signal }
 import ./typing { Editor }
 
 // What's drawn, apart from the slips and the names, which depend on how the rails meet.
@@ -61,6 +61,24 @@ fn slips_after(before: Plan, key: Char, spot: Spot, now: Plan) -> Set<Point> {
   slips.filter(slip => model.lines_cross(now, Place { x: 2 * slip.column, y: slip.row }))
 }
 
+// Returns the name that everything should have after an edit, other than what's new. A track end
+// isn't new if it's the only one that the edit made, and the edit removed just one.
+fn names_kept(before: Plan, now: Plan) -> Map<Feature, Text> {
+  var kept = before.names.filter((feature, _) => now.names.has(feature))
+  (old_ends, ends) = (model.track_ends(before), model.track_ends(now))
+  if old_ends.difference(ends).keys() is [removed] and ends.difference(old_ends).keys() is [made] {
+    kept[:end(made.point())] = before.name_of(:end(removed.point()))
+  }
+
+  kept
+}
+
+// With these names, one that's given afresh can't pass for one that was kept.
+fn with_own_names(take plan: Plan) -> Plan {
+  for feature, name in copy plan.names { plan.rename(feature, "My {name}") }
+  plan
+}
+
 // Returns the keys that take the cursor to a random spot of a random plan.
 fn keys_to_wander(edit rng: random.Rng, from: Spot) -> Text {
   (columns, rows) = (rng.below(6) - 3 - from.column, rng.below(5) - 2 - from.row)
@@ -72,7 +90,8 @@ const editing_keys = `--//\\||><  ssxxWuuur`
 
 test "an edit changes just its own spot, and undo and redo bring back whole plans" (seed: u64) {
   set_time_limit(120s)
-  var editor = Editor.open(random_plan(each(Shape.all), seed), 40, 12), rng = random.new(seed)
+  var editor = Editor.open(with_own_names(random_plan(each(Shape.all), seed)), 40, 12)
+  var rng = random.new(seed)
   var history: List<Plan> = [editor.app.sheet.plan], position = 0
   for _ in 0..20 {
     _ = editor.press(keys_to_wander(edit rng, editor.app.cursor))
@@ -88,7 +107,8 @@ test "an edit changes just its own spot, and undo and redo bring back whole plan
 
     expect drawing_of(now) == drawing_of(before).after(key, spot)
     expect now.slips == slips_after(before, key, spot, now)
-    expect now.names.all((feature, name) => (before.names.get(feature) else name) == name)
+    kept = names_kept(before, now)
+    expect now.names.filter((feature, name) => kept.has(feature) or name.starts_with("My ")) == kept
     expect now.is_sound() and json.decode_saved<Plan>(json.encode(now)) == now
     if now != before {
       history.truncate(position + 1)

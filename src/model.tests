@@ -215,6 +215,10 @@ fn is_track_end(plan: Plan, place: Place) -> Bool {
   Set.of(meeting_at(plan, place).map(rail => middle(rail).x)).size == 1
 }
 
+pub fn track_ends(plan: Plan) -> Set<Place> {
+  Set.of(all_places(plan).filter(place => is_track_end(plan, place)))
+}
+
 pub fn Place.point(self) -> Point { Point { column: @x / 2, row: @y } }
 
 // Returns the places that a train from a track end can come to before a signal stops it.
