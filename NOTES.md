@@ -25,7 +25,8 @@
 - Paint on a joint closes the sections on both sides.
 - In the diagram, paint covers a crossing that has no joint, but never a switch or a track end. A painted joint or signal keeps its symbol, in the paint's color. The cells to its left and right show ▓, even beside a sloping rail, except where a switch or a track end stands. If one stands on both sides, paint covers the symbol.
 - If a train from a track end can reach a closed section without passing a signal, the screen and the briefing warn of it.
-- Signals, switches and track ends keep their names, which have to differ from each other, but may be the same as a section's or a route's. A new one gets the lowest free number. A track end that's extended is a new one.
+- Signals, switches and track ends keep their names, which have to differ from each other, but may be the same as a section's or a route's. A new one gets the lowest free number.
+- Where one edit removes exactly one track end and makes exactly one, the new end takes the old one's name.
 - Sections (T1, T2 …) are numbered from the west, and routes (R1, R2 …) eastbound first. Drawing can renumber them, but painting can't.
 - With more than 10,000 routes, none are listed and no briefing is printed. Each pair of switches between two signals can double the count.
 - The warning and the selected route's details share at most 7 rows of the screen, and end in … if they're cut. The briefing has both in full.

@@ -172,9 +172,17 @@ pub fn Plan.name_of(self, feature: Feature) -> Str {
   @names.get(feature) else panic("every feature has a name")
 }
 
+// If one track end has gone and one has appeared, it's the same end, and has only moved.
+fn Plan.carry_end_name(edit self, features: Set<Feature>) {
+  gone = @names.keys().filter(feature => feature is :end(_) and not features.has(feature))
+  made = features.filter(feature => feature is :end(_) and not @names.has(feature)).keys()
+  if gone is [from] and made is [to] { @names[to] = Text(@name_of(from)) }
+}
+
 // Gives each new feature the lowest number that's free. The others keep their names.
 fn Plan.name_features(edit self) {
   features = Set.of(@features())
+  @carry_end_name(features)
   @names.retain((feature, _) => features.has(feature))
   var used = Set.of(@names.values())
   for feature in features {
