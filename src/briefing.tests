@@ -85,3 +85,14 @@ test "a name that's longer than the overlap of two parts is whole in one of them
   printed = briefing_after("|>---".repeat(9) + "|>nPlatform 2 Up Starter\r" + "-".repeat(20))
   expect printed.contains("└Platform 2 Up Starter→")
 }
+
+const ladder = "--|>--" + `-|---hhhh\-|-`.repeat(8) + "-|---"
+
+test "a ladder of nine tracks fits the page, with all of its last route" {
+  printed = briefing_after(ladder)
+  expect printed.lines().filter(line => line.char_count() > 76).is_empty()
+
+  last_route = printed.cut_text("\nR9 ").1 else panic("R9 isn't printed")
+  expect last_route.words().list()[3..].join(" ")
+    == "P1:R P2:R P3:R P4:R P5:R P6:R P7:R P8:R T2 T4 T6 T8 T10 T12 T14 T16 T18 T19"
+}
