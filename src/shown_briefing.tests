@@ -1,12 +1,28 @@
 // Reads the words of the briefing back, and compares them with the model's, on random stations.
+import random
+import unicode
 import ./app { Sheet }
 import ./briefing
 import ./model { Entry, Shape, random_plan }
 
 // Returns the parts of the briefing that have blank lines between them.
-fn paragraphs(sheet: Sheet) -> List<Text> {
-  printed = briefing.text(sheet, "alby", Moment.epoch()) else panic("a small plan has few routes")
+fn paragraphs(sheet: Sheet, station: Str = "alby") -> List<Text> {
+  printed = briefing.text(sheet, station, Moment.epoch()) else panic("a small plan has few routes")
   printed.trim_end().split_text("\n\n").map(part => Text(part))
+}
+
+// Returns each line that starts at the margin, together with the indented lines that go on with it.
+fn whole_lines(paragraph: Str) -> List<Text> {
+  var lines = List<Text>()
+  for line in paragraph.lines() {
+    if line.starts_with("  ") { lines[lines.size - 1].add("\n{line}") } else { lines.push(line) }
+  }
+
+  lines
+}
+
+fn unwrapped(paragraph: Str) -> List<Text> {
+  whole_lines(paragraph).map(line => line.words().list().join(" "))
 }
 
 // Returns the items on a line such as "Closed sections: T1, T2".
@@ -20,8 +36,7 @@ test "the summary has just the closed sections, their switches and the stopped s
 ) {
   sheet = Sheet.of(random_plan(each(Shape.all), seed))
   plan = sheet.plan
-  summary = paragraphs(sheet)[1].replace(",\n  ", ", ")
-  lines = summary.lines()
+  lines = unwrapped(paragraphs(sheet)[1])
   closed = model.closed_places(plan)
 
   sections = Set.of(model.section_names(plan).filter((place, _) => closed.has(place)).values())
@@ -53,10 +68,105 @@ fn expected_table(title: Str, listed: [Entry], total: Size) -> List<Text> {
 test "each route is printed once, as lost or as available" (seed: u64) {
   sheet = Sheet.of(random_plan(each(Shape.all), seed))
   all = model.entries(sheet)
-  tables = paragraphs(sheet)
-    .last_items(2)
-    .map(part => { part.lines().map(line => line.words().list().join(" ")) })
+  tables = paragraphs(sheet).last_items(2).map(part => unwrapped(part))
 
   expect tables[0] == expected_table("LOST", all.filter(entry => entry.is_lost), all.size)
   expect tables[1] == expected_table("AVAILABLE", all.filter(entry => not entry.is_lost), all.size)
+}
+
+// This knows just the letters that `long_name` uses.
+fn width_of(text: Str) -> Int {
+  text.char_list()
+    .sum(letter => if letter == '東' { 2 } else if letter == '\u{301}' { 0 } else { 1 })
+}
+
+// Returns the name with up to `limit` letters before it, which may be wide, accented or spaced.
+fn long_name(name: Str, limit: Int, edit rng: random.Rng) -> Text {
+  var letters = ""
+  for _ in 0..rng.below(limit + 1) { letters.add(["a", "東", "e\u{301}", "b "][rng.below(4)]) }
+  "{letters}{name}z"
+}
+
+// The longest names may be anything from short to twice the width of the page.
+fn sheet_with_long_names(shape: Shape, seed: u64) -> Sheet {
+  var plan = random_plan(shape, seed), rng = random.new(seed)
+  limit = [4, 20, 55, 100][rng.below(4)]
+  for feature, name in copy plan.names { plan.rename(feature, long_name(name, limit, edit rng)) }
+  Sheet.of(plan)
+}
+
+test "no line is wider than 76 columns, whatever the names" (seed: u64) {
+  var rng = random.new(seed)
+  sheet = sheet_with_long_names(each(Shape.all), seed)
+  for paragraph in paragraphs(sheet, long_name("alby", 100, edit rng)) {
+    expect paragraph.lines().filter(line => width_of(line) > 76).is_empty()
+  }
+}
+
+// Checks that the lines have all of `expected`, in order, and that the only names that they break
+// are too wide for an indented line.
+fn check_wrapped(printed: Str, expected: Str, names: [Text]) {
+  expect printed.words().list().join("") == expected.words().list().join("")
+  for name in names {
+    expect width_of(name) > 74 or printed.count(name) == expected.count(name)
+  }
+}
+
+test "wrapping keeps each route's words under its name, and breaks no name that fits" (seed: u64) {
+  sheet = sheet_with_long_names(each(Shape.all), seed)
+  all = model.entries(sheet)
+  names = sheet.plan.names.values() + Set.of(model.section_names(sheet.plan).values()).keys()
+  printed = paragraphs(sheet).last_items(2).flat_map(part => whole_lines(part))
+  expected = expected_table("LOST", all.filter(entry => entry.is_lost), all.size)
+    + expected_table("AVAILABLE", all.filter(entry => not entry.is_lost), all.size)
+  expect printed.size == expected.size
+  for index, row in printed { check_wrapped(row, expected[index], names) }
+}
+
+test "wrapping leaves nothing out of the title, the summary or the unlabeled names" (seed: u64) {
+  var rng = random.new(seed)
+  station = long_name("alby", 100, edit rng)
+  shape = each(Shape.all)
+  sheet = sheet_with_long_names(shape, seed)
+  (parts, names) = (paragraphs(sheet, station), sheet.plan.names.values())
+  check_wrapped(whole_lines(parts[0])[0], "WORK BRIEFING: {station}", [station])
+
+  // The same station with short names says what the summary has, as the first test shows.
+  short = Sheet.of(random_plan(shape, seed))
+  for index, line in unwrapped(paragraphs(short)[1]) {
+    expected = line.split(' ').map(word => {
+      name = word.trim_chars(ascii_set(",."))
+      if short.plan.names.filter((_, used) => used == name).keys() is [feature] {
+        word.replace(name, sheet.plan.name_of(feature))
+      } else {
+        Text(word)
+      }
+    })
+
+    check_wrapped(whole_lines(parts[1])[index], expected.join(" "), names)
+  }
+
+  if parts.first_where(part => part.starts_with("No room")) is some(part) {
+    places = sheet.picture.left_out.map(
+      mark => "{mark.text} (column {mark.cell.x.floor_div(2)}, row {mark.cell.y})"
+    )
+    check_wrapped(
+      part,
+      "No room to label: {places.join(", ")}",
+      sheet.picture.left_out.map(mark => mark.text),
+    )
+  }
+}
+
+test "a table that fits has a line for each route, in plain columns" (seed: u64) {
+  sheet = sheet_with_long_names(each(Shape.all), seed)
+  header: List<Text> = ["Route", "From → to", "Switches", "Sections"]
+  rows: List<List<Text>> = model.entries(sheet).filter(entry => not entry.is_lost).map(entry => {
+    [entry.name, "{entry.start} → {entry.destination}", entry.switches, entry.sections.join(" ")]
+  })
+
+  table = unicode.format_table([header] + rows, []).trim_end()
+  if not rows.is_empty() and table.lines().all(line => width_of(line) <= 76) {
+    expect paragraphs(sheet).last_items(1)[0].cut('\n').1 == table
+  }
 }
