@@ -38,4 +38,6 @@
 - The warning and the message at exit name the copy, and quitting with the plan unsaved exits with 1. The plan is printed as JSON at exit only if the copy can't be saved either.
 - A file isn't opened if it has fields that this version doesn't know, or if its path goes through a link that leads out of the working folder. Its real path works.
 - `p` writes NAME-briefing.txt in the working folder, and replaces an earlier one. A diagram wider than 76 columns is printed in parts that overlap, so that each name of up to 66 columns is whole in one of them. A name that has no room in it is listed below, with its column and row.
+- In the briefing a wide letter counts as two columns. What doesn't fit goes on in indented lines, broken between names. Only a name of over 74 columns is itself broken.
+- A table of routes that fits has a line for each route. In one that doesn't, each cell goes on under its own title, and the next starts where it ends, or below. A name that's wider than its column runs over it.
 - A name that's cut by the edge of the screen or of a printed part has … there.

@@ -1,12 +1,11 @@
 // The briefing for the work crew, as plain text for a printer.
 import time
-import unicode
 import ./app { Sheet }
+import ./closure
+import ./plan { Plan }
 import ./routes { Route }
 import ./sections
-
-// This fits a page or a terminal of 80 columns.
-const page_width = 76
+import ./wrapping { Item, Row, page_width }
 
 const key = """
   Key  ▓ work area    ═ rest of a closed section    ╫ ╪ joint    ■ track end
@@ -15,20 +14,21 @@ const key = """
        Switch positions: N normal (the level branch), R reverse
   """
 
-// Returns a heading and its items, in as many lines as they need.
-fn listing(heading: Str, items: [Text]) -> Text {
-  var lines: List<Text> = ["{heading}: {items.first() else "none"}"]
-  for item in items[min(1, items.size)..] {
-    edit line = lines[lines.size - 1]
-    if line.char_count() + item.char_count() + 3 <= page_width {
-      line.add(", {item}")
-    } else {
-      line.add(",")
-      lines.push("  {item}")
-    }
+fn items_of(names: [Text]) -> List<Item> { names.map(name => Item { name }) }
+
+// Puts a comma after each item but the last, which gets `ending`.
+fn punctuated(take items: List<Item>, ending: Str = "") -> List<Item> {
+  last = items.size - 1
+  for index, edit item in items {
+    item.suffix.add(if index < last { "," } else { ending })
   }
 
-  lines.join("\n")
+  items
+}
+
+fn listing(heading: Str, names: [Text]) -> Text {
+  if names.is_empty() { return "{heading}: none" }
+  wrapping.paragraph("{heading}:", punctuated(items_of(names)))
 }
 
 fn diagram(sheet: Sheet) -> List<Text> {
@@ -42,10 +42,15 @@ fn diagram(sheet: Sheet) -> List<Text> {
     parts.push(strip)
   }
 
-  unlabeled = sheet.picture.left_out.map(
-    mark => "{mark.text} (column {mark.cell.x.floor_div(2)}, row {mark.cell.y})"
-  )
-  if not unlabeled.is_empty() { parts.push(listing("No room to label", unlabeled)) }
+  unlabeled = sheet.picture.left_out.map(mark => Item {
+    name: mark.text,
+    suffix: " (column {mark.cell.x.floor_div(2)}, row {mark.cell.y})",
+  })
+
+  if not unlabeled.is_empty() {
+    parts.push(wrapping.paragraph("No room to label:", punctuated(unlabeled)))
+  }
+
   parts.push(key)
   parts
 }
@@ -67,25 +72,40 @@ fn summary(sheet: Sheet, all: [Route]) -> Text {
     listing("Switches in them", switches),
     listing("Signals with no route left", stopped),
   ]
-  if sheet.closure.warning(sheet.plan) is some(warning) { lines.push(warning) }
+  ends = items_of(sheet.closure.unguarded_names(sheet.plan))
+  if not ends.is_empty() {
+    lines.push(wrapping.paragraph(closure.warning_start, punctuated(ends, ".")))
+  }
+
   lines.join("\n")
 }
 
+fn route_row(plan: Plan, index: Size, route: Route) -> Row {
+  ends: List<Item> = [
+    Item { name: plan.name_of(:signal(route.start)), suffix: " →" },
+    Item { name: plan.name_of(route.destination) },
+  ]
+  settings = route.settings.map(setting => Item {
+    name: plan.name_of(:switch(setting.switch)),
+    suffix: ":{setting.position.letter}",
+  })
+
+  switches = if settings.is_empty() { items_of(["-"]) } else { settings }
+  Row {
+    label: routes.name(index),
+    cells: [ends, switches, items_of(route.sections.map(sections.name))],
+  }
+}
+
 fn route_table(sheet: Sheet, all: [Route], are_lost: Bool) -> Text {
-  var rows: List<List<Text>> = [["Route", "From → to", "Switches", "Sections"]]
+  titles = ["From → to", "Switches", "Sections"].map(title => items_of([title]))
+  var rows: List<Row> = [Row { label: "Route", cells: titles }]
   for index, route in all {
-    if sheet.closure.loses(route) == are_lost {
-      rows.push([
-        routes.name(index),
-        route.ends_text(sheet.plan),
-        route.settings_text(sheet.plan),
-        route.sections_text(),
-      ])
-    }
+    if sheet.closure.loses(route) == are_lost { rows.push(route_row(sheet.plan, index, route)) }
   }
 
   heading = "{if are_lost { "LOST" } else { "AVAILABLE" }} ROUTES: {rows.size - 1} of {all.size}"
-  if rows.size == 1 { heading } else { "{heading}\n{unicode.format_table(rows, []).trim_end()}" }
+  if rows.size == 1 { heading } else { "{heading}\n{wrapping.table_of(rows)}" }
 }
 
 // Returns none if there are too many routes, since a briefing that left some out would mislead.
@@ -93,7 +113,8 @@ pub fn text(sheet: Sheet, station: Str, now: Moment) -> Text? {
   all = try sheet.routes
   clock = time.time_of_day(now)
   printed = "{time.date(now)} {clock.hour.zero_pad(2)}:{clock.minute.zero_pad(2)} UTC"
-  var parts: List<Text> = ["WORK BRIEFING: {station}\nPrinted {printed}", summary(sheet, all)]
+  title = wrapping.paragraph("WORK BRIEFING:", [Item { name: station }])
+  var parts: List<Text> = ["{title}\nPrinted {printed}", summary(sheet, all)]
   parts.append(diagram(sheet))
   parts.push(route_table(sheet, all, are_lost: true))
   parts.push(route_table(sheet, all, are_lost: false))

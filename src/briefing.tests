@@ -96,3 +96,20 @@ test "a ladder of nine tracks fits the page, with all of its last route" {
   expect last_route.words().list()[3..].join(" ")
     == "P1:R P2:R P3:R P4:R P5:R P6:R P7:R P8:R T2 T4 T6 T8 T10 T12 T14 T16 T18 T19"
 }
+
+test "what doesn't fit its column goes on below, under the same title" {
+  expect briefing_after(ladder).cut_text("\nR8 ").1 == """
+        S1 → E9    P1:R P2:R P3:R P4:R P5:R P6:R P7:R P8:N  T2 T4 T6 T8 T10
+                                                               T12 T14 T16 T17
+    R9     S1 → E10   P1:R P2:R P3:R P4:R P5:R P6:R P7:R P8:R  T2 T4 T6 T8 T10
+                                                               T12 T14 T16 T18
+                                                               T19
+
+    """
+}
+
+test "a name of 74 columns is whole, and a wider one is broken between letters" {
+  fitting = "東".repeat(37)
+  expect briefing_after("->n{fitting}\r-").contains("\nR1\n  {fitting}\n")
+  expect briefing_after("->n{fitting}京\r-").contains("\nR1\n  {fitting}\n       京 → E2 ")
+}

@@ -218,10 +218,15 @@ pub fn Closure.signals_at_stop(self, all: [Route]) -> List<Signal> {
   Set.of(all.map(route => route.start)).difference(usable).into_list()
 }
 
+pub const warning_start = "Warning: no signal protects the closed track from trains at"
+
+pub fn Closure.unguarded_names(self, plan: Plan) -> List<Text> {
+  @unguarded_ends.map(end => Text(plan.name_of(:end(end))))
+}
+
 pub fn Closure.warning(self, plan: Plan) -> Text? {
   claim (result is none) == @unguarded_ends.is_empty()
 
   if @unguarded_ends.is_empty() { return none }
-  ends = @unguarded_ends.map(end => plan.name_of(:end(end))).join(", ")
-  "Warning: no signal protects the closed track from trains at {ends}."
+  "{warning_start} {@unguarded_names(plan).join(", ")}."
 }

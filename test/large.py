@@ -113,7 +113,9 @@ assert f"LOST ROUTES: 4 of {40 * 40 * 2 + 20 * 40 + 20 * 39}\n" in printed, prin
 check_saves_while_keys_wait("yard.json")
 
 write_loops("loops.json", loops=13, length=999)
-assert "AVAILABLE ROUTES: 8192 of 8192\n" in briefing("loops.json").stdout
+printed = briefing("loops.json").stdout
+assert "AVAILABLE ROUTES: 8192 of 8192\n" in printed
+assert max(map(len, printed.splitlines())) <= 76 and printed.count(" P") >= 8192 * 26
 
 write_loops("maze.json", loops=300, length=999)
 refused = briefing("maze.json")
