@@ -1,5 +1,6 @@
+import json
 import ./grid { Rail }
-import ./plan { Signal }
+import ./plan { Plan, Signal }
 import ./typing { Editor, drawn, loop_station, maze, screen_after }
 
 test "level track is refused between the track rows" {
@@ -201,4 +202,15 @@ test "the reply to a key is shown once, on every page" {
   editor.app.page = each(:diagram, :conflicts, :help, :briefing(Frozen.of(["first"])))
   editor.app.notice = "That didn't work."
   expect editor.press("").count("That didn't work.") == 1
+}
+
+const example_station: [u8] = embed "../examples/alby.json"
+
+test "the table of conflicts says which rows it shows, unless that's all of them" {
+  var editor = Editor.open(json.decode_saved<Plan>(example_station), 80, 24)
+  expect editor.press("c").contains("Rows 1-15 of 20, columns 1-20 of 20")
+  expect editor.press("JJJ").contains("Rows 16-20 of 20, columns 1-20 of 20")
+
+  editor.session.resize((100, 40))
+  expect not editor.press("").contains("Rows")
 }
