@@ -1,5 +1,6 @@
 // Reads the list of routes and the table of conflicts off the screen, and compares them with the
 // model's, on random stations.
+import random
 import ./app { Sheet }
 import ./model { Entry, Shape, random_plan }
 import ./typing { Editor }
@@ -104,29 +105,65 @@ fn entry_named(listed: [Entry], name: Str) -> Entry {
   listed.first_where(entry => entry.name == name) else panic("there's no route {name}")
 }
 
+// Returns the routes of each pair that the table shows, row by row, and checks the pair's mark.
+fn shown_pairs(screen: Str, listed: [Entry]) -> List<(Text, Text)> {
+  lines = screen.lines()
+  name_height = "R{listed.size}".size
+  headings = lines[1..1 + name_height].map(line => line.char_list())
+  var shown = List<(Text, Text)>()
+  for line in lines[1 + name_height..] {
+    cells = line.char_list()
+    if not line.starts_with("│R") or not cells[2].is_digit() { break }
+    if line.contains(" and ") or line.contains(" uses ") { break }
+    first = entry_named(listed, line.trim_prefix("│").words().list()[0])
+    for x, foot in headings[name_height - 1] {
+      if not foot.is_digit() { continue }
+      second = entry_named(listed, headings.map(heading => "{heading[x]}").join("").trim())
+      expect "{cells[x]}" == pair_mark(first, second)
+      shown.push((first.name, second.name))
+    }
+  }
+
+  shown
+}
+
 test "on a small screen, each mark is under the right name" (seed: u64, choice: (u8, u8)) {
   var (editor, listed) = opened(each(Shape.all), seed)
   if listed.is_empty() { return }
 
   editor.session.resize((24, 16))
   (row, column) = (choice.0 % listed.size, choice.1 % listed.size)
-  lines = editor.press("c" + "j".repeat(row) + "l".repeat(column)).lines().map(line => Text(line))
-  name_height = "R{listed.size}".size
-  headings = lines[1..1 + name_height].map(line => line.char_list())
-  var shown = Set<(Text, Text)>()
-  for line in lines[1 + name_height..] {
-    cells = line.char_list()
-    if not line.starts_with("│R") or line.contains(" and ") or line.contains(" uses ") { break }
-    first = entry_named(listed, line.trim_prefix("│").words().list()[0])
-    for x, foot in headings[name_height - 1] {
-      if not foot.is_digit() { continue }
-      second = entry_named(listed, headings.map(heading => "{heading[x]}").join("").trim())
-      expect "{cells[x]}" == pair_mark(first, second)
-      shown.add((first.name, second.name))
-    }
+  screen = editor.press("c" + "j".repeat(row) + "l".repeat(column))
+  expect shown_pairs(screen, listed).has((listed[row].name, listed[column].name))
+}
+
+fn check_part_shown(screen: Str, listed: [Entry]) {
+  shown = shown_pairs(screen, listed)
+  if shown.size == listed.size * listed.size {
+    expect not screen.contains("Rows")
+    return
   }
 
-  expect shown.has((listed[row].name, listed[column].name))
+  numbers = Map.of_pairs(List.filled_by(listed.size, place => (listed[place].name, place + 1)))
+  (first, last) = (shown[0], shown[shown.size - 1])
+  rows = "{numbers[first.0]}-{numbers[last.0]} of {listed.size}"
+  columns = "{numbers[first.1]}-{numbers[last.1]} of {listed.size}"
+  words = screen.replace("│", " ").words().list().join(" ")
+  expect words.contains(" Rows {rows}, columns {columns} ")
+}
+
+test "at any size, the table is whole or says just which part it shows" (seed: u64) {
+  var (editor, listed) = opened(each(Shape.all), seed)
+  if listed.is_empty() { return }
+
+  var rng = random.new(seed)
+  _ = editor.press("c")
+  for _ in 0..20 {
+    editor.session.resize((24 + rng.below(4 * listed.size), 16 + rng.below(listed.size)))
+    editor.app.selected = rng.below(listed.size)
+    editor.app.compared = rng.below(listed.size)
+    check_part_shown(editor.press(""), listed)
+  }
 }
 
 test "however long its texts are, a screen of 80x24 still shows every part" (
