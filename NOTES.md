@@ -30,6 +30,7 @@
 - Sections (T1, T2 …) are numbered from the west, and routes (R1, R2 …) eastbound first. Drawing can renumber them, but painting can't.
 - With more than 10,000 routes, none are listed and no briefing is printed. Each pair of switches between two signals can double the count.
 - The warning and the selected route's details share at most 7 rows of the screen, and end in … if they're cut. The briefing has both in full.
+- Whenever the table of conflicts has rows or columns out of sight, it says which are shown, as in "Rows 1-15 of 20, columns 1-20 of 20". Those are places in the table, and not the routes' numbers.
 - The sheet has columns and rows from -999 to 999.
 - Undo goes back 1,000 edits, or fewer in a station of over 2,000 rails.
 - A change is saved within half a second of being made, even while more keys wait. If an edit is under way then, the save follows that edit. A hangup or another signal drops the keys that are still waiting at the next save.

@@ -58,7 +58,7 @@ These hold for the routes that the editor and the briefing work from, after any 
 - A plan reads back from its JSON unchanged. Writing and opening its file is only tested.
 
 ## What's only tested
-- On random stations, the screen and the briefing are read back and compared with a separate, plain model: every row of the list, every mark in the table of conflicts, the symbol and color of all the track, the route that lights up, the warning, and the briefing's summary and tables. Each name has to point to what it names. A name that's cut by an edge has to show it, and be whole in another part of the briefing.
+- On random stations, the screen and the briefing are read back and compared with a separate, plain model: every row of the list, every mark in the table of conflicts and which part of it is said to be shown, the symbol and color of all the track, the route that lights up, the warning, and the briefing's summary and tables. Each name has to point to what it names. A name that's cut by an edge has to show it, and be whole in another part of the briefing.
 - With names of any length, in wide letters too, no line of the briefing is wider than 76 columns, and wrapping leaves nothing out.
 - Random edits, undo and redo are compared with a plain model of the sheet, to check that an edit changes nothing else, and that a track end's name moves with it.
 - Examples cover the other keys, scrolling, the colors of the list and the table, a briefing in several parts, and the refusal to list more than 10,000 routes.

@@ -42,17 +42,39 @@ fn pair_text(sheet: Sheet, row: Size, column: Size) -> Text {
   }
 }
 
+// Says which rows and columns are shown, in as many lines as that takes. Each range is the first
+// place and the one after the last.
+fn part_shown(
+  rows: (Int, Int),
+  columns: (Int, Int),
+  count: Size,
+  width: Size,
+) -> List<List<tui.Run>> {
+  text = "Rows {rows.0 + 1}-{rows.1} of {count}, columns {columns.0 + 1}-{columns.1} of {count}"
+  tui.wrap([tui.Run { text }], width)
+}
+
 // The table scrolls a page at a time, to the page that has the selected pair.
 fn draw_conflicts(app: App, edit frame: tui.Frame) {
   count = app.sheet.listing.size
   top = routes.name(count - 1).size
   left = min(32, frame.columns / 3)
-  (rows, columns) = (frame.rows - top, (frame.columns - left) / 2)
+  columns = (frame.columns - left) / 2
+  is_whole = count <= frame.rows - top and count <= columns
+
+  // This has room for the longest numbers, so that all the pages are the same size.
+  last = (count - 1, count)
+  bottom = if is_whole { 0 } else { part_shown(last, last, count, frame.columns).size }
+  rows = frame.rows - top - bottom
   if rows < 1 or columns < 1 or left < 1 { return }
 
   first_row = app.selected / rows * rows
   first_column = app.compared / columns * columns
-  end_column = min(first_column + columns, count)
+  (end_row, end_column) = (min(first_row + rows, count), min(first_column + columns, count))
+  if not is_whole {
+    lines = part_shown((first_row, end_row), (first_column, end_column), count, frame.columns)
+    for index, line in lines { frame.put_row(0, top + rows + index, line) }
+  }
 
   // A column's name runs downward, so that the columns can be narrow.
   for column in first_column..end_column {
@@ -62,7 +84,7 @@ fn draw_conflicts(app: App, edit frame: tui.Frame) {
     }
   }
 
-  for row in first_row..min(first_row + rows, count) {
+  for row in first_row..end_row {
     y = top + row - first_row
     (name, route) = app.sheet.listed(row)
     heading = tui.truncate("{name.pad_end(top)} {route.ends_text(app.sheet.plan)}", left - 1)
