@@ -211,7 +211,7 @@ pub fn all_places(plan: Plan) -> List<Place> {
   Set.of(plan.rails.keys().flat_map(tips)).keys().sorted_by(place => (place.x, place.y))
 }
 
-fn is_track_end(plan: Plan, place: Place) -> Bool {
+pub fn is_track_end(plan: Plan, place: Place) -> Bool {
   Set.of(meeting_at(plan, place).map(rail => middle(rail).x)).size == 1
 }
 

@@ -1,6 +1,6 @@
 // Turns a plan into characters. A spot is two columns wide: its point, and then its rail.
 import extra/tui
-import ./grid { Point, Rail, Slope, Spot }
+import ./grid { Heading, Point, Rail, Slope, Spot }
 import ./labels
 import ./plan { Feature, Plan, Signal }
 import ./sections { Section, Sections }
@@ -79,11 +79,29 @@ fn point_symbol(plan: Plan, point: Point) -> Str {
   line_symbol(west[0].slope, east[0].slope)
 }
 
+// A painted joint or signal keeps its symbol, and the paint shows to its left and right instead.
+// Returns those of the two places that have no switch or track end. Other rails have none.
+fn paint_beside(plan: Plan, spot: Spot) -> List<Point> {
+  has_signal = Heading.all.any(heading => plan.signals.has(Signal { spot, heading }))
+  if not has_signal and not plan.joints.has(spot) { return [] }
+
+  sides = [spot.point(), Point { column: spot.column + 1, row: spot.row }]
+  sides.filter(side => plan.features_at(side).is_empty())
+}
+
 // The use is in the symbols as well as the colors, because a briefing is printed in black.
 fn rail_mark(plan: Plan, rail: Rail, is_closed: Bool) -> Mark {
   mark = Mark { cell: spot_cell(rail.spot), text: rail_symbol(plan, rail), ink: :rail(rail.spot) }
-  if plan.work_area.has(rail.spot) { return Mark { ..mark, text: painted_track, use: :painted } }
+  if plan.work_area.has(rail.spot) {
+    is_covered = paint_beside(plan, rail.spot).is_empty()
+    return Mark { ..mark, text: if is_covered { painted_track } else { mark.text }, use: :painted }
+  }
+
   if is_closed { mark.closed() } else { mark }
+}
+
+fn paint_mark(point: Point) -> Mark {
+  Mark { cell: point_cell(point), text: painted_track, ink: :point(point), use: :painted }
 }
 
 fn point_mark(plan: Plan, point: Point, is_closed: Bool) -> Mark {
@@ -103,8 +121,11 @@ fn Mark.closed(self) -> Mark {
 
 pub fn Picture.of(plan: Plan, sections: Sections, closed: Set<Section>) -> Picture {
   rails = plan.rails.map(rail => rail_mark(plan, rail, closed.has_any(sections.of_rails([rail]))))
-  points = plan.points().map(point => point_mark(plan, point, closed.has(sections.at(point))))
-  track = rails + points
+  painted = Set.of(plan.work_area.keys().flat_map(spot => paint_beside(plan, spot)))
+  points = plan.points()
+    .filter(point => not painted.has(point))
+    .map(point => point_mark(plan, point, closed.has(sections.at(point))))
+  track = rails + points + painted.map(paint_mark)
   (names, left_out) = labels.place(plan, sections, track)
   Picture { marks: track + names, left_out }
 }

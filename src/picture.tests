@@ -58,6 +58,29 @@ test "paint shows on a sloping rail" {
     """
 }
 
+test "a painted joint has paint on both sides, and closes both sections" {
+  expect typing.Editor.new("---|---hhh ").app.sheet.closure.sections == Set.of([0, 1])
+  expect picture_of("---|---hhh ") == """
+                 ┌T2
+    E1 ■══T1═▓╫▓═══■ E2
+    """
+}
+
+test "a painted joint on a sloping rail has paint on both sides too" {
+  expect picture_of(`-\-hhk| `) == """
+         ┌T1
+    E1 ■═╮
+         ▓╪▓ ┌T2
+           ╰═■ E2
+    """
+}
+
+test "paint never hides a switch or a track end, and covers a signal that's between two" {
+  expect picture_of(">--hh ").contains("■▷▓═")
+  expect picture_of("> ").contains("■▓■")
+  expect picture_of(`>--h\hkkh `).contains("■▓●")
+}
+
 test "a name in wide letters shows that it's cut, even if the edge is inside a letter" {
   sheet = typing.Editor.new(">n東京駅\r\r").app.sheet
   var frame = tui.Frame.new((each(3, 4), 1))

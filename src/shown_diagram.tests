@@ -13,11 +13,22 @@ import ./typing { Editor, with_slashes }
 // The symbol at a place, and the state of the track there.
 data Expected { symbol: Text, is_painted: Bool, is_closed: Bool }
 
+// Returns the cells to the left and right of a painted joint or signal that should show paint.
+fn painted_sides(plan: Plan, rail: Rail) -> List<Place> {
+  has_symbol = plan.joints.has(rail.spot) or plan.signals.any(signal => signal.spot == rail.spot)
+  if not has_symbol or not plan.work_area.has(rail.spot) { return [] }
+
+  Place { x, y } = middle(rail)
+  [Place { x: x - 1, y }, Place { x: x + 1, y }].filter(side => {
+    model.switches_at(plan, side).is_empty() and not model.is_track_end(plan, side)
+  })
+}
+
 fn rail_symbol(plan: Plan, rail: Rail, is_closed: Bool) -> Str {
   has_joint = plan.joints.has(rail.spot)
   for_eastbound = plan.signals.has(Signal { spot: rail.spot, heading: :east })
   for_westbound = plan.signals.has(Signal { spot: rail.spot, heading: :west })
-  if plan.work_area.has(rail.spot) { return "▓" }
+  if plan.work_area.has(rail.spot) and painted_sides(plan, rail).is_empty() { return "▓" }
   if for_eastbound and for_westbound {
     return if has_joint { "◆" } else { "◇" }
   }
@@ -85,6 +96,10 @@ fn expected_track(plan: Plan) -> Map<Place, Expected> {
     track[place] = Expected { symbol, is_painted, is_closed: closed.has(place) }
   }
 
+  for side in plan.rails.keys().flat_map(rail => painted_sides(plan, rail)) {
+    track[side] = Expected { symbol: "▓", is_painted: true, is_closed: true }
+  }
+
   track
 }
 
@@ -110,8 +125,9 @@ fn Editor.cells(edit self) -> Map<Place, (Char, tui.Style)> {
 
 // Checks the symbol and the style of all the track, of which `lit` is the selected route's.
 fn check_screen(edit editor: Editor, lit: [Place]) {
-  cells = editor.cells()
-  for place, expected in expected_track(editor.app.sheet.plan) {
+  (cells, track) = (editor.cells(), expected_track(editor.app.sheet.plan))
+  expect cells.all((place, cell) => cell.0 != '▓' or track.has(place))
+  for place, expected in track {
     (letter, style) = cells.get(place) else panic("nothing is drawn at {place}")
     if expected.is_hidden_by(letter) { continue }
 

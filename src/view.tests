@@ -1,4 +1,5 @@
 import json
+import ./briefing
 import ./grid { Rail }
 import ./plan { Plan, Signal }
 import ./typing { Editor, drawn, loop_station, maze, screen_after }
@@ -213,4 +214,15 @@ test "the table of conflicts says which rows it shows, unless that's all of them
 
   editor.session.resize((100, 40))
   expect not editor.press("").contains("Rows")
+}
+
+test "joints and signals show through the paint, on the screen and in the briefing" {
+  track = "E1 ■▓▓▓▓▓▓►▓▓▓▓▓╫▓▓▓▓▓◁▓▓▓▓▓►▓"
+  var editor = Editor.new("---|>---|---<---|>---")
+  screen = editor.press("hhhwHHw")
+  expect screen.contains(track) and screen.contains("3 of 3 lost")
+
+  printed =
+    briefing.text(editor.app.sheet.value, "alby", Moment.epoch()) else panic("it has few routes")
+  expect printed.contains(track) and printed.contains("LOST ROUTES: 3 of 3")
 }
