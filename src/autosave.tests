@@ -248,3 +248,15 @@ test "a copy that someone else has changed is left to them" with scenarios {
     expect plan_on_disk("alby-unsaved-2.json") == station_after("KK---")
   })
 }
+
+test "the warning has the copy's name in one piece, wherever its line ends" with scenarios {
+  run_as_written()
+  station = "up-{"x".repeat(each(0..30))}"
+  scenarios.run(main.main, autostart: false, () => {
+    editor = start_command("{station}.json", has_terminal: true)
+    scenarios.wait(1s)
+    write_file("{station}.json", "theirs")
+    press(editor, "-")
+    expect screen(editor).contains("{station}-unsaved.json")
+  })
+}
