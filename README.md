@@ -54,8 +54,8 @@ These hold for the routes that the editor and the briefing work from, after any 
 - A route lists the sections of just the track that it passes. Two routes that pass one point, or run on rails that cross, always share a section.
 - The list of routes and the table of conflicts each give two routes the status of a conflict just when they share a section.
 - A route's status in the list is LOST just when it passes through a section that has a painted rail, and always if it runs on one. The table never lets such a route be used with another. Sorting the briefing's routes into lost and available is only tested.
-- If a train from a track end can reach a closed section without passing a signal, that end is among those found for the warning. That no other end is, and that the warning names them and is shown, is only tested.
-- A plan reads back from its JSON unchanged. Writing and opening its file is only tested.
+- If a train from a track end can reach a closed section without passing a signal, that end is among those found for the warning. That no other end is, and that the warning names them and is shown or printed, is only tested.
+- A plan reads back from its JSON unchanged. Writing and opening its file, or its copy, is only tested.
 
 ## What's only tested
 - On random stations, the screen and the briefing are read back and compared with a separate, plain model: every row of the list, every mark in the table of conflicts and which part of it is said to be shown, the symbol and color of all the track, the route that lights up, the warning, and the briefing's summary and tables. Each name has to point to what it names. A name that's cut by an edge has to show it, and be whole in another part of the briefing.
