@@ -1,7 +1,7 @@
 # Notes
 
 ## Open questions about the spec
-- **What if someone else changes NAME-unsaved.json during the run?** The ticket says to keep to one name, and also that no drawing may be lost or destroyed. The changed file is left to them, and the copy moves to the next free name.
+- **Where does the briefing list a route that has no way in and no way on?** The ticket says that the list of routes shows only "no way in" for it, and doesn't say that of the briefing. It's on both of the briefing's lines, since both are true of it.
 
 ## Rules that must always hold
 1. A route never passes from one branch of a switch directly into the other.
@@ -11,6 +11,8 @@
 5. A route that runs through the work area is never shown as available.
 6. My drawing is never lost or damaged, and saving it never destroys another.
 7. Every route, switch position and section is in the briefing, within 76 columns.
+8. Every journey is listed, and it's cut just when all of its ways pass closed track.
+9. A way that I'm offered never passes closed track.
 
 ## Other rules
 - Work closes whole sections, and a route is lost if it uses any part of one. It isn't lost just because its train would wait on closed track.
@@ -29,16 +31,28 @@
 - Where one edit removes exactly one track end and makes exactly one, the new end takes the old one's name.
 - Sections (T1, T2 …) are numbered from the west, and routes (R1, R2 …) eastbound first. Drawing can renumber them, but painting can't.
 - With more than 10,000 routes, none are listed and no briefing is printed. Each pair of switches between two signals can double the count.
-- The warning and the selected route's details share at most 7 rows of the screen, and end in … if they're cut. The briefing has both in full.
+- A way is one run of a train from a track end to another, without reversing, and signaled or not. It takes switches and crossings as a route does. It's open if it passes no closed section, counting the track before its first signal. A journey is an ordered pair of track ends with at least one way, open or not.
+- The better of two ways has fewer switches that aren't normal. In a tie, it takes the upper rail where they first part. A journey's usual way is its best, whatever is closed.
+- A journey is `open` if its usual way is open, `DIVERTED` if only another is, and `CUT` if none is.
+- The table of journeys has Status, "From → to", "Ways open" and By. "Ways open" reads like `2 of 3`, and a count over 999 is `999+`. By gives the best open way in running order: the position of each switch before its first signal, and then its routes. It's `-` if that's empty, or the journey is cut.
+- Cut journeys come first, then diverted, then open. Within each, eastbound ones come first, sorted by their first end and then their last. Ends sort from top to bottom, and then from west to east.
+- An available route has "no way in" if no train from a track end can reach its first signal without passing a closed section. It has "no way on" if it ends at a signal from which no chain of available routes leads to a track end. The list shows those words in place of "available", or only "no way in" if both apply. Such a route isn't lost, so it changes neither the counts of routes nor the table of conflicts.
+- If there are any journeys, the title of the routes has `Journeys: 6 of 12 cut (t)`, even with no routes.
+- From the diagram or the routes, `t` puts the table of journeys in the list's place, with its first row selected. The selected journey's best open way lights up green from end to end, or if it's cut, its usual way in red. The details give that way's switch positions and sections. Of a way that's wider than the screen, the middle is shown. Nothing can be drawn until `t` or Esc goes back to the diagram.
+- In the briefing, "Routes with no way in:" and "Routes with no way on:" follow "Signals with no route left", each with its routes in order of number, or "none". The table of journeys comes before the lost routes, under a heading like `JOURNEYS: 6 of 12 cut, 0 diverted`. With no journeys, there's only the heading.
+- With more than 10,000 journeys or routes, the screen says `Journeys: too many to list`. If only the journeys are too many, the briefing has `JOURNEYS: too many to list` in the table's place. Ways have no limit.
+- An edit in a station of 32,800 rails takes under a quarter of a second.
+- The warning and the selected route's or journey's details share at most 7 rows of the screen, and end in … if they're cut. The briefing has the warning and the routes in full.
 - Whenever the table of conflicts has rows or columns out of sight, it says which are shown, as in "Rows 1-15 of 20, columns 1-20 of 20". Those are places in the table, and not the routes' numbers.
 - The sheet has columns and rows from -999 to 999.
 - Undo goes back 1,000 edits, or fewer in a station of over 2,000 rails.
 - A change is saved within half a second of being made, even while more keys wait. If an edit is under way then, the save follows that edit. A hangup or another signal drops the keys that are still waiting at the next save.
 - The plan is also saved at Ctrl-Z and at exit. If something else has changed the file, it isn't overwritten.
-- A plan that can't be saved to its own file is saved just as promptly to NAME-unsaved.json in the working folder, or to the first free name of NAME-unsaved-2.json, NAME-unsaved-3.json and so on. The run keeps to that name, goes on trying the plan's own file, and never deletes the copy.
+- A plan that can't be saved to its own file is saved just as promptly to NAME-unsaved.json in the working folder, or to the first free name of NAME-unsaved-2.json, NAME-unsaved-3.json and so on. The run keeps to that name while the file is its own, goes on trying the plan's own file, and never deletes the copy.
+- If someone else changes the copy during the run, that file is left to them, and the copy moves to the next free name.
 - The warning and the message at exit name the copy, and quitting with the plan unsaved exits with 1. The plan is printed as JSON at exit only if the copy can't be saved either.
 - A file isn't opened if it has fields that this version doesn't know, or if its path goes through a link that leads out of the working folder. Its real path works.
 - `p` writes NAME-briefing.txt in the working folder, and replaces an earlier one. A diagram wider than 76 columns is printed in parts that overlap, so that each name of up to 66 columns is whole in one of them. A name that has no room in it is listed below, with its column and row.
 - In the briefing a wide letter counts as two columns. What doesn't fit goes on in indented lines, broken between names. Only a name of over 74 columns is itself broken.
-- A table of routes that fits has a line for each route. In one that doesn't, each cell goes on under its own title, and the next starts where it ends, or below. A name that's wider than its column runs over it.
+- A table of routes or journeys that fits has a line for each. In one that doesn't, each cell goes on under its own title, and the next starts where it ends, or below. A name that's wider than its column runs over it.
 - A name that's cut by the edge of the screen or of a printed part has … there.
