@@ -114,10 +114,10 @@ fn ways_on(plan: Plan, rail: Rail, place: Place) -> List<Rail> {
   })
 }
 
-// A train's journey, and the places that it has passed between the rails.
-pub data Journey { rails: List<Rail>, places: List<Place> }
+// A train's run, and the places that it has passed between the rails.
+pub data Run { rails: List<Rail>, places: List<Place> }
 
-fn drive(plan: Plan, so_far: Journey, toward: Place) -> List<Journey> {
+fn drive(plan: Plan, so_far: Run, toward: Place) -> List<Run> {
   rail = so_far.rails[so_far.rails.size - 1]
   heading: Heading = if toward.x > middle(rail).x { :east } else { :west }
   if so_far.rails.size > 1 and plan.signals.has(Signal { spot: rail.spot, heading }) {
@@ -135,12 +135,12 @@ fn drive(plan: Plan, so_far: Journey, toward: Place) -> List<Journey> {
   })
 }
 
-fn journeys(plan: Plan) -> List<Journey> {
+fn runs_from_signals(plan: Plan) -> List<Run> {
   plan.signals.keys().flat_map(signal => {
     rail = Rail { spot: signal.spot, slope: :level }
     drive(
       plan,
-      Journey { rails: [rail], places: [] },
+      Run { rails: [rail], places: [] },
       tips(rail)[if signal.heading is :east { 1 } else { 0 }],
     )
   })
@@ -166,29 +166,29 @@ fn whole_sections(plan: Plan, places: [Place]) -> Set<Place> {
   found
 }
 
-// Returns the plan's routes, each with the model's journey along the same rails.
-fn matched(sheet: Sheet) -> List<(Route, Journey)> {
+// Returns the plan's routes, each with the model's run along the same rails.
+fn matched(sheet: Sheet) -> List<(Route, Run)> {
   all = sheet.routes else panic("a small plan has few routes")
-  expected = journeys(sheet.plan)
+  expected = runs_from_signals(sheet.plan)
   expect all.size == expected.size
   expect Set.of(all.map(route => route.path)).size == all.size
   all.map(route => {
-    journey = expected.first_where(each => {
+    run = expected.first_where(each => {
       each.rails == route.path.rails
         and (each.places[0].x > middle(each.rails[0]).x) == (route.path.heading is :east)
     })
 
-    (route, journey else panic("the model has no such route"))
+    (route, run else panic("the model has no such route"))
   })
 }
 
 test "routes conflict just when they share a section" (seed: u64) {
   sheet = Sheet.of(random_plan(each(Shape.all), seed))
   pairs = matched(sheet)
-  for (route, journey) in pairs {
-    occupied = whole_sections(sheet.plan, journey.places)
-    for (other, other_journey) in pairs {
-      expect route.conflicts_with(other) == other_journey.places.any(place => occupied.has(place))
+  for (route, run) in pairs {
+    occupied = whole_sections(sheet.plan, run.places)
+    for (other, other_run) in pairs {
+      expect route.conflicts_with(other) == other_run.places.any(place => occupied.has(place))
     }
   }
 }
@@ -201,8 +201,8 @@ pub fn closed_places(plan: Plan) -> Set<Place> {
 test "a route is lost just when it shares a section with the work" (seed: u64) {
   sheet = Sheet.of(random_plan(each(Shape.all), seed))
   closed = closed_places(sheet.plan)
-  for (route, journey) in matched(sheet) {
-    expect sheet.closure.loses(route) == journey.places.any(place => closed.has(place))
+  for (route, run) in matched(sheet) {
+    expect sheet.closure.loses(route) == run.places.any(place => closed.has(place))
   }
 }
 
@@ -226,8 +226,7 @@ fn entered_from(plan: Plan, end: Place) -> List<Place> {
   [end] + meeting_at(plan, end).flat_map(rail => {
     heading: Heading = if middle(rail).x > end.x { :east } else { :west }
     if plan.signals.has(Signal { spot: rail.spot, heading }) { return List<Place>() }
-    drive(plan, Journey { rails: [rail], places: [] }, other_tip(rail, end))
-      .flat_map(journey => journey.places)
+    drive(plan, Run { rails: [rail], places: [] }, other_tip(rail, end)).flat_map(run => run.places)
   })
 }
 
@@ -265,10 +264,10 @@ fn needed(plan: Plan, place: Place, rail: Rail) -> (Place, Bool, Text)? {
   (place, faces_east, position)
 }
 
-fn needed_along(plan: Plan, journey: Journey) -> List<(Place, Bool, Text)> {
+fn needed_along(plan: Plan, run: Run) -> List<(Place, Bool, Text)> {
   var all = List<(Place, Bool, Text)>()
-  for index, place in journey.places {
-    all.append(journey.rails[index..].first_items(2).filter_map(rail => needed(plan, place, rail)))
+  for index, place in run.places {
+    all.append(run.rails[index..].first_items(2).filter_map(rail => needed(plan, place, rail)))
   }
 
   all
@@ -276,8 +275,8 @@ fn needed_along(plan: Plan, journey: Journey) -> List<(Place, Bool, Text)> {
 
 test "a route sets every switch that it passes for the rail that it takes" (seed: u64) {
   sheet = Sheet.of(random_plan(each(Shape.all), seed))
-  for (route, journey) in matched(sheet) {
-    expect needed_along(sheet.plan, journey) == route.settings.map(setting => {
+  for (route, run) in matched(sheet) {
+    expect needed_along(sheet.plan, run) == route.settings.map(setting => {
       Point { column, row } = setting.switch.point
       (
         Place { x: 2 * column, y: row },
@@ -308,8 +307,8 @@ fn switch_name(plan: Plan, place: Place, faces_east: Bool) -> Text {
   plan.name_of(:switch(switch))
 }
 
-fn settings_in_words(plan: Plan, journey: Journey) -> Text {
-  words = needed_along(plan, journey).map(((place, faces_east, position)) => {
+fn settings_in_words(plan: Plan, run: Run) -> Text {
+  words = needed_along(plan, run).map(((place, faces_east, position)) => {
     letter = position.replace("normal", "N").replace("reverse", "R")
     "{switch_name(plan, place, faces_east)}:{letter}"
   })
@@ -331,7 +330,7 @@ pub data Entry {
   switches: Text,
   sections: List<Text>,
   is_lost: Bool,
-  journey: Journey,
+  run: Run,
 }
 
 // Returns an entry for each route. Only their order comes from the program.
@@ -339,8 +338,8 @@ pub fn entries(sheet: Sheet) -> List<Entry> {
   plan = sheet.plan
   (closed, names) = (closed_places(plan), section_names(plan))
   var found = List<Entry>()
-  for (_, journey) in matched(sheet) {
-    (rails, places) = (journey.rails, journey.places)
+  for (_, run) in matched(sheet) {
+    (rails, places) = (run.rails, run.places)
     heading: Heading = if places[0].x > middle(rails[0]).x { :east } else { :west }
     destination: Feature = if places.size < rails.size {
       :signal(Signal { spot: rails[rails.size - 1].spot, heading })
@@ -352,10 +351,10 @@ pub fn entries(sheet: Sheet) -> List<Entry> {
       name: "R{found.size + 1}",
       start: plan.name_of(:signal(Signal { spot: rails[0].spot, heading })),
       destination: plan.name_of(destination),
-      switches: settings_in_words(plan, journey),
+      switches: settings_in_words(plan, run),
       sections: Set.of(places.map(place => names.get(place) else panic("it has a section"))).keys(),
       is_lost: places.any(place => closed.has(place)),
-      journey,
+      run,
     })
   }
 

@@ -165,9 +165,9 @@ test "just the selected route lights up, and never green on closed track" (seed:
     _ = editor.press(
       if editor.session.focused_name() == "routes" { "j".repeat(place) } else { "\t" }
     )
-    journey = listed[place].journey
-    between = journey.places.first_items(journey.rails.size - 1)
-    check_screen(edit editor, journey.rails.map(middle) + between)
+    run = listed[place].run
+    between = run.places.first_items(run.rails.size - 1)
+    check_screen(edit editor, run.rails.map(middle) + between)
   }
 }
 
