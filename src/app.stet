@@ -1,10 +1,12 @@
 // The state of the editor, and what the planner can do to it. It uses no ports.
 import ./closure { Closure }
 import ./grid { Heading, Point, Rail, Slope, Spot }
+import ./network { Networks }
 import ./picture { Cell, Picture }
 import ./plan { Feature, Plan, Refusal, Signal }
 import ./routes { Route }
 import ./sections { Sections }
+import ./stranded { Stranded }
 
 // A plan, and all that's worked out from it.
 pub type Sheet {
@@ -15,6 +17,7 @@ pub type Sheet {
   pub readonly closure: Closure,
   // The index of each route, in the order that they're shown: the lost ones, and then the rest.
   pub readonly listing: List<Size>,
+  pub readonly stranded: Stranded,
   pub readonly picture: Picture,
 }
   // All of it is about this plan, and never an earlier one.
@@ -75,7 +78,9 @@ pub fn Sheet.of(plan: Plan) -> Sheet {
   closure = Closure.of(plan, sections)
   picture = Picture.of(plan, sections, closure.sections)
   listing: List<Size> = if found is some(all) { closure.lost_first(all) } else { [] }
-  Sheet { plan, sections, routes: found, closure, listing, picture }
+  networks = Networks.of(plan)
+  stranded = if found is some(all) { Stranded.of(networks, closure, all) } else { Stranded {} }
+  Sheet { plan, sections, routes: found, closure, listing, stranded, picture }
 }
 
 // Returns the name of the route at this place in the listing, and the route.

@@ -71,6 +71,8 @@ fn summary(sheet: Sheet, all: [Route]) -> Text {
     listing("Closed sections", closed.keys().sorted().map(sections.name)),
     listing("Switches in them", switches),
     listing("Signals with no route left", stopped),
+    listing("Routes with no way in", sheet.stranded.no_way_in.map(routes.name)),
+    listing("Routes with no way on", sheet.stranded.no_way_on.map(routes.name)),
   ]
   ends = items_of(sheet.closure.unguarded_names(sheet.plan))
   if not ends.is_empty() {

@@ -15,6 +15,8 @@ test "the briefing has the closure, the diagram and both lists of routes" {
     Closed sections: T4
     Switches in them: none
     Signals with no route left: none
+    Routes with no way in: R4, R8
+    Routes with no way on: none
 
                  ┌P1 ←S2┐                  ←S4┐
     E1 ■───T1─►──●───T2─◄──────T3───►───T5─●──◄─T6─■ E2

@@ -8,6 +8,8 @@ import ./sections { Section, Sections }
 pub data Closure {
   // Every section that has a painted rail. Paint on a joint closes both sides of it.
   sections: Set<Section>,
+  // The points of those sections.
+  points: Set<Point>,
   // The track ends from which a train can reach a closed section without passing a signal. No route
   // covers such a move, so losing routes doesn't stop it.
   unguarded_ends: List<Point>,
@@ -170,7 +172,8 @@ pub fn Closure.of(plan: Plan, divided: Sections) -> Closure {
   }
 
   unguarded_ends = points.filter(point => lets_trains_in(plan, divided, closed, point))
-  Closure { sections: closed, unguarded_ends }
+  closed_points = Set.of(points.filter(point => closed.has(divided.at(point))))
+  Closure { sections: closed, points: closed_points, unguarded_ends }
 }
 
 pub fn Closure.loses(self, route: Route) -> Bool {

@@ -146,6 +146,25 @@ fn runs_from_signals(plan: Plan) -> List<Run> {
   })
 }
 
+// Follows a train from the last of its rails to each track end that it can come to, past any
+// signal.
+fn drive_through(plan: Plan, so_far: Run) -> List<Run> {
+  (rail, place) = (so_far.rails[so_far.rails.size - 1], so_far.places[so_far.places.size - 1])
+  choices = ways_on(plan, rail, place)
+  if choices.is_empty() { return [so_far] }
+  choices.flat_map(next => {
+    places = so_far.places + [other_tip(next, place)]
+    drive_through(plan, Run { rails: so_far.rails + [next], places })
+  })
+}
+
+// Returns every way, one by one. Its places begin with the track end that it starts from.
+fn all_ways(plan: Plan) -> List<Run> {
+  track_ends(plan).keys().flat_map(end => meeting_at(plan, end).flat_map(rail => {
+    drive_through(plan, Run { rails: [rail], places: [end, other_tip(rail, end)] })
+  }))
+}
+
 // Returns every place that's connected to these without a joint. In a spot where two rails cross, a
 // joint runs from side to side.
 fn whole_sections(plan: Plan, places: [Place]) -> Set<Place> {
@@ -361,6 +380,37 @@ pub fn entries(sheet: Sheet) -> List<Entry> {
   found
 }
 
+// Returns the available routes whose first signal no train can come to over open track.
+pub fn with_no_way_in(plan: Plan, all: [Entry]) -> List<Text> {
+  closed = closed_places(plan)
+
+  // Each is a rail that a train can get onto, and the place that it's then heading for.
+  var reached = Set<(Rail, Place)>()
+  for way in all_ways(plan) {
+    for index, rail in way.rails {
+      if closed.has(way.places[index]) { break }
+      reached.add((rail, way.places[index + 1]))
+    }
+  }
+
+  all
+    .filter(
+      entry => not entry.is_lost and not reached.has((entry.run.rails[0], entry.run.places[0]))
+    )
+    .map(entry => entry.name)
+}
+
+fn Entry.leads_out(self, all: [Entry]) -> Bool {
+  ends_at_signal = @run.places.size < @run.rails.size
+  not ends_at_signal
+    or all.any(next => next.start == @destination and not next.is_lost and next.leads_out(all))
+}
+
+// Returns the available routes from which no chain of available routes leads to a track end.
+pub fn with_no_way_on(all: [Entry]) -> List<Text> {
+  all.filter(entry => not entry.is_lost and not entry.leads_out(all)).map(entry => entry.name)
+}
+
 pub fn Entry.shares_with(self, other: Entry) -> List<Text> {
   @sections.filter(section => other.sections.has(section))
 }
@@ -415,4 +465,15 @@ test "the open plans have work that only some track ends can reach, and only som
     all = sheet.routes else panic("a small plan has few routes")
     0 < all.count(route => sheet.closure.loses(route)) < all.size
   }) >= 10
+}
+
+test "the open plans have routes with no way in, with no way on, and with neither" {
+  found = List.filled_by(100, seed => {
+    sheet = Sheet.of(random_plan(:open, u64(seed)))
+    (Set.of(with_no_way_in(sheet.plan, entries(sheet))), Set.of(with_no_way_on(entries(sheet))))
+  })
+
+  expect found.count(((no_way_in, no_way_on)) => not no_way_on.has_all(no_way_in)) >= 10
+  expect found.count(((no_way_in, no_way_on)) => not no_way_in.has_all(no_way_on)) >= 10
+  expect found.any(((no_way_in, no_way_on)) => no_way_in.has_any(no_way_on))
 }

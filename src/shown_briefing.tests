@@ -31,7 +31,7 @@ fn items(line: Str, heading: Str) -> List<Text> {
   if listed == "none" { [] } else { listed.split_text(", ").map(item => Text(item)) }
 }
 
-test "the summary has just the closed sections, their switches and the stopped signals" (
+test "the summary has just what is closed, the stopped signals and the stranded routes" (
   seed: u64,
 ) {
   sheet = Sheet.of(random_plan(each(Shape.all), seed))
@@ -51,7 +51,10 @@ test "the summary has just the closed sections, their switches and the stopped s
     .filter(name => all.all(entry => entry.start != name or entry.is_lost))
   expect items(lines[2], "Signals with no route left").sorted() == stopped.sorted()
 
-  expect lines[3..].join("\n") == (model.expected_warning(plan) else "")
+  expect items(lines[3], "Routes with no way in") == model.with_no_way_in(plan, all)
+  expect items(lines[4], "Routes with no way on") == model.with_no_way_on(all)
+
+  expect lines[5..].join("\n") == (model.expected_warning(plan) else "")
 }
 
 fn expected_table(title: Str, listed: [Entry], total: Size) -> List<Text> {

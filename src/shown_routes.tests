@@ -23,13 +23,17 @@ fn list_row(entry: Entry, status: Str) -> Text {
   "{entry.name} {entry.start} → {entry.destination} {status} {entry.switches} {entry.sections.join(" ")}"
 }
 
-test "the list has every route, and each is lost or available" (seed: u64) {
+test "the list has every route, and each is lost, stranded or available" (seed: u64) {
   var (editor, listed) = opened(each(Shape.all), seed)
   screen = editor.press("")
-  expect route_rows(screen)
-    == listed.map(entry => list_row(entry, if entry.is_lost { "LOST" } else { "available" }))
-
   plan = editor.app.sheet.plan
+  (no_way_in, no_way_on) = (model.with_no_way_in(plan, listed), model.with_no_way_on(listed))
+  expect route_rows(screen) == listed.map(entry => {
+    if entry.is_lost { return list_row(entry, "LOST") }
+    if no_way_in.has(entry.name) { return list_row(entry, "no way in") }
+    list_row(entry, if no_way_on.has(entry.name) { "no way on" } else { "available" })
+  })
+
   title = if listed.is_empty() {
     "There are no routes yet"
   } else if plan.work_area.is_empty() {

@@ -1,7 +1,9 @@
 // Helpers that let a test draw a station as a planner would, by typing.
+import json
 import extra/term_ui as ui
 import extra/tui
 import ./app { App }
+import ./briefing
 import ./plan { Plan }
 import ./view
 
@@ -15,6 +17,19 @@ pub fn Editor.new(keys: Str) -> Editor {
   var editor = Editor.open(Plan.new(), 80, 24)
   _ = editor.press(keys)
   editor
+}
+
+const example_station: [u8] = embed "../examples/alby.json"
+
+// Opens the example, in which T8 is closed, and types the keys.
+pub fn Editor.example(keys: Str) -> Editor {
+  var editor = Editor.open(json.decode_saved<Plan>(example_station), 80, 24)
+  _ = editor.press(keys)
+  editor
+}
+
+pub fn Editor.briefing(self) -> Text {
+  briefing.text(@app.sheet.value, "alby", Moment.epoch()) else panic("there are too many routes")
 }
 
 pub fn Editor.frame(edit self) -> tui.Frame {

@@ -8,6 +8,7 @@ import ./grid { Point, Spot }
 import ./picture { Cell, Ink, Mark }
 import ./routes { Route }
 import ./sections { Section }
+import ./stranded { Lack }
 
 const alarm = tui.Style { color: :red, bold: true }
 

@@ -1,4 +1,3 @@
-import json
 import ./briefing
 import ./grid { Rail }
 import ./plan { Plan, Signal }
@@ -205,10 +204,8 @@ test "the reply to a key is shown once, on every page" {
   expect editor.press("").count("That didn't work.") == 1
 }
 
-const example_station: [u8] = embed "../examples/alby.json"
-
 test "the table of conflicts says which rows it shows, unless that's all of them" {
-  var editor = Editor.open(json.decode_saved<Plan>(example_station), 80, 24)
+  var editor = Editor.example("")
   expect editor.press("c").contains("Rows 1-15 of 20, columns 1-20 of 20")
   expect editor.press("JJJ").contains("Rows 16-20 of 20, columns 1-20 of 20")
 

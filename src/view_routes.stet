@@ -32,13 +32,15 @@ fn relation(sheet: Sheet, place: Size, focus: Size?) -> Relation {
 }
 
 // Being lost doesn't hide a conflict.
-table route_status(is_lost: Bool, relation: Relation) -> (Str, tui.Style) {
-  true  | :conflicting => ("LOST conflicts", alarm)
-  true  | _            => ("LOST", alarm)
-  false | :no_focus    => ("available", tui.Style {})
-  false | :selected    => ("selected", tui.Style {})
-  false | :conflicting => ("conflicts", tui.Style { color: :yellow })
-  false | :compatible  => ("compatible", tui.Style { color: :green })
+table route_status(is_lost: Bool, relation: Relation, lack: Lack) -> (Str, tui.Style) {
+  true  | :conflicting | _        => ("LOST conflicts", alarm)
+  true  | _            | _        => ("LOST", alarm)
+  false | :no_focus    | :nothing => ("available", tui.Style {})
+  false | :no_focus    | :way_in  => ("no way in", tui.Style { color: :yellow })
+  false | :no_focus    | :way_on  => ("no way on", tui.Style { color: :yellow })
+  false | :selected    | _        => ("selected", tui.Style {})
+  false | :conflicting | _        => ("conflicts", tui.Style { color: :yellow })
+  false | :compatible  | _        => ("compatible", tui.Style { color: :green })
 }
 
 // Returns the status of the route at `place` in the listing, while the one at `focus` is selected.
@@ -50,7 +52,8 @@ fn status_at(sheet: Sheet, place: Size, focus: Size?) -> (Str, tui.Style) {
   // Nobody is told that they may send a train over a painted rail.
   claim if sheet.runs_on_paint(place) { result.0 == "LOST" or result.0 == "LOST conflicts" }
 
-  route_status(sheet.is_lost(place), relation(sheet, place, focus))
+  lack = sheet.stranded.lack(sheet.listing[place])
+  route_status(sheet.is_lost(place), relation(sheet, place, focus), lack)
 }
 
 // Shows the selected route in full, since the list may have cut it short.
