@@ -1,6 +1,7 @@
 // The state of the editor, and what the planner can do to it. It uses no ports.
 import ./closure { Closure }
 import ./grid { Heading, Point, Rail, Slope, Spot }
+import ./journeys { Journey }
 import ./network { Networks }
 import ./picture { Cell, Picture }
 import ./plan { Feature, Plan, Refusal, Signal }
@@ -18,6 +19,8 @@ pub type Sheet {
   // The index of each route, in the order that they're shown: the lost ones, and then the rest.
   pub readonly listing: List<Size>,
   pub readonly stranded: Stranded,
+  // None if there are too many of them to list, or too many routes.
+  pub readonly journeys: List<Journey>?,
   pub readonly picture: Picture,
 }
   // All of it is about this plan, and never an earlier one.
@@ -80,7 +83,13 @@ pub fn Sheet.of(plan: Plan) -> Sheet {
   listing: List<Size> = if found is some(all) { closure.lost_first(all) } else { [] }
   networks = Networks.of(plan)
   stranded = if found is some(all) { Stranded.of(networks, closure, all) } else { Stranded {} }
-  Sheet { plan, sections, routes: found, closure, listing, stranded, picture }
+  journeys: List<Journey>? = if found is none {
+    none
+  } else {
+    journeys.find_all(plan, networks, closure.points) catch _ { none }
+  }
+
+  Sheet { plan, sections, routes: found, closure, listing, stranded, journeys, picture }
 }
 
 // Returns the name of the route at this place in the listing, and the route.

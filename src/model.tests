@@ -159,7 +159,7 @@ fn drive_through(plan: Plan, so_far: Run) -> List<Run> {
 }
 
 // Returns every way, one by one. Its places begin with the track end that it starts from.
-fn all_ways(plan: Plan) -> List<Run> {
+pub fn all_ways(plan: Plan) -> List<Run> {
   track_ends(plan).keys().flat_map(end => meeting_at(plan, end).flat_map(rail => {
     drive_through(plan, Run { rails: [rail], places: [end, other_tip(rail, end)] })
   }))

@@ -69,3 +69,6 @@ pub const loop_station = `---|>-----|<------|>-----|<---HHh\--|<------|>---/jjhh
 // One signal before 14 loops, which makes 16,384 routes. The signal is placed last, since each key
 // after it would trace them all.
 pub fn maze() -> Plan { drawn("-" + `---hh\/`.repeat(14) + "H".repeat(5) + "hhh>") }
+
+// 70 sidings that join a line, and then `exits` that leave it. Each pair of ends has a journey.
+pub fn comb(exits: Size) -> Plan { drawn(`--kkh\`.repeat(70) + "/jjh--".repeat(exits)) }

@@ -1,10 +1,11 @@
 // What the screen shows, and what each key does.
-part view_conflicts, view_diagram, view_routes
+part view_conflicts, view_diagram, view_journeys, view_routes
 
 import extra/term_ui as ui
 import extra/tui
 import ./app { App, Page, Sheet }
 import ./grid { Point, Spot }
+import ./journeys
 import ./picture { Cell, Ink, Mark }
 import ./routes { Route }
 import ./sections { Section }

@@ -84,8 +84,11 @@ fn show_route_list(edit app: App) {
 
 fn show_routes(edit app: App) {
   sheet = copy app.sheet
-  all = sheet.routes else return ui.panel("Routes", () => ui.text(routes.too_many_text()))
-  if all.is_empty() { return ui.panel("Routes", () => ui.text(no_routes_text)) }
+  beside = journeys_title(sheet.value).map(title => "   {title}") else ""
+  all = sheet.routes else return ui.panel("Routes{beside}", () => ui.text(routes.too_many_text()))
+  if all.is_empty() {
+    return ui.panel("Routes{beside}", () => ui.text(no_routes_text))
+  }
 
   lost = all.count(route => sheet.closure.loses(route))
   title = if sheet.plan.work_area.is_empty() {
@@ -94,5 +97,5 @@ fn show_routes(edit app: App) {
     "Routes: {lost} of {all.size} lost"
   }
 
-  ui.panel("{title} (Tab)", height: :percent(40), () => show_route_list(edit app))
+  ui.panel("{title} (Tab){beside}", height: :percent(40), () => show_route_list(edit app))
 }
