@@ -7,13 +7,11 @@ test "the journeys are the ends of the model's ways, and are cut if those are al
 ) {
   sheet = Sheet.of(random_plan(each(Shape.all), seed))
   closed = model.closed_places(sheet.plan)
-  by_ends =
-    model.all_ways(sheet.plan).group_by(way => (way.places[0], way.places[way.places.size - 1]))
-  expected = by_ends.map(((first, last), ways) => Journey {
+  expected = model.ways_by_ends(sheet.plan).map(((first, last), ways) => Journey {
     heading: if first.x < last.x { :east } else { :west },
     start: first.point(),
     destination: last.point(),
-    is_cut: ways.all(way => way.places.any(place => closed.has(place))),
+    is_cut: ways.all(way => not way.is_open(closed)),
   })
 
   all = sheet.journeys else panic("a small plan has few journeys")

@@ -159,7 +159,7 @@ fn drive_through(plan: Plan, so_far: Run) -> List<Run> {
 }
 
 // Returns every way, one by one. Its places begin with the track end that it starts from.
-pub fn all_ways(plan: Plan) -> List<Run> {
+fn all_ways(plan: Plan) -> List<Run> {
   track_ends(plan).keys().flat_map(end => meeting_at(plan, end).flat_map(rail => {
     drive_through(plan, Run { rails: [rail], places: [end, other_tip(rail, end)] })
   }))
@@ -291,6 +291,28 @@ fn needed_along(plan: Plan, run: Run) -> List<(Place, Bool, Text)> {
 
   all
 }
+
+// Returns what a way needs of each switch, in running order.
+fn needed_on_way(plan: Plan, way: Run) -> List<(Place, Bool, Text)> {
+  var all = List<(Place, Bool, Text)>()
+  for index, rail in way.rails {
+    all.append(way.places[index..index + 2].filter_map(place => needed(plan, place, rail)))
+  }
+
+  all
+}
+
+// Returns the ways of each journey, by its first and last place, with the better ones first.
+pub fn ways_by_ends(plan: Plan) -> Map<(Place, Place), List<Run>> {
+  all_ways(plan)
+    .sorted_by(way => {
+      not_normal = needed_on_way(plan, way).count(setting => setting.2 != "normal")
+      (not_normal, way.rails.map(rail => middle(rail).y))
+    })
+    .group_by(way => (way.places[0], way.places[way.places.size - 1]))
+}
+
+pub fn Run.is_open(self, closed: Set<Place>) -> Bool { not @places.any(place => closed.has(place)) }
 
 test "a route sets every switch that it passes for the rail that it takes" (seed: u64) {
   sheet = Sheet.of(random_plan(each(Shape.all), seed))

@@ -2,8 +2,8 @@
 import ./grid { Heading, Rail }
 import ./plan { Plan, Signal, Switch }
 
-// The rails that a train runs along, in order. The first has the signal that it starts from. The
-// last has the next signal, or else leads to a track end.
+// The rails that a train runs along, in order. In a route, the first has the signal that it starts
+// from. The last has the next signal, or else leads to a track end.
 pub data Path { heading: Heading, rails: List<Rail> } where rails.size > 0
 
 // Each pair of switches between two signals can double the number of paths, so a sheet with few

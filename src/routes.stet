@@ -1,5 +1,5 @@
 // Describes each path as a route: where it leads, how its switches lie and which sections it uses.
-import ./grid { Point, Rail }
+import ./grid { Heading, Point, Rail }
 import ./paths { Path }
 import ./plan { Feature, Plan, Signal, Switch }
 import ./sections { Section, Sections }
@@ -138,6 +138,21 @@ fn position_for(plan: Plan, switch: Switch, branch: Rail) -> Position {
   if branch.slope is :level { return :normal }
   sloping = plan.rails_from(switch.point, switch.heading).count(rail => rail.slope is not :level)
   if sloping == 1 { :reverse } else if branch.slope is :rising { :left } else { :right }
+}
+
+// Returns the settings that a train needs to run onto this rail and then off it.
+pub fn settings_on(plan: Plan, rail: Rail, heading: Heading) -> List<Setting> {
+  require plan.rails.has(rail)
+
+  var settings = List<Setting>()
+  for side in [heading, heading.opposite()] {
+    switch = Switch { point: rail.end(side.opposite()), heading: side }
+    if plan.has_switch(switch) {
+      settings.push(Setting { switch, position: position_for(plan, switch, rail) })
+    }
+  }
+
+  settings
 }
 
 spec fn are_passed_in_turn(plan: Plan, path: Path, points: [Point]) -> Bool {
