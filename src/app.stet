@@ -1,6 +1,7 @@
 // The state of the editor, and what the planner can do to it. It uses no ports.
 import ./closure { Closure }
 import ./grid { Heading, Point, Rail, Slope, Spot }
+import ./journey_table { Entry }
 import ./journeys { Journey }
 import ./network { Networks }
 import ./picture { Cell, Picture }
@@ -90,6 +91,12 @@ pub fn Sheet.of(plan: Plan) -> Sheet {
   }
 
   Sheet { plan, sections, routes: found, closure, listing, stranded, journeys, picture }
+}
+
+// Returns the table of journeys, or none if there are too many. It takes longer than an edit may,
+// so it isn't kept with the rest.
+pub fn Sheet.journey_table(self) -> List<Entry>? {
+  journey_table.entries(@plan, @closure.points, try @routes, try @journeys)
 }
 
 // Returns the name of the route at this place in the listing, and the route.

@@ -2,7 +2,9 @@
 import time
 import ./app { Sheet }
 import ./closure
-import ./plan { Plan }
+import ./journey_table { Entry }
+import ./journeys
+import ./plan { Feature, Plan }
 import ./routes { Route }
 import ./sections
 import ./wrapping { Item, Row, page_width }
@@ -82,16 +84,30 @@ fn summary(sheet: Sheet, all: [Route]) -> Text {
   lines.join("\n")
 }
 
-fn route_row(plan: Plan, index: Size, route: Route) -> Row {
-  ends: List<Item> = [
-    Item { name: plan.name_of(:signal(route.start)), suffix: " →" },
-    Item { name: plan.name_of(route.destination) },
-  ]
-  settings = route.settings.map(setting => Item {
-    name: plan.name_of(:switch(setting.switch)),
-    suffix: ":{setting.position.letter}",
-  })
+fn ends_cell(plan: Plan, start: Feature, destination: Feature) -> List<Item> {
+  [Item { name: plan.name_of(start), suffix: " →" }, Item { name: plan.name_of(destination) }]
+}
 
+fn journey_row(plan: Plan, entry: Entry) -> Row {
+  ends = ends_cell(plan, :end(entry.journey.start), :end(entry.journey.destination))
+  Row { label: entry.status.word, cells: [ends, items_of([entry.ways_text()]), entry.by(plan)] }
+}
+
+fn table_of_journeys(sheet: Sheet) -> Text {
+  entries = sheet.journey_table() else return "JOURNEYS: {journeys.too_many_text}"
+  cut = journeys.cut_text(entries.map(entry => entry.journey))
+  heading = "JOURNEYS: {cut}, {entries.count(entry => entry.status is :diverted)} diverted"
+  if entries.is_empty() { return heading }
+
+  titles = ["From → to", "Ways open", "By"].map(title => items_of([title]))
+  var rows: List<Row> = [Row { label: "Status", cells: titles }]
+  for entry in entries { rows.push(journey_row(sheet.plan, entry)) }
+  "{heading}\n{wrapping.table_of(rows)}"
+}
+
+fn route_row(plan: Plan, index: Size, route: Route) -> Row {
+  ends = ends_cell(plan, :signal(route.start), route.destination)
+  settings = route.settings.map(setting => setting.item(plan))
   switches = if settings.is_empty() { items_of(["-"]) } else { settings }
   Row {
     label: routes.name(index),
@@ -118,6 +134,7 @@ pub fn text(sheet: Sheet, station: Str, now: Moment) -> Text? {
   title = wrapping.paragraph("WORK BRIEFING:", [Item { name: station }])
   var parts: List<Text> = ["{title}\nPrinted {printed}", summary(sheet, all)]
   parts.append(diagram(sheet))
+  parts.push(table_of_journeys(sheet))
   parts.push(route_table(sheet, all, are_lost: true))
   parts.push(route_table(sheet, all, are_lost: false))
   parts.join("\n\n") + "\n"

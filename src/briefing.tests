@@ -7,7 +7,7 @@ fn briefing_after(keys: Str) -> Text {
   )
 }
 
-test "the briefing has the closure, the diagram and both lists of routes" {
+test "the briefing has the closure, the diagram, the journeys and both lists of routes" {
   expect briefing_after(loop_station + "whhw") == """
     WORK BRIEFING: alby
     Printed 1970-01-01 01:30 UTC
@@ -25,6 +25,11 @@ test "the briefing has the closure, the diagram and both lists of routes" {
                                     └S6→
 
     {key}
+
+    JOURNEYS: 0 of 2 cut, 0 diverted
+    Status  From → to  Ways open  By
+    open    E1 → E2    1 of 2     R1 R3
+    open    E2 → E1    1 of 2     R5 R7
 
     LOST ROUTES: 2 of 8
     Route  From → to  Switches  Sections

@@ -348,12 +348,14 @@ fn switch_name(plan: Plan, place: Place, faces_east: Bool) -> Text {
   plan.name_of(:switch(switch))
 }
 
-fn settings_in_words(plan: Plan, run: Run) -> Text {
-  words = needed_along(plan, run).map(((place, faces_east, position)) => {
+fn settings_in_words(plan: Plan, settings: [(Place, Bool, Text)]) -> List<Text> {
+  settings.map(((place, faces_east, position)) => {
     letter = position.replace("normal", "N").replace("reverse", "R")
     "{switch_name(plan, place, faces_east)}:{letter}"
   })
+}
 
+fn cell_of(words: [Text]) -> Text {
   if words.is_empty() { "-" } else { words.join(" ") }
 }
 
@@ -392,7 +394,7 @@ pub fn entries(sheet: Sheet) -> List<Entry> {
       name: "R{found.size + 1}",
       start: plan.name_of(:signal(Signal { spot: rails[0].spot, heading })),
       destination: plan.name_of(destination),
-      switches: settings_in_words(plan, run),
+      switches: cell_of(settings_in_words(plan, needed_along(plan, run))),
       sections: Set.of(places.map(place => names.get(place) else panic("it has a section"))).keys(),
       is_lost: places.any(place => closed.has(place)),
       run,
@@ -431,6 +433,60 @@ fn Entry.leads_out(self, all: [Entry]) -> Bool {
 // Returns the available routes from which no chain of available routes leads to a track end.
 pub fn with_no_way_on(all: [Entry]) -> List<Text> {
   all.filter(entry => not entry.is_lost and not entry.leads_out(all)).map(entry => entry.name)
+}
+
+// What a planner should be told about a journey. The rest is about the way that lights up.
+pub data JourneyEntry { status: Text, row: Text, way: Run, details: Text }
+
+// Returns the switches before a way's first signal, and then each route that's a part of it.
+fn way_by(plan: Plan, way: Run, all: [Entry]) -> Text {
+  heading: Heading = if way.places[0].x < way.places[1].x { :east } else { :west }
+  signal = way.rails.find_where(rail => plan.signals.has(Signal { spot: rail.spot, heading }))
+  before = way.places[..=signal else way.rails.size]
+  var words = settings_in_words(plan, needed_on_way(plan, way).filter(at => before.has(at.0)))
+  for index, _ in way.rails {
+    for entry in all {
+      is_part = way.rails[index..].first_items(entry.run.rails.size) == entry.run.rails
+      if is_part and entry.run.places[0] == way.places[index + 1] { words.push(entry.name) }
+    }
+  }
+
+  cell_of(words)
+}
+
+fn count_in_words(count: Size) -> Text {
+  if count > 999 { "999+" } else { "{count}" }
+}
+
+// Returns an entry for each journey, in the order that they're listed.
+pub fn journey_entries(sheet: Sheet) -> List<JourneyEntry> {
+  plan = sheet.plan
+  (closed, names, all_routes) = (closed_places(plan), section_names(plan), entries(sheet))
+  by_ends = ways_by_ends(plan)
+    .into_list()
+    .sorted_by((((first, last), _)) => { (first.x > last.x, first.y, first.x, last.y, last.x) })
+
+  found = by_ends.map((((first, last), ways)) => {
+    open = ways.filter(way => way.is_open(closed))
+    status = if open.is_empty() {
+      "CUT"
+    } else if ways[0].is_open(closed) {
+      "open"
+    } else {
+      "DIVERTED"
+    }
+
+    way = open.first() else ways[0]
+    ends = "{plan.name_of(:end(first.point()))} → {plan.name_of(:end(last.point()))}"
+    counts = "{count_in_words(open.size)} of {count_in_words(ways.size)}"
+    by = if open.is_empty() { "-" } else { way_by(plan, way, all_routes) }
+    switches = cell_of(settings_in_words(plan, needed_on_way(plan, way)))
+    sections = Set.of(way.places.map(place => names[place])).keys().join(" ")
+    details = "Switches: {switches}   Sections: {sections}"
+    JourneyEntry { status, row: "{status} {ends} {counts} {by}", way, details }
+  })
+
+  ["CUT", "DIVERTED", "open"].flat_map(status => found.filter(entry => entry.status == status))
 }
 
 pub fn Entry.shares_with(self, other: Entry) -> List<Text> {
@@ -498,4 +554,11 @@ test "the open plans have routes with no way in, with no way on, and with neithe
   expect found.count(((no_way_in, no_way_on)) => not no_way_on.has_all(no_way_in)) >= 10
   expect found.count(((no_way_in, no_way_on)) => not no_way_in.has_all(no_way_on)) >= 10
   expect found.any(((no_way_in, no_way_on)) => no_way_in.has_any(no_way_on))
+}
+
+test "the random plans have journeys that are cut, diverted and open" {
+  all = List.filled_by(100, seed => journey_entries(Sheet.of(random_plan(:open, u64(seed)))))
+  for status in ["CUT", "DIVERTED", "open"] {
+    expect all.count(listed => listed.any(entry => entry.status == status)) >= 5
+  }
 }

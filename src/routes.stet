@@ -3,6 +3,7 @@ import ./grid { Heading, Point, Rail }
 import ./paths { Path }
 import ./plan { Feature, Plan, Signal, Switch }
 import ./sections { Section, Sections }
+import ./wrapping { Item }
 
 pub const max_routes = 10_000
 
@@ -266,12 +267,16 @@ pub fn Route.ends_text(self, plan: Plan) -> Text {
   "{plan.name_of(:signal(@start))} → {plan.name_of(@destination)}"
 }
 
-pub fn Route.settings_text(self, plan: Plan) -> Text {
-  if @settings.is_empty() { return "-" }
-  @settings
-    .map(setting => "{plan.name_of(:switch(setting.switch))}:{setting.position.letter}")
-    .join(" ")
+pub fn Setting.item(self, plan: Plan) -> Item {
+  Item { name: plan.name_of(:switch(@switch)), suffix: ":{@position.letter}" }
 }
+
+pub fn settings_text(plan: Plan, settings: [Setting]) -> Text {
+  if settings.is_empty() { return "-" }
+  settings.map(setting => setting.item(plan).text()).join(" ")
+}
+
+pub fn Route.settings_text(self, plan: Plan) -> Text { settings_text(plan, @settings) }
 
 pub fn Route.sections_text(self) -> Text { @sections.map(sections.name).join(" ") }
 

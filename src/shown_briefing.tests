@@ -77,6 +77,20 @@ test "each route is printed once, as lost or as available" (seed: u64) {
   expect tables[1] == expected_table("AVAILABLE", all.filter(entry => not entry.is_lost), all.size)
 }
 
+fn expected_journeys(sheet: Sheet) -> List<Text> {
+  all = model.journey_entries(sheet)
+  cut = all.count(entry => entry.status == "CUT")
+  diverted = all.count(entry => entry.status == "DIVERTED")
+  var lines: List<Text> = ["JOURNEYS: {cut} of {all.size} cut, {diverted} diverted"]
+  if not all.is_empty() { lines.push("Status From → to Ways open By") }
+  lines + all.map(entry => entry.row)
+}
+
+test "each journey is printed in its place, with its status and its best open way" (seed: u64) {
+  sheet = Sheet.of(random_plan(each(Shape.all), seed))
+  expect unwrapped(paragraphs(sheet).last_items(3)[0]) == expected_journeys(sheet)
+}
+
 // This knows just the letters that `long_name` uses.
 fn width_of(text: Str) -> Int {
   text.char_list()
@@ -115,12 +129,13 @@ fn check_wrapped(printed: Str, expected: Str, names: [Text]) {
   }
 }
 
-test "wrapping keeps each route's words under its name, and breaks no name that fits" (seed: u64) {
+test "wrapping keeps each row's words under its label, and breaks no name that fits" (seed: u64) {
   sheet = sheet_with_long_names(each(Shape.all), seed)
   all = model.entries(sheet)
   names = sheet.plan.names.values() + Set.of(model.section_names(sheet.plan).values()).keys()
-  printed = paragraphs(sheet).last_items(2).flat_map(part => whole_lines(part))
-  expected = expected_table("LOST", all.filter(entry => entry.is_lost), all.size)
+  printed = paragraphs(sheet).last_items(3).flat_map(part => whole_lines(part))
+  expected = expected_journeys(sheet)
+    + expected_table("LOST", all.filter(entry => entry.is_lost), all.size)
     + expected_table("AVAILABLE", all.filter(entry => not entry.is_lost), all.size)
   expect printed.size == expected.size
   for index, row in printed { check_wrapped(row, expected[index], names) }

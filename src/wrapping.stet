@@ -9,7 +9,7 @@ const indent = 2
 // A name, which may have spaces, and what belongs right after it, such as a comma.
 pub data Item { name: Text, suffix: Text = "" }
 
-fn Item.text(self) -> Text { @name + @suffix }
+pub fn Item.text(self) -> Text { @name + @suffix }
 
 // Returns the item whole, or in pieces if it's too wide for an indented line.
 fn Item.pieces(self) -> List<Text> {
