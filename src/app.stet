@@ -52,7 +52,13 @@ data Version { plan: Frozen<Plan>, cursor: Spot }
 const max_undo_steps = 1000
 const max_undo_rails = 2_000_000
 
-pub type Page = diagram | conflicts | briefing(Frozen<List<Text>>) | help
+pub type Page =
+  | diagram
+  // The diagram, with the table of journeys below it. That's none if there are too many to list.
+  | journeys(Frozen<List<Entry>>?)
+  | conflicts
+  | briefing(Frozen<List<Text>>)
+  | help
 
 pub type App {
   // Frozen, because the event loop copies the App for every key.
@@ -68,6 +74,8 @@ pub type App {
   pub selected: Size = 0,
   // The place of the one that it's compared with in the table of conflicts.
   pub compared: Size = 0,
+  // The row of the table of journeys that's being looked at.
+  pub selected_journey: Size = 0,
   pub page: Page = :diagram,
   // Why the plan isn't in its file, for as long as that lasts.
   pub save_problem: Text? = none,
@@ -167,6 +175,12 @@ fn App.replace_plan(edit self, plan: Plan) {
   @sheet = Frozen.of(Sheet.of(plan))
   @selected = 0
   @compared = 0
+}
+
+// The plan can't be edited while the table is open, so it's never out of date.
+pub fn App.open_journeys(edit self) {
+  @page = :journeys(@sheet.journey_table().map(entries => Frozen.of(entries)))
+  @selected_journey = 0
 }
 
 fn App.refuse(edit self, refusal: Refusal) { @notice = refusal.message }

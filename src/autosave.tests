@@ -29,7 +29,7 @@ fn plan_on_disk(name: Str = "alby.json") -> Plan? { json.decode_saved<Plan>(try 
 
 test "a change survives a power cut half a second later, whatever is on the screen" with scenarios {
   run_as_written()
-  (delay, next_key) = (each(1ms, 201ms, 499ms), each("", "\t", "n", "c", "p", "?"))
+  (delay, next_key) = (each(1ms, 201ms, 499ms), each("", "\t", "n", "t", "c", "p", "?"))
   scenarios.run(main.main, autostart: false, () => {
     editor = start_editor()
     scenarios.wait(delay)
@@ -134,7 +134,7 @@ test "however the editor is left, from any page, the last change is in the file 
     with scenarios {
   run_as_written()
   is_denied = each(false, true)
-  page_key = each("", "\t", "n", "c", "p", "?")
+  page_key = each("", "\t", "n", "t", "c", "p", "?")
   departure: Departure = each(
     :keys("\x1bq"),
     :keys("\x03"),

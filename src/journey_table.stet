@@ -5,6 +5,7 @@ import ./network { Networks }
 import ./paths { Path }
 import ./plan { Plan }
 import ./routes { Route, Setting }
+import ./sections { Section, Sections }
 import ./ways { Count, Ways }
 import ./wrapping { Item }
 
@@ -97,6 +98,21 @@ pub fn entries(plan: Plan, closed: Set<Point>, all_routes: [Route], all: [Journe
 
 pub fn Entry.ways_text(self) -> Text {
   "{ways.count_text(@open_count)} of {ways.count_text(@way_count)}"
+}
+
+// Returns the settings of the entry's way, in running order.
+pub fn Entry.settings(self, plan: Plan) -> List<Setting> {
+  @way.rails.flat_map(rail => routes.settings_on(plan, rail, @way.heading))
+}
+
+// Returns the points of the entry's way, from end to end.
+pub fn Entry.points(self) -> List<Point> {
+  [@journey.start] + @way.rails.map(rail => rail.end(@way.heading))
+}
+
+// Returns the sections of the entry's way, in the order that a train meets them.
+pub fn Entry.sections(self, divided: Sections) -> List<Section> {
+  Set.of(@points().map(point => divided.at(point))).into_list()
 }
 
 // Returns the settings that a train needs before it comes to a signal, which no route has.

@@ -87,6 +87,10 @@ pub fn find_all(
     + find_toward(plan, networks, :west, closed, limit / 2)
 }
 
+pub fn Journey.ends_text(self, plan: Plan) -> Text {
+  "{plan.name_of(:end(@start))} → {plan.name_of(:end(@destination))}"
+}
+
 pub const too_many_text = "too many to list"
 
 pub fn cut_text(all: [Journey]) -> Text {

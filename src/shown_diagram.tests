@@ -123,8 +123,9 @@ fn Editor.cells(edit self) -> Map<Place, (Char, tui.Style)> {
   cells
 }
 
-// Checks the symbol and the style of all the track, of which `lit` is the selected route's.
-fn check_screen(edit editor: Editor, lit: [Place]) {
+// Checks the symbol and the style of all the track, of which `lit` is the selected route's or
+// journey's.
+fn check_screen(edit editor: Editor, lit: [Place], is_cut: Bool = false) {
   (cells, track) = (editor.cells(), expected_track(editor.app.sheet.plan))
   expect cells.all((place, cell) => cell.0 != '▓' or track.has(place))
   for place, expected in track {
@@ -132,7 +133,7 @@ fn check_screen(edit editor: Editor, lit: [Place]) {
     if expected.is_hidden_by(letter) { continue }
 
     expected_style = if lit.has(place) {
-      tui.Style { color: if expected.is_closed { :red } else { :green }, reverse: true }
+      tui.Style { color: if expected.is_closed or is_cut { :red } else { :green }, reverse: true }
     } else if expected.is_painted {
       tui.Style { color: :yellow, bold: true }
     } else {
@@ -168,6 +169,22 @@ test "just the selected route lights up, and never green on closed track" (seed:
     run = listed[place].run
     between = run.places.first_items(run.rails.size - 1)
     check_screen(edit editor, run.rails.map(middle) + between)
+  }
+}
+
+test "just the selected journey's way lights up, in red if it's cut and else in green" (
+  seed: u64,
+  choice: u8,
+) {
+  var editor = opened(random_plan(each(Shape.all), seed))
+  listed = model.journey_entries(editor.app.sheet.value)
+  if listed.is_empty() { return }
+
+  // The first is cut or diverted if any is.
+  for (keys, place) in [("t", 0), ("\x1b[B".repeat(choice % listed.size), choice % listed.size)] {
+    _ = editor.press(keys)
+    way = listed[place].way
+    check_screen(edit editor, way.rails.map(middle) + way.places, listed[place].status == "CUT")
   }
 }
 

@@ -192,4 +192,10 @@ test "however long its texts are, a screen of 80x24 still shows every part" (
       or screen.contains("no routes yet")
     expect screen.contains("Not saved")
   }
+
+  screen = editor.press("t")
+  expect screen.cut_text("╯\n").0.lines().count(line => line.starts_with("│")) >= 4
+  expect screen.contains("Warning: no signal") == (model.expected_warning(plan) is not none)
+  expect plan.rails.is_empty() or (screen.contains("Switches: ") and screen.contains("Ways open"))
+  expect screen.contains("Not saved")
 }

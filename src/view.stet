@@ -4,9 +4,12 @@ part view_conflicts, view_diagram, view_journeys, view_routes
 import extra/term_ui as ui
 import extra/tui
 import ./app { App, Page, Sheet }
-import ./grid { Point, Spot }
+import ./grid { Point, Rail, Spot }
+import ./journey_table { Entry }
 import ./journeys
+import ./paths { Path }
 import ./picture { Cell, Ink, Mark }
+import ./plan { Plan, Signal }
 import ./routes { Route }
 import ./sections { Section }
 import ./stranded { Lack }
@@ -42,6 +45,7 @@ const help_text = """
     Space, W          paint or clear one rail, clear the whole work area
   ROUTES
     Tab               go to the routes, to see each on the diagram, and back
+    t                 show the journeys between track ends, and go back
     c                 show the table of conflicts
     p                 print the briefing to a file, and show it
   """
@@ -78,6 +82,8 @@ fn show_notice(notice: Str) {
 fn show_status(app: App) {
   if not app.notice.is_empty() and app.naming is none {
     show_notice(app.notice)
+  } else if journey_in_focus(app) is some(entry) {
+    show_journey_details(app, entry)
   } else if route_in_focus(app) is some(route) {
     show_route_details(app, route)
   } else {
@@ -115,7 +121,13 @@ fn show_main_page(edit app: App) {
     if app.sheet.closure.warning(app.sheet.plan) is some(warning) { ui.text(warning, style: alarm) }
   })
 
-  show_routes(edit app)
+  if app.page is :journeys(entries) {
+    show_journeys(edit app, copy entries)
+  } else {
+    show_routes(edit app)
+  }
+
+  handle_journeys_keys(edit app)
 }
 
 fn show_briefing(lines: Frozen<List<Text>>) {
@@ -126,8 +138,8 @@ fn show_briefing(lines: Frozen<List<Text>>) {
 }
 
 table key_hints(page: Page) -> Str {
-  :diagram                            => `-/\ rail  | joint  <> signal  w work area  c conflicts  p print  ? help  q quit`
-  :conflicts or :briefing(_) or :help => "arrows move  Esc back  q quit"
+  :diagram => `-/\ rail  | joint  <> signal  w work area  c conflicts  p print  ? help  q quit`
+  :journeys(_) or :conflicts or :briefing(_) or :help => "arrows move  Esc back  q quit"
 }
 
 // Returns true if the planner has asked to print the briefing, which takes a clock and a disk.
@@ -139,14 +151,17 @@ pub fn show(edit app: App) -> Bool {
   })
 
   match app.page {
-    :diagram => show_main_page(edit app)
+    :diagram | :journeys(_) => show_main_page(edit app)
     :conflicts => ui.panel("Conflicts", height: :fill, () => show_conflicts(edit app))
     :briefing(lines) => show_briefing(copy lines)
     :help => ui.panel("Help", () => ui.scroll("help", () => ui.text(help_text)))
   }
 
-  // The diagram's page has the notice in its status line.
-  if app.page is not :diagram and not app.notice.is_empty() { show_notice(app.notice) }
+  // The pages with the diagram have the notice in their status line.
+  if app.page is not :diagram | :journeys(_) and not app.notice.is_empty() {
+    show_notice(app.notice)
+  }
+
   if app.save_problem is some(problem) { ui.text(problem, style: alarm) }
   ui.label(key_hints(app.page), style: ui.theme().muted)
   handle_page_key(edit app, 'c', :conflicts)

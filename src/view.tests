@@ -172,7 +172,7 @@ test "a selected route scrolls into view, and its signals and switches light up"
 test "a plan that isn't saved is warned of on every page" {
   var editor = Editor.new(loop_station)
   editor.app.save_problem = "Not saved: the disk is full"
-  expect editor.press(each("", "\t", "c", "?")).contains("Not saved: the disk is full")
+  expect editor.press(each("", "\t", "t", "c", "?")).contains("Not saved: the disk is full")
 }
 
 test "the page of the briefing shows its lines in order" {
@@ -199,7 +199,8 @@ test "a warning that names many track ends leaves the diagram on the screen" {
 
 test "the reply to a key is shown once, on every page" {
   var editor = Editor.new(loop_station)
-  editor.app.page = each(:diagram, :conflicts, :help, :briefing(Frozen.of(["first"])))
+  editor.app.page =
+    each(:diagram, :journeys(none), :conflicts, :help, :briefing(Frozen.of(["first"])))
   editor.app.notice = "That didn't work."
   expect editor.press("").count("That didn't work.") == 1
 }

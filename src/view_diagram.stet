@@ -10,10 +10,19 @@ fn scrolled(start: Int, size: Int, low: Int, high: Int) -> Int {
   if high - low >= size { (low + high) / 2 - size / 2 } else { start.clamp(high - size + 1, low) }
 }
 
-// Scrolls to the route that's being looked at, or else to the cursor.
-fn keep_in_view(edit app: App, route: Route?, columns: Int, rows: Int) {
-  spots: List<Spot> = if route is some(shown) {
-    shown.path.rails.map(rail => rail.spot)
+// The route or the way that's being looked at.
+data Highlight {
+  inks: Set<Ink>,
+  // What to keep in view.
+  rails: List<Rail>,
+  // The way of a cut journey is red all along, and not just on closed track.
+  is_cut: Bool = false,
+}
+
+// Scrolls to what's being looked at, or else to the cursor.
+fn keep_in_view(edit app: App, lit: Highlight?, columns: Int, rows: Int) {
+  spots: List<Spot> = if lit is some(shown) {
+    shown.rails.map(rail => rail.spot)
   } else {
     [app.cursor]
   }
@@ -54,15 +63,47 @@ fn inks_of(route: Route) -> Set<Ink> {
   inks
 }
 
+// Returns the marks that light up to show a journey's way.
+fn inks_of_way(plan: Plan, entry: Entry) -> Set<Ink> {
+  var inks = Set<Ink>()
+  for rail in entry.way.rails {
+    inks.add(:rail(rail.spot))
+    inks.add(:name(:signal(Signal { spot: rail.spot, heading: entry.way.heading })))
+  }
+
+  for point in entry.points() { inks.add(:point(point)) }
+  for setting in entry.settings(plan) { inks.add(:name(:switch(setting.switch))) }
+  inks.add(:name(:end(entry.journey.start)))
+  inks.add(:name(:end(entry.journey.destination)))
+  inks
+}
+
+// Returns the part of a way that fits in so many columns. The middle of a box around all of a long
+// way may have none of it.
+fn middle_of(way: Path, columns: Int) -> List<Rail> {
+  excess = max(0, way.rails.size - max(1, columns / 2))
+  way.rails[excess / 2..way.rails.size - (excess + 1) / 2]
+}
+
+fn highlight(app: App, columns: Int) -> Highlight? {
+  if journey_in_focus(app) is some(entry) {
+    inks = inks_of_way(app.sheet.plan, entry)
+    return Highlight { inks, rails: middle_of(entry.way, columns), is_cut: entry.status is :cut }
+  }
+
+  route_in_focus(app).map(route => Highlight { inks: inks_of(route), rails: route.path.rails })
+}
+
 table track_style(use: picture.Use) -> tui.Style {
   :open    => tui.Style {}
   :closed  => tui.Style { color: :red }
   :painted => tui.Style { color: :yellow, bold: true }
 }
 
-fn style_of(mark: Mark, lit: Set<Ink>) -> tui.Style {
-  if lit.has(mark.ink) {
-    return tui.Style { color: if mark.use is :open { :green } else { :red }, reverse: true }
+fn style_of(mark: Mark, lit: Highlight?) -> tui.Style {
+  if lit is some(shown) and shown.inks.has(mark.ink) {
+    is_clear = mark.use is :open and not shown.is_cut
+    return tui.Style { color: if is_clear { :green } else { :red }, reverse: true }
   }
 
   match mark.ink {
@@ -72,14 +113,13 @@ fn style_of(mark: Mark, lit: Set<Ink>) -> tui.Style {
   }
 }
 
-fn draw_diagram(app: App, route: Route?, edit frame: tui.Frame) {
-  if route is none {
+fn draw_diagram(app: App, lit: Highlight?, edit frame: tui.Frame) {
+  if lit is none {
     draw_guide_dots(edit frame, app.corner, app.sheet.picture.marks)
     cursor = picture.spot_cell(app.cursor)
     frame.cursor = (cursor.x - app.corner.x, cursor.y - app.corner.y)
   }
 
-  lit = route.map(shown => inks_of(shown)) else Set<Ink>()
   app.sheet.picture.draw(edit frame, app.corner, mark => style_of(mark, lit))
 }
 
@@ -104,16 +144,22 @@ fn handle_drawing_keys(edit app: App) {
   if ui.is_pressed(:char('s')) { app.toggle_slip() }
 }
 
+fn show_picture(edit app: App) {
+  ui.with_size((columns, rows) => {
+    lit = highlight(app, columns)
+    keep_in_view(edit app, lit, columns, rows)
+    ui.canvas((edit frame) => draw_diagram(app, lit, edit frame))
+  })
+}
+
 fn show_diagram(edit app: App) {
   title = if app.is_painting { "Diagram: painting the work area, until w" } else { "Diagram" }
   ui.panel(title, height: :fill, () => {
+    if app.page is :journeys(_) { return show_picture(edit app) }
+
     ui.control("diagram", height: :fill, _ => {
       handle_drawing_keys(edit app)
-      ui.with_size((columns, rows) => {
-        route = route_in_focus(app)
-        keep_in_view(edit app, route, columns, rows)
-        ui.canvas((edit frame) => draw_diagram(app, route, edit frame))
-      })
+      show_picture(edit app)
     })
   })
 }

@@ -56,9 +56,13 @@ fn status_at(sheet: Sheet, place: Size, focus: Size?) -> (Str, tui.Style) {
   route_status(sheet.is_lost(place), relation(sheet, place, focus), lack)
 }
 
+fn show_details(switches: Str, section_names: Str) {
+  ui.text("Switches: {switches}   Sections: {section_names}")
+}
+
 // Shows the selected route in full, since the list may have cut it short.
 fn show_route_details(app: App, route: Route) {
-  ui.text("Switches: {route.settings_text(app.sheet.plan)}   Sections: {route.sections_text()}")
+  show_details(route.settings_text(app.sheet.plan), route.sections_text())
 }
 
 fn show_route_list(edit app: App) {
