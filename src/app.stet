@@ -87,10 +87,10 @@ pub type App {
 pub fn Sheet.of(plan: Plan) -> Sheet {
   sections = Sections.of(plan)
   found: List<Route>? = routes.find_all(plan, sections) catch _ { none }
-  closure = Closure.of(plan, sections)
+  networks = Networks.of(plan)
+  closure = Closure.of(plan, sections, networks)
   picture = Picture.of(plan, sections, closure.sections)
   listing: List<Size> = if found is some(all) { closure.lost_first(all) } else { [] }
-  networks = Networks.of(plan)
   stranded = if found is some(all) { Stranded.of(networks, closure, all) } else { Stranded {} }
   journeys: List<Journey>? = if found is none {
     none

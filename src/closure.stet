@@ -1,5 +1,6 @@
 // What the work area takes out of use.
 import ./grid { Heading, Point, Rail }
+import ./network { Network, Networks }
 import ./paths { Path }
 import ./plan { Plan, Signal }
 import ./routes { Route }
@@ -69,77 +70,31 @@ pub spec fn is_unsignaled_entry(plan: Plan, end: Point, path: Path) -> Bool {
     and every rail in path.rails { not paths.has_signal_for(plan, path.heading, rail) }
 }
 
-// The train has been followed along this rail, or will be, unless a signal stops it there.
-spec fn is_covered(
-  plan: Plan,
-  heading: Heading,
-  seen: Set<Rail>,
-  waiting: [Rail],
-  rail: Rail,
-) -> Bool {
-  seen.has(rail) or waiting.has(rail) or paths.has_signal_for(plan, heading, rail)
+// Returns, for each rail, whether a train that comes to it can reach a closed point before it meets
+// a signal.
+fn exposed_rails(plan: Plan, network: Network, closed: Set<Point>) -> List<Bool> {
+  var is_exposed = List<Bool>()
+  for index, onward in network.onward {
+    leads_in = closed.has(network.point_after(index)) or onward.any(next => is_exposed[next])
+    is_exposed.push(
+      leads_in and not paths.faces_signal(plan, network.rails.key_at(index), network.heading)
+    )
+  }
+
+  is_exposed
 }
 
-// A train can't leave a set of rails that has every rail onward, other than those with a signal.
-proof fn stays_among(plan: Plan, path: Path, seen: Set<Rail>, index: Size) {
-  require index < path.rails.size and seen.has(path.rails[0])
-  require every i in 1..path.rails.size {
-    paths.can_follow(plan, path.heading, path.rails[i - 1], path.rails[i])
-  }
-
-  require every rail in path.rails { not paths.has_signal_for(plan, path.heading, rail) }
-  require every rail in seen {
-    every next: Rail {
-      if paths.can_follow(plan, path.heading, rail, next) {
-        seen.has(next) or paths.has_signal_for(plan, path.heading, next)
-      }
+// Returns the points from which a train of this network can set off, and reach a closed point
+// before it meets a signal.
+fn exposed_points(plan: Plan, network: Network, closed: Set<Point>) -> Set<Point> {
+  var points = Set<Point>()
+  for index, is_exposed in exposed_rails(plan, network, closed) {
+    if is_exposed {
+      points.add(network.rails.key_at(index).end(network.heading.opposite()))
     }
   }
 
-  claim seen.has(path.rails[index])
-
-  if index > 0 { stays_among(plan, path, seen, index - 1) }
-}
-
-// Returns the points that a train from this end can reach before it meets a signal.
-fn approach_from(plan: Plan, end: Point) -> List<Point> {
-  claim result.has(end)
-  claim every path: Path {
-    if is_unsignaled_entry(plan, end, path) { result.has(path.last_rail().end(path.heading)) }
-  }
-
-  heading: Heading = if plan.rails_from(end, :east).is_empty() { :west } else { :east }
-  var reached: List<Point> = [end], seen = Set<Rail>()
-  var waiting = plan.rails_from(end, heading)
-  while waiting.pop() is some(rail) {
-    invariant reached.has(end) and every done in seen { reached.has(done.end(heading)) }
-    invariant every first in plan.rails {
-      if first.end(heading.opposite()) == end { is_covered(plan, heading, seen, waiting, first) }
-    }
-
-    invariant every done in seen {
-      every next: Rail {
-        if paths.can_follow(plan, heading, done, next) {
-          is_covered(plan, heading, seen, waiting, next)
-        }
-      }
-    }
-
-    if paths.faces_signal(plan, rail, heading) or not seen.add(rail) { continue }
-    reached.push(rail.end(heading))
-    waiting.append(paths.onward(plan, rail, heading))
-  }
-
-  prove every path: Path {
-    if is_unsignaled_entry(plan, end, path) {
-      path.heading == heading and seen.has(path.last_rail())
-    }
-  } by {
-    prove path.heading == heading
-    stays_among(plan, path, seen, path.rails.size - 1)
-  }
-
-  reached
+  points
 }
 
 // A train from this track end can come to a closed section, with no signal to stop it.
@@ -153,13 +108,7 @@ pub spec fn is_unguarded(plan: Plan, divided: Sections, closed: Set<Section>, en
   }
 }
 
-fn lets_trains_in(plan: Plan, divided: Sections, closed: Set<Section>, point: Point) -> Bool {
-  claim if is_unguarded(plan, divided, closed, point) { result }
-
-  plan.is_end(point) and approach_from(plan, point).any(reached => closed.has(divided.at(reached)))
-}
-
-pub fn Closure.of(plan: Plan, divided: Sections) -> Closure {
+pub fn Closure.of(plan: Plan, divided: Sections, networks: Networks) -> Closure {
   claim closes_the_work(plan, divided, result.sections)
   claim every end: Point {
     if is_unguarded(plan, divided, result.sections, end) { result.unguarded_ends.has(end) }
@@ -171,8 +120,11 @@ pub fn Closure.of(plan: Plan, divided: Sections) -> Closure {
     if is_unguarded(plan, divided, closed, end) { points.has(end) }
   }
 
-  unguarded_ends = points.filter(point => lets_trains_in(plan, divided, closed, point))
   closed_points = Set.of(points.filter(point => closed.has(divided.at(point))))
+  exposed = exposed_points(plan, networks.east, closed_points)
+    .union(exposed_points(plan, networks.west, closed_points))
+    .union(closed_points)
+  unguarded_ends = points.filter(point => exposed.has(point) and plan.is_end(point))
   Closure { sections: closed, points: closed_points, unguarded_ends }
 }
 

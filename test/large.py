@@ -1,10 +1,12 @@
 #!/usr/bin/env python3
 """Runs very large stations through the built program, $PROGRAM."""
 import collections
+import contextlib
 import fcntl
 import json
 import os
 import pty
+import resource
 import select
 import signal
 import struct
@@ -57,6 +59,16 @@ def write_yard(name, tracks, blocks):
     write_plan(name, rails, signals, posts + crossovers, [(25, 0)])
 
 
+def write_linked_yard(name, tracks, length):
+    """Parallel tracks with no signals. Crossovers lead both ways between each and the next."""
+    rails = [(column, 2 * track, "level") for track in range(tracks) for column in range(length)]
+    for track in range(tracks - 1):
+        for column in range(5 + 5 * (track % 2), length, 20):
+            rails.append((column, 2 * track + 1, "falling" if column // 20 % 2 else "rising"))
+    joints = [(column, 2 * track) for track in range(tracks) for column in range(1, length, 20)]
+    write_plan(name, rails, [], joints, [(0, 0)])
+
+
 def write_loops(name, loops, length):
     """One signal before a row of loops, each of which doubles the routes."""
     rails = [(column, 0, "level") for column in range(length)]
@@ -75,9 +87,9 @@ def rail_count(name):
         return file.read().count('"slope"')
 
 
-def check_saves_while_keys_wait(name):
-    """Sends 200 rails at once, and hangs up when three saves have each had some of them."""
-    counts = [rail_count(name)]
+@contextlib.contextmanager
+def editing(name):
+    """Gives the editor and its keyboard, once it has drawn the screen."""
     keyboard, terminal = pty.openpty()
     fcntl.ioctl(terminal, termios.TIOCSWINSZ, struct.pack("4H", 24, 80, 0, 0))
     editor = subprocess.Popen([os.environ["PROGRAM"], name], stdin=terminal, stdout=terminal)
@@ -86,7 +98,39 @@ def check_saves_while_keys_wait(name):
         screen = b""
         while b"Diagram" not in screen:
             screen += os.read(keyboard, 4096)
+        yield editor, keyboard
+    finally:
+        editor.kill()
+        editor.wait()
 
+
+def type_and_quit(name, keys):
+    with editing(name) as (editor, keyboard):
+        os.write(keyboard, keys + b"q")
+        with contextlib.suppress(OSError):  # The terminal closes when the editor ends.
+            while os.read(keyboard, 65536):
+                pass
+        assert editor.wait(timeout=50) == 0
+
+
+def processor_time():
+    """What the runs that have ended took. Unlike the clock, it leaves out the other tests."""
+    usage = resource.getrusage(resource.RUSAGE_CHILDREN)
+    return usage.ru_utime + usage.ru_stime
+
+
+def check_edits_are_quick(name):
+    """Lays ten rails and paints ten times, which has to include opening and saving the plan."""
+    rails, start = rail_count(name), processor_time()
+    type_and_quit(name, b"KKKK" + b"-h l" * 10)
+    each = (processor_time() - start) / 20
+    assert rail_count(name) == rails + 10 and each < 0.25, f"an edit of {name} took {each} s"
+
+
+def check_saves_while_keys_wait(name):
+    """Sends 200 rails at once, and hangs up when three saves have each had some of them."""
+    counts = [rail_count(name)]
+    with editing(name) as (editor, keyboard):
         os.write(keyboard, b"KK" + b"-" * 200)
         deadline = time.monotonic() + 50
         while len(counts) <= 3:
@@ -100,9 +144,6 @@ def check_saves_while_keys_wait(name):
         # The editor has 5 s to stop, which isn't enough for the keys that are left.
         editor.send_signal(signal.SIGHUP)
         assert editor.wait(timeout=4) == -signal.SIGHUP and rail_count(name) >= counts[-1]
-    finally:
-        editor.kill()
-        editor.wait()
 
 
 # Each signal has a route straight on. Each crossover adds an eastbound route, and a westbound one
@@ -110,7 +151,27 @@ def check_saves_while_keys_wait(name):
 write_yard("yard.json", tracks=40, blocks=40)
 printed = briefing("yard.json").stdout
 assert f"LOST ROUTES: 4 of {40 * 40 * 2 + 20 * 40 + 20 * 39}\n" in printed, printed[-300:]
+
+# The work cuts the top track. A train between it and the next usually keeps to the upper of the
+# two for as long as it can, and now has to use the first crossover.
+assert "JOURNEYS: 2 of 120 cut, 2 diverted\n" in printed
+check_edits_are_quick("yard.json")
 check_saves_while_keys_wait("yard.json")
+
+# A train can cross most of this yard, and there's no signal to end a search.
+write_linked_yard("linked.json", tracks=40, length=782)
+assert rail_count("linked.json") >= 32800
+check_edits_are_quick("linked.json")
+type_and_quit("linked.json", b"t")
+printed = briefing("linked.json").stdout
+assert "999+ of 999+" in printed and max(map(len, printed.splitlines())) <= 76
+
+# The 70 loops make 2^70 ways, and the work closes half of them.
+type_and_quit("line.json", b"--|>-" + rb"\-|-|-/hhhhh--|--|--|>-" * 70 + b"hhhh ")
+start = processor_time()
+printed = briefing("line.json").stdout
+assert processor_time() - start < 1 and "\nDIVERTED  E1 → E2    999+ of 999+  R1 R3 " in printed
+assert max(map(len, printed.splitlines())) <= 76
 
 write_loops("loops.json", loops=13, length=999)
 printed = briefing("loops.json").stdout
