@@ -47,7 +47,7 @@
 - The sheet has columns and rows from -999 to 999.
 - Undo goes back 1,000 edits, or fewer in a station of over 2,000 rails.
 - A change is saved within half a second of being made, even while more keys wait. If an edit is under way then, the save follows that edit. A hangup or another signal drops the keys that are still waiting at the next save.
-- The plan is also saved at Ctrl-Z and at exit. If something else has changed the file, it isn't overwritten.
+- The plan is also saved at `t`, `p`, Ctrl-Z and exit. If something else has changed the file, it isn't overwritten.
 - A plan that can't be saved to its own file is saved just as promptly to NAME-unsaved.json in the working folder, or to the first free name of NAME-unsaved-2.json, NAME-unsaved-3.json and so on. The run keeps to that name while the file is its own, goes on trying the plan's own file, and never deletes the copy.
 - If someone else changes the copy during the run, that file is left to them, and the copy moves to the next free name.
 - The warning and the message at exit name the copy, and quitting with the plan unsaved exits with 1. The plan is printed as JSON at exit only if the copy can't be saved either.

@@ -82,8 +82,10 @@ fn autosave(edit state: State) {
   if ui.every("save", save_interval) { state.save_or_warn() }
 
   ui.intercept_keys(event => {
-    // Keys that are waiting hold up the timer, and Ctrl-Z goes on to stop it with the program.
-    if Clock.monotonic() >= state.next_save or event is :key(:char('z'), :ctrl) {
+    // Keys that are waiting hold up the timer, and Ctrl-Z goes on to stop it with the program. In a
+    // large station, t and p can take seconds to work out the table of journeys.
+    holds_up_timer = event is :key(:char('z'), :ctrl) | :key(:char('t' | 'p'), _)
+    if Clock.monotonic() >= state.next_save or holds_up_timer {
       state.save_or_warn()
 
       // They would hold up a signal too, for longer than the program has to stop.

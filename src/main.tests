@@ -183,3 +183,21 @@ test "no key is begun while a change of half a second ago is unsaved" (steps: Li
 
   expect history.size == min(steps.size, 30)
 }
+
+test "a change is saved before the table of journeys is begun, however long that takes" {
+  run_as_written()
+  var state = State(storage.open("alby.json").0, Plan.new(), "alby")
+  var session = ui.Session.new((80, 24))
+  session.send_keys("-" + each("t", "p"))
+  var saved_at_each_key = List<Size>()
+  _ = session.render((edit provider) => with ui.View = edit provider {
+    _ = view.show(edit state.app)
+    autosave(edit state)
+    ui.intercept_keys(_ => {
+      saved_at_each_key.push(rails_on_disk("alby.json") catch _ { 0 })
+      false
+    })
+  })
+
+  expect saved_at_each_key == [0, 1]
+}
