@@ -53,15 +53,9 @@ fn closed_sections(plan: Plan, divided: Sections) -> Set<Section> {
   divided.of_rails(plan.rails.keys().filter(rail => plan.work_area.has(rail.spot)))
 }
 
-// Track leaves this point toward `heading`, and none comes to it from the other side.
-pub spec fn is_way_in(plan: Plan, end: Point, heading: Heading) -> Bool {
-  (any rail in plan.rails { rail.end(heading.opposite()) == end })
-    and every rail in plan.rails { rail.end(heading) != end }
-}
-
 // A train comes in at a track end and runs along this path, and no signal on it faces that train.
 pub spec fn is_unsignaled_entry(plan: Plan, end: Point, path: Path) -> Bool {
-  is_way_in(plan, end, path.heading)
+  paths.is_way_in(plan, end, path.heading)
     and plan.rails.has(path.rails[0])
     and path.rails[0].end(path.heading.opposite()) == end
     and (every i in 1..path.rails.size {
@@ -70,11 +64,52 @@ pub spec fn is_unsignaled_entry(plan: Plan, end: Point, path: Path) -> Bool {
     and every rail in path.rails { not paths.has_signal_for(plan, path.heading, rail) }
 }
 
+// A rail is exposed if no signal on it faces the train, and it leads to a closed point or to an
+// exposed rail. This holds for the rails that `is_exposed` has so far.
+spec fn marks_exposed(
+  plan: Plan,
+  network: Network,
+  closed: Set<Point>,
+  is_exposed: [Bool],
+) -> Bool {
+  is_exposed.size <= network.rails.size and every i in 0..is_exposed.size {
+    is_exposed[i]
+      == (not paths.has_signal_for(plan, network.heading, network.rails.key_at(i))
+        and (closed.has(network.point_after(i)) or any j in network.onward[i] { is_exposed[j] }))
+  }
+}
+
+// Each rail of an unsignaled run to a closed point is exposed, from the last back to the first.
+proof fn is_exposed_from(
+  plan: Plan,
+  network: Network,
+  closed: Set<Point>,
+  is_exposed: [Bool],
+  end: Point,
+  path: Path,
+  index: Size,
+) {
+  require network.matches(plan) and path.heading == network.heading
+  require is_exposed.size == network.rails.size and marks_exposed(plan, network, closed, is_exposed)
+  require is_unsignaled_entry(plan, end, path) and closed.has(path.last_rail().end(path.heading))
+  require index < path.rails.size
+  claim network.rails.position(path.rails[index]) is some(i) and is_exposed[i]
+  decreases path.rails.size - index
+
+  if index + 1 < path.rails.size {
+    is_exposed_from(plan, network, closed, is_exposed, end, path, index + 1)
+  }
+}
+
 // Returns, for each rail, whether a train that comes to it can reach a closed point before it meets
 // a signal.
 fn exposed_rails(plan: Plan, network: Network, closed: Set<Point>) -> List<Bool> {
+  claim result.size == network.rails.size and marks_exposed(plan, network, closed, result)
+
   var is_exposed = List<Bool>()
   for index, onward in network.onward {
+    invariant is_exposed.size == index and marks_exposed(plan, network, closed, is_exposed)
+
     leads_in = closed.has(network.point_after(index)) or onward.any(next => is_exposed[next])
     is_exposed.push(
       leads_in and not paths.faces_signal(plan, network.rails.key_at(index), network.heading)
@@ -87,11 +122,41 @@ fn exposed_rails(plan: Plan, network: Network, closed: Set<Point>) -> List<Bool>
 // Returns the points from which a train of this network can set off, and reach a closed point
 // before it meets a signal.
 fn exposed_points(plan: Plan, network: Network, closed: Set<Point>) -> Set<Point> {
+  proved require network.matches(plan)
+  claim every end: Point {
+    every path: Path {
+      if path.heading == network.heading
+          and is_unsignaled_entry(plan, end, path)
+          and closed.has(path.last_rail().end(path.heading)) {
+        result.has(end)
+      }
+    }
+  }
+
+  is_exposed = exposed_rails(plan, network, closed)
   var points = Set<Point>()
-  for index, is_exposed in exposed_rails(plan, network, closed) {
-    if is_exposed {
+  for index in 0..is_exposed.size {
+    invariant every i in 0..index {
+      if is_exposed[i] {
+        points.has(network.rails.key_at(i).end(network.heading.opposite()))
+      }
+    }
+
+    if is_exposed[index] {
       points.add(network.rails.key_at(index).end(network.heading.opposite()))
     }
+  }
+
+  prove every end: Point {
+    every path: Path {
+      if path.heading == network.heading
+          and is_unsignaled_entry(plan, end, path)
+          and closed.has(path.last_rail().end(path.heading)) {
+        points.has(end)
+      }
+    }
+  } by {
+    is_exposed_from(plan, network, closed, is_exposed, end, path, 0)
   }
 
   points
@@ -100,7 +165,7 @@ fn exposed_points(plan: Plan, network: Network, closed: Set<Point>) -> Set<Point
 // A train from this track end can come to a closed section, with no signal to stop it.
 pub spec fn is_unguarded(plan: Plan, divided: Sections, closed: Set<Section>, end: Point) -> Bool {
   any section in closed {
-    (divided.holds(section, end) and any heading: Heading { is_way_in(plan, end, heading) })
+    (divided.holds(section, end) and any heading: Heading { paths.is_way_in(plan, end, heading) })
       or any path: Path {
         is_unsignaled_entry(plan, end, path)
           and divided.holds(section, path.last_rail().end(path.heading))
@@ -108,8 +173,66 @@ pub spec fn is_unguarded(plan: Plan, divided: Sections, closed: Set<Section>, en
   }
 }
 
+// Of the points of the track, these are just those in a closed section.
+pub spec fn are_closed_points(
+  plan: Plan,
+  divided: Sections,
+  closed: Set<Section>,
+  points: Set<Point>,
+) -> Bool {
+  every rail in plan.rails {
+    every heading: Heading {
+      points.has(rail.end(heading))
+        == any section in closed { divided.holds(section, rail.end(heading)) }
+    }
+  }
+}
+
+fn points_in(divided: Sections, closed: Set<Section>, points: [Point]) -> Set<Point> {
+  claim every point in points {
+    result.has(point) == any section in closed { divided.holds(section, point) }
+  }
+
+  Set.of(points.filter(point => closed.has(divided.at(point))))
+}
+
+spec fn reaches_unsignaled(plan: Plan, closed: Set<Point>, end: Point) -> Bool {
+  closed.has(end) or any path: Path {
+    is_unsignaled_entry(plan, end, path) and closed.has(path.last_rail().end(path.heading))
+  }
+}
+
+proof fn is_unguarded_point(
+  plan: Plan,
+  divided: Sections,
+  closed: Set<Section>,
+  points: Set<Point>,
+  end: Point,
+) {
+  require are_closed_points(plan, divided, closed, points)
+    and is_unguarded(plan, divided, closed, end)
+  claim reaches_unsignaled(plan, points, end)
+
+  prove every path: Path {
+    if is_unsignaled_entry(plan, end, path) { plan.rails.has(path.last_rail()) }
+  }
+}
+
+fn unprotected_points(plan: Plan, networks: Networks, closed: Set<Point>) -> Set<Point> {
+  proved require networks.matches(plan)
+  claim every end: Point {
+    if reaches_unsignaled(plan, closed, end) { result.has(end) }
+  }
+
+  exposed_points(plan, networks.east, closed)
+    .union(exposed_points(plan, networks.west, closed))
+    .union(closed)
+}
+
 pub fn Closure.of(plan: Plan, divided: Sections, networks: Networks) -> Closure {
+  proved require networks.matches(plan)
   claim closes_the_work(plan, divided, result.sections)
+  claim are_closed_points(plan, divided, result.sections, result.points)
   claim every end: Point {
     if is_unguarded(plan, divided, result.sections, end) { result.unguarded_ends.has(end) }
   }
@@ -120,10 +243,14 @@ pub fn Closure.of(plan: Plan, divided: Sections, networks: Networks) -> Closure 
     if is_unguarded(plan, divided, closed, end) { points.has(end) }
   }
 
-  closed_points = Set.of(points.filter(point => closed.has(divided.at(point))))
-  exposed = exposed_points(plan, networks.east, closed_points)
-    .union(exposed_points(plan, networks.west, closed_points))
-    .union(closed_points)
+  closed_points = points_in(divided, closed, points)
+  exposed = unprotected_points(plan, networks, closed_points)
+  prove every end: Point {
+    if is_unguarded(plan, divided, closed, end) { exposed.has(end) }
+  } by {
+    is_unguarded_point(plan, divided, closed, closed_points, end)
+  }
+
   unguarded_ends = points.filter(point => exposed.has(point) and plan.is_end(point))
   Closure { sections: closed, points: closed_points, unguarded_ends }
 }

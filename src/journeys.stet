@@ -54,6 +54,8 @@ fn find_toward(
   closed: Set<Point>,
   limit: Size,
 ) -> List<Journey> {
+  proved require networks.matches(plan)
+
   network = networks.toward(heading)
   ends = destinations(network)
 
@@ -63,7 +65,7 @@ fn find_toward(
   (by_any, by_open) = (ends_ahead(network, ends, Set()), ends_ahead(network, ends, closed))
   var found = List<Journey>()
   for start in destinations(networks.toward(heading.opposite())) {
-    firsts = plan.rails_from(start, heading).map(rail => network.index_of(rail))
+    firsts = network.leaving(plan, start)
     open_ends = if closed.has(start) { BitSet.new() } else { union_of(by_open, firsts) }
     found.append(union_of(by_any, firsts).list().map(end => {
       Journey { heading, start, destination: ends.key_at(end), is_cut: not open_ends.has(end) }
@@ -82,6 +84,8 @@ pub fn find_all(
   closed: Set<Point>,
   limit: Size = max_journeys,
 ) -> List<Journey> {
+  proved require networks.matches(plan)
+
   // Each can be run backward too, so half of them go each way.
   find_toward(plan, networks, :east, closed, limit / 2)
     + find_toward(plan, networks, :west, closed, limit / 2)

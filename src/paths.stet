@@ -157,3 +157,9 @@ fn Path.followed_by(take self, next: Rail) -> Path {
   longer.rails.push(next)
   longer
 }
+
+// Track leaves this point toward `heading`, and none comes to it from the other side.
+pub spec fn is_way_in(plan: Plan, end: grid.Point, heading: Heading) -> Bool {
+  (any rail in plan.rails { rail.end(heading.opposite()) == end })
+    and every rail in plan.rails { rail.end(heading) != end }
+}

@@ -58,10 +58,12 @@ pub fn Ways.to(
   destination: Point,
   avoided: Set<Point>,
 ) -> Ways {
+  proved require back.matches(plan)
+
   var after_rail = Map<Size, Choice>(), at_start = Map<Point, Choice>()
   if not avoided.has(destination) {
-    for rail in plan.rails_from(destination, back.heading) {
-      after_rail[back.index_of(rail)] = Choice { count: 1, turns: 0, next: none }
+    for index in back.leaving(plan, destination) {
+      after_rail[index] = Choice { count: 1, turns: 0, next: none }
     }
   }
 
