@@ -33,7 +33,9 @@ pub type Sheet {
       @closure.unguarded_ends.has(end)
     }
   }
+  claim closure.are_closed_points(@plan, @sections, @closure.sections, @closure.points)
   claim if @routes is some(all) { routes.are_all_routes(@plan, @sections, all) }
+  claim if @journeys is some(all) { journeys.are_all_journeys(@plan, @closure.points, all) }
 
   // The listing has each route once.
   claim if @routes is some(all) {

@@ -67,6 +67,23 @@ pub fn Network.index_of(self, rail: Rail) -> Size { index_in(@rails, rail) }
 // Returns the point that a train reaches when it runs along the rail at this index.
 pub fn Network.point_after(self, index: Size) -> Point { @rails.key_at(index).end(@heading) }
 
+pub proof fn Network.stops_at_ends(self, plan: Plan) {
+  require @matches(plan)
+  claim every i in 0..@rails.size {
+    @onward[i].is_empty() == paths.is_way_in(plan, @point_after(i), @heading.opposite())
+  } by {
+    paths.stops_at_an_end(plan, @rails.key_at(i), @heading)
+    prove every next in plan.rails {
+      @rails.position(next) is some(j)
+        and @onward[i].has(j) == paths.can_follow(plan, @heading, @rails.key_at(i), next)
+    }
+
+    prove if not @onward[i].is_empty() {
+      paths.can_follow(plan, @heading, @rails.key_at(i), @rails.key_at(@onward[i][0]))
+    }
+  }
+}
+
 // Returns, for each rail, whether a train on it can go on to a track end over open track.
 pub fn Network.ways_out(self, closed: Set<Point>) -> List<Bool> {
   var leads_out = List<Bool>()

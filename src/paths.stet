@@ -1,5 +1,5 @@
 // Follows the rails from each signal to the next.
-import ./grid { Heading, Rail }
+import ./grid { Heading, Point, Rail }
 import ./plan { Plan, Signal, Switch }
 
 // The rails that a train runs along, in order. In a route, the first has the signal that it starts
@@ -53,6 +53,29 @@ pub proof fn never_joins_branches(plan: Plan, path: Path, switch: Switch) {
   }
 }
 
+// A train can run along these rails, from each onto the next.
+pub spec fn is_run(plan: Plan, heading: Heading, rails: [Rail]) -> Bool {
+  rails.size > 0
+    and plan.rails.has(rails[0])
+    and every i in 1..rails.size { can_follow(plan, heading, rails[i - 1], rails[i]) }
+}
+
+// The path is a way: one run from the track end `start` to the track end `destination`.
+pub spec fn is_way(plan: Plan, way: Path, start: Point, destination: Point) -> Bool {
+  is_run(plan, way.heading, way.rails)
+    and way.rails[0].end(way.heading.opposite()) == start
+    and way.rails[way.rails.size - 1].end(way.heading) == destination
+    and is_way_in(plan, start, way.heading)
+    and is_way_in(plan, destination, way.heading.opposite())
+}
+
+// Neither end of any of the rails is among the points.
+pub spec fn avoids(rails: [Rail], points: Set<Point>) -> Bool {
+  every rail in rails {
+    not points.has(rail.end(:west)) and not points.has(rail.end(:east))
+  }
+}
+
 spec fn leads_to(part: Path, whole: Path) -> Bool {
   part.heading == whole.heading
     and part.rails.size <= whole.rails.size
@@ -70,6 +93,18 @@ pub fn onward(plan: Plan, rail: Rail, heading: Heading) -> List<Rail> {
   point = rail.end(heading)
   is_crossing = plan.is_crossing(point)
   plan.rails_from(point, heading).filter(next => not is_crossing or next.slope == rail.slope)
+}
+
+// No rail follows this one just where it comes to a track end, since a crossing leads straight on.
+pub proof fn stops_at_an_end(plan: Plan, rail: Rail, heading: Heading) {
+  require plan.rails.has(rail)
+  claim is_way_in(plan, rail.end(heading), heading.opposite())
+    == every next in plan.rails { not can_follow(plan, heading, rail, next) }
+
+  if plan.is_crossing(rail.end(heading)) {
+    prove plan.has_leg(rail.end(heading), heading.opposite(), rail.slope)
+    prove plan.has_leg(rail.end(heading), heading, rail.slope)
+  }
 }
 
 pub fn Path.last_rail(self) -> Rail { @rails[@rails.size - 1] }
