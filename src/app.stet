@@ -4,6 +4,7 @@ import ./grid { Heading, Point, Rail, Slope, Spot }
 import ./journey_table { Entry }
 import ./journeys { Journey }
 import ./network { Networks }
+import ./paths { Path }
 import ./picture { Cell, Picture }
 import ./plan { Feature, Plan, Refusal, Signal }
 import ./routes { Route }
@@ -106,7 +107,67 @@ pub fn Sheet.of(plan: Plan) -> Sheet {
 // Returns the table of journeys, or none if there are too many. It takes longer than an edit may,
 // so it isn't kept with the rest.
 pub fn Sheet.journey_table(self) -> List<Entry>? {
-  journey_table.entries(@plan, @closure.points, try @routes, try @journeys)
+  claim (result is none) == (@routes is none or @journeys is none)
+  claim if result is some(listed) { @has_every_journey(listed) }
+  claim if result is some(listed) {
+    every entry in listed { @is_cut_rightly(entry) and @offers_open_track(entry) }
+  }
+
+  (all_routes, all) = (try @routes, try @journeys)
+  listed = journey_table.entries(@plan, @closure.points, all_routes, all)
+  prove every entry in listed { @is_cut_rightly(entry) and @offers_open_track(entry) } by {
+    true_entry_is_right(self, all_routes, entry)
+  }
+
+  listed
+}
+
+// Each way between two track ends belongs to a journey that's listed.
+pub spec fn Sheet.has_every_journey(self, listed: [Entry]) -> Bool {
+  every start: Point {
+    every destination: Point {
+      every way: Path {
+        if paths.is_way(@plan, way, start, destination) {
+          any entry in listed { entry.journey.has_way(@plan, way) }
+        }
+      }
+    }
+  }
+}
+
+// The journey has the way that's shown, and is CUT just when all of its ways pass closed track.
+pub spec fn Sheet.is_cut_rightly(self, entry: Entry) -> Bool {
+  entry.journey.has_way(@plan, entry.way)
+    and (entry.status is :cut) == every way: Path {
+      if entry.journey.has_way(@plan, way) { closure.passes_closed_track(@plan, @sections, way) }
+    }
+}
+
+// Unless the journey is cut, nobody is sent over closed track or paint, or by a route that's lost.
+pub spec fn Sheet.offers_open_track(self, entry: Entry) -> Bool {
+  entry.status is :cut
+    or (not closure.passes_closed_track(@plan, @sections, entry.way)
+      and not closure.runs_on_paint(@plan, entry.way)
+      and @routes is some(all)
+      and every index in entry.routes {
+        index < all.size and not closure.meets_the_work(@plan, @sections, all[index].path)
+      })
+}
+
+proof fn true_entry_is_right(sheet: Sheet, all: [Route], entry: Entry) {
+  require sheet.routes is some(found) and identical(found, all)
+  require entry.is_true(sheet.plan, sheet.closure.points, all)
+  claim sheet.is_cut_rightly(entry)
+  claim sheet.offers_open_track(entry)
+
+  prove every way: Path {
+    if entry.journey.has_way(sheet.plan, way) {
+      paths.avoids(way.rails, sheet.closure.points)
+        == not closure.passes_closed_track(sheet.plan, sheet.sections, way)
+    }
+  } by {
+    closure.avoiding_is_open(sheet.plan, sheet.sections, sheet.closure, way)
+  }
 }
 
 // Returns the name of the route at this place in the listing, and the route.

@@ -43,6 +43,19 @@ pub spec fn meets_the_work(plan: Plan, divided: Sections, path: Path) -> Bool {
   }
 }
 
+// One of the way's rails has an end in a section that has a painted rail.
+pub spec fn passes_closed_track(plan: Plan, divided: Sections, way: Path) -> Bool {
+  any passed in way.rails {
+    any heading: Heading {
+      any rail in plan.rails {
+        plan.work_area.has(rail.spot)
+          and (divided.joins(passed.end(heading), rail.end(:west))
+            or divided.joins(passed.end(heading), rail.end(:east)))
+      }
+    }
+  }
+}
+
 pub spec fn runs_on_paint(plan: Plan, path: Path) -> Bool {
   any rail in path.rails { plan.rails.has(rail) and plan.work_area.has(rail.spot) }
 }
@@ -253,6 +266,15 @@ pub fn Closure.of(plan: Plan, divided: Sections, networks: Networks) -> Closure 
 
   unguarded_ends = points.filter(point => exposed.has(point) and plan.is_end(point))
   Closure { sections: closed, points: closed_points, unguarded_ends }
+}
+
+pub proof fn avoiding_is_open(plan: Plan, divided: Sections, closure: Closure, way: Path) {
+  require closes_the_work(plan, divided, closure.sections)
+    and are_closed_points(plan, divided, closure.sections, closure.points)
+  require paths.is_run(plan, way.heading, way.rails)
+  claim paths.avoids(way.rails, closure.points) == not passes_closed_track(plan, divided, way)
+
+  prove every i in 0..way.rails.size { plan.rails.has(way.rails[i]) }
 }
 
 pub fn Closure.loses(self, route: Route) -> Bool {

@@ -1,7 +1,7 @@
 // What the screen and the briefing say of each journey.
-import ./grid { Point }
+import ./grid { Heading, Point }
 import ./journeys { Journey }
-import ./network { Networks }
+import ./network { Network }
 import ./paths { Path }
 import ./plan { Plan }
 import ./routes { Route, Setting }
@@ -27,27 +27,68 @@ pub data Entry {
   routes: List<Size>,
 }
 
+// The entry says what's true of its journey, and the way that it offers comes to no closed point.
+pub spec fn Entry.is_true(self, plan: Plan, closed: Set<Point>, all_routes: [Route]) -> Bool {
+  @journey.is_true(plan, closed)
+    and (@status is :cut) == @journey.is_cut
+    and @journey.has_way(plan, @way)
+    and (@status is :cut or paths.avoids(@way.rails, closed))
+    and are_on(@way, @routes, all_routes)
+}
+
+// These routes run on no rails but the way's.
+pub spec fn are_on(way: Path, indexes: [Size], all_routes: [Route]) -> Bool {
+  every index in indexes {
+    index < all_routes.size and every rail in all_routes[index].path.rails { way.rails.has(rail) }
+  }
+}
+
+// The routes, and the index of each by its path.
+type RouteFinder { all: [Route], indexes: Map<Path, Size> }
+  claim every path, index in @indexes { index < @all.size and @all[index].path == path }
+
+fn RouteFinder.new(all: [Route]) -> RouteFinder {
+  claim identical(result.all, all)
+
+  var indexes = Map<Path, Size>()
+  for index, route in all { indexes[route.path] = index }
+  RouteFinder { all, indexes }
+}
+
 // Returns the routes on a way. Each runs from one of its signals to the next, or to its end.
-fn routes_on(plan: Plan, way: Path, route_indexes: Map<Path, Size>) -> List<Size> {
+fn RouteFinder.routes_on(self, plan: Plan, way: Path) -> List<Size> {
+  claim are_on(way, result, @all)
+
   var found = List<Size>(), end = way.rails.size
   for index, rail in reverse way.rails {
+    invariant are_on(way, found, @all)
+
     if not paths.faces_signal(plan, rail, way.heading) { continue }
     path = Path { heading: way.heading, rails: copy way.rails[index..end] }
-    found.push(route_indexes.get(path) else panic("every route is listed"))
+    found.push(@indexes.get(path) else panic("every route is listed"))
     end = index + 1
   }
 
   found.reversed()
 }
 
-// `any_ways` and `open_ways` lead to the journey's destination.
+spec fn serves(found: Ways, plan: Plan, journey: Journey) -> Bool {
+  identical(found.plan, plan)
+    and found.destination == journey.destination
+    and found.back.heading != journey.heading
+}
+
 fn Entry.of(
   plan: Plan,
   journey: Journey,
   any_ways: Ways,
   open_ways: Ways,
-  route_indexes: Map<Path, Size>,
+  finder: RouteFinder,
 ) -> Entry {
+  proved require serves(any_ways, plan, journey) and serves(open_ways, plan, journey)
+  proved require journey.is_true(plan, open_ways.avoided)
+  claim result.journey == journey and result.is_true(plan, open_ways.avoided, finder.all)
+
   usual = any_ways.best_from(journey.start) else panic("a journey has a way")
   (status, way) = if journey.is_cut {
     (Status.cut, usual)
@@ -63,7 +104,7 @@ fn Entry.of(
     status,
     way_count: any_ways.count_from(journey.start),
     open_count: open_ways.count_from(journey.start),
-    routes: routes_on(plan, way, route_indexes),
+    routes: finder.routes_on(plan, way),
     way,
   }
 }
@@ -73,25 +114,68 @@ fn Entry.rank(self) -> (Int, Int, (Int, Int), (Int, Int)) {
   (Int(@status), -heading.step, (start.row, start.column), (destination.row, destination.column))
 }
 
-// Returns an entry for each journey, in the order that they're listed.
-pub fn entries(plan: Plan, closed: Set<Point>, all_routes: [Route], all: [Journey]) -> List<Entry> {
-  var route_indexes = Map<Path, Size>()
-  for index, route in all_routes { route_indexes[route.path] = index }
+// Each journey has an entry, and each entry is true.
+pub spec fn are_entries_for(
+  plan: Plan,
+  closed: Set<Point>,
+  all_routes: [Route],
+  all: [Journey],
+  listed: [Entry],
+) -> Bool {
+  (every entry in listed { entry.is_true(plan, closed, all_routes) }) and every journey in all {
+    any entry in listed { entry.journey == journey }
+  }
+}
 
-  networks = Networks.of(plan)
-  var found = List<Entry>()
-  for back in [networks.west, networks.east] {
-    turns = ways.turns_in(plan, back)
-    arriving = all.filter(journey => journey.heading != back.heading)
-    for destination, group in arriving.group_by(journey => journey.destination) {
-      any_ways = Ways.to(plan, back, turns, destination, Set())
-      open_ways = Ways.to(plan, back, turns, destination, closed)
-      found.append(
-        group.map(journey => Entry.of(plan, journey, any_ways, open_ways, route_indexes))
-      )
-    }
+// One search from each destination serves all the journeys to it.
+fn entries_toward(
+  plan: Plan,
+  closed: Set<Point>,
+  finder: RouteFinder,
+  heading: Heading,
+  all: [Journey],
+) -> List<Entry> {
+  proved require every journey in all {
+    journey.heading == heading and journey.is_true(plan, closed)
   }
 
+  claim are_entries_for(plan, closed, finder.all, all, result)
+
+  back = Network.of(plan, heading.opposite())
+  turns = ways.turns_in(plan, back)
+  nowhere = Set<Point>()
+  destinations = Set.of(all.map(journey => journey.destination)).into_list()
+  var found = List<Entry>()
+  for at, destination in destinations {
+    invariant every entry in found { entry.is_true(plan, closed, finder.all) }
+    invariant every journey in all {
+      if destinations[..at].has(journey.destination) {
+        any entry in found { entry.journey == journey }
+      }
+    }
+
+    any_ways = Ways.to(plan, back, turns, destination, nowhere)
+    open_ways = Ways.to(plan, back, turns, destination, closed)
+    arriving = all.filter(journey => journey.destination == destination)
+    more = arriving.map(journey => Entry.of(plan, journey, any_ways, open_ways, finder))
+    prove are_entries_for(plan, closed, finder.all, arriving, more)
+    found.append(more)
+  }
+
+  found
+}
+
+// Returns an entry for each journey, in the order that they're listed.
+pub fn entries(plan: Plan, closed: Set<Point>, all_routes: [Route], all: [Journey]) -> List<Entry> {
+  proved require every journey in all { journey.is_true(plan, closed) }
+  claim are_entries_for(plan, closed, all_routes, all, result)
+
+  finder = RouteFinder(all_routes)
+  eastbound = all.filter(journey => journey.heading is :east)
+  westbound = all.filter(journey => journey.heading is :west)
+  var found = entries_toward(plan, closed, finder, :east, eastbound)
+    + entries_toward(plan, closed, finder, :west, westbound)
+  prove are_entries_for(plan, closed, all_routes, all, found)
   found.sort_by(entry => entry.rank())
   found
 }

@@ -29,7 +29,7 @@ pub spec fn Networks.matches(self, plan: Plan) -> Bool {
   @east.matches(plan) and @west.matches(plan)
 }
 
-fn Network.of(plan: Plan, heading: Heading) -> Network {
+pub fn Network.of(plan: Plan, heading: Heading) -> Network {
   claim result.heading == heading and result.matches(plan)
 
   var sorted = plan.rails.keys()
