@@ -181,7 +181,16 @@ pub fn Sheet.is_lost(self, place: Size) -> Bool {
   claim result == @meets_the_work(place)
   claim if @runs_on_paint(place) { result }
 
-  @closure.loses(@listed(place).1)
+  route = @listed(place).1
+
+  // Without this step, the second claim takes a long search.
+  prove every i, rail in route.path.rails {
+    if @plan.rails.has(rail) and @plan.work_area.has(rail.spot) { @closure.loses(route) }
+  } by {
+    closure.work_is_kept_clear(@plan, @sections, @closure, route, i)
+  }
+
+  @closure.loses(route)
 }
 
 pub spec fn Sheet.meets_the_work(self, place: Size) -> Bool {

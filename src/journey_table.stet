@@ -61,8 +61,6 @@ fn RouteFinder.routes_on(self, plan: Plan, way: Path) -> List<Size> {
 
   var found = List<Size>(), end = way.rails.size
   for index, rail in reverse way.rails {
-    invariant are_on(way, found, @all)
-
     if not paths.faces_signal(plan, rail, way.heading) { continue }
     path = Path { heading: way.heading, rails: copy way.rails[index..end] }
     found.push(@indexes.get(path) else panic("every route is listed"))

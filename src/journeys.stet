@@ -78,7 +78,6 @@ fn destinations(plan: Plan, network: Network) -> Set<Point> {
   proof network.stops_at_ends(plan)
   var ends = Set<Point>()
   for index, onward in network.onward {
-    invariant every end in ends { paths.is_way_in(plan, end, network.heading.opposite()) }
     invariant every i in 0..index {
       if network.onward[i].is_empty() { ends.has(network.point_after(i)) }
     }
@@ -95,14 +94,7 @@ fn union_of(sets: [BitSet], indexes: [Size]) -> BitSet {
   }
 
   var all = BitSet.new()
-  for at, index in indexes {
-    invariant every end: Size {
-      all.has(end) == any i in 0..at { sets[indexes[i]].has(end) }
-    }
-
-    all.add_all(sets[index])
-  }
-
+  for index in indexes { all.add_all(sets[index]) }
   all
 }
 
@@ -143,8 +135,6 @@ fn ends_ahead(network: Network, ends: Set<Point>, avoided: Set<Point>) -> List<B
 
   var ahead = List<BitSet>()
   for index, onward in network.onward {
-    invariant ahead.size == index and marks_ends(network, ends, avoided, ahead)
-
     point = network.point_after(index)
     found = if avoided.has(point) {
       BitSet.new()
@@ -152,10 +142,6 @@ fn ends_ahead(network: Network, ends: Set<Point>, avoided: Set<Point>) -> List<B
       BitSet.of([ends.position(point) else panic("the track ends there")])
     } else {
       union_of(ahead, onward)
-    }
-
-    prove every end: Size {
-      found.has(end) == leads_to(network, ends, avoided, ahead, index, end)
     }
 
     ahead.push(found)

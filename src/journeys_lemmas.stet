@@ -23,7 +23,6 @@ proof fn way_is_marked(
   decreases way.rails.size - index
 
   network.stops_at_ends(plan)
-  prove plan.rails.has(way.rails[index])
   if index + 1 < way.rails.size {
     way_is_marked(plan, network, ends, avoided, ahead, way, start, end, index + 1)
   }
@@ -69,12 +68,6 @@ proof fn marks_lead_there(
   prove leads_to(network, ends, avoided, ahead, index, end)
   if network.onward[index].find_where(next => ahead[next].has(end)) is some(at) {
     marks_lead_there(plan, network, ends, avoided, ahead, network.onward[index][at], end)
-    prove paths.can_follow(
-      plan,
-      network.heading,
-      network.rails.key_at(index),
-      network.rails.key_at(network.onward[index][at]),
-    )
   }
 }
 
@@ -101,9 +94,4 @@ proof fn mark_connects(
   marks_lead_there(plan, network, ends, avoided, ahead, index, end)
   spec way = Path { heading: network.heading, rails: marked_run(network, ahead, index, end) }
   prove paths.is_way(plan, way, start, ends.key_at(end))
-  prove every i in 0..way.rails.size {
-    not avoided.has(way.rails[i].end(network.heading.opposite()))
-  }
-
-  prove paths.avoids(way.rails, avoided)
 }

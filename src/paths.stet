@@ -100,11 +100,6 @@ pub proof fn stops_at_an_end(plan: Plan, rail: Rail, heading: Heading) {
   require plan.rails.has(rail)
   claim is_way_in(plan, rail.end(heading), heading.opposite())
     == every next in plan.rails { not can_follow(plan, heading, rail, next) }
-
-  if plan.is_crossing(rail.end(heading)) {
-    prove plan.has_leg(rail.end(heading), heading.opposite(), rail.slope)
-    prove plan.has_leg(rail.end(heading), heading, rail.slope)
-  }
 }
 
 pub fn Path.last_rail(self) -> Rail { @rails[@rails.size - 1] }

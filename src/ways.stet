@@ -31,12 +31,11 @@ pub type Ways {
   at_start: Map<Point, Choice>,
 }
   claim @back.matches(@plan) and paths.is_way_in(@plan, @destination, @back.heading)
-  claim rails_lead_on(@plan, @back, @destination, @avoided, @after_rail)
+  claim rails_lead_on(@back, @destination, @avoided, @after_rail)
   claim starts_lead_on(@plan, @back, @avoided, @after_rail, @at_start)
 
 // No rail leads to an avoided point, and each leads onto another of them or to the destination.
 spec fn rails_lead_on(
-  plan: Plan,
   back: Network,
   destination: Point,
   avoided: Set<Point>,
@@ -115,7 +114,7 @@ pub fn Ways.to(
   var after_rail = Map<Size, Choice>(), at_start = Map<Point, Choice>()
   if not avoided.has(destination) {
     for index in back.leaving(plan, destination) {
-      invariant rails_lead_on(plan, back, destination, avoided, after_rail)
+      invariant rails_lead_on(back, destination, avoided, after_rail)
 
       after_rail[index] = Choice { count: 1, turns: 0, next: none }
     }
@@ -124,7 +123,6 @@ pub fn Ways.to(
   // Rails are added a column at a time, so each has had all of its offers before its turn comes.
   var done = 0
   while done < after_rail.size {
-    invariant rails_lead_on(plan, back, destination, avoided, after_rail)
     invariant starts_lead_on(plan, back, avoided, after_rail, at_start)
 
     (index, after) = (after_rail.key_at(done), after_rail.value_at(done))
@@ -135,8 +133,7 @@ pub fn Ways.to(
     offered = Choice { count: after.count, turns: after.turns + turns[index], next: index }
     if back.onward[index].is_empty() { offer(edit at_start, point, offered, back) }
     for earlier in back.onward[index] {
-      invariant after_rail.has(index)
-        and rails_lead_on(plan, back, destination, avoided, after_rail)
+      invariant after_rail.has(index) and rails_lead_on(back, destination, avoided, after_rail)
       invariant starts_lead_on(plan, back, avoided, after_rail, at_start)
 
       prove paths.can_follow(
