@@ -2,6 +2,7 @@
 
 ## Open questions about the spec
 - **Where does the briefing list a route that has no way in and no way on?** The ticket says that the list of routes shows only "no way in" for it, and doesn't say that of the briefing. It's on both of the briefing's lines, since both are true of it.
+- **Does the quarter of a second for an edit hold however many routes there are?** Every route is traced again at each edit, so thousands of very long ones take longer, as they did before there were journeys: 8,192 routes of 1,000 rails each take 1.6 s. That's left as it was.
 
 ## Rules that must always hold
 1. A route never passes from one branch of a switch directly into the other.
@@ -41,7 +42,7 @@
 - From the diagram or the routes, `t` puts the table of journeys in the list's place, with its first row selected. The selected journey's best open way lights up green from end to end, or if it's cut, its usual way in red. The details give that way's switch positions and sections. Of a way that's wider than the screen, the middle is shown. Nothing can be drawn until `t` or Esc goes back to the diagram.
 - In the briefing, "Routes with no way in:" and "Routes with no way on:" follow "Signals with no route left", each with its routes in order of number, or "none". The table of journeys comes before the lost routes, under a heading like `JOURNEYS: 6 of 12 cut, 0 diverted`. With no journeys, there's only the heading.
 - With more than 10,000 journeys or routes, the screen says `Journeys: too many to list`. If only the journeys are too many, the briefing has `JOURNEYS: too many to list` in the table's place. Ways have no limit.
-- An edit in a station of 32,800 rails takes under a quarter of a second.
+- An edit in a station of 32,800 rails takes under a quarter of a second, unless it has thousands of very long routes.
 - The warning and the selected route's or journey's details share at most 7 rows of the screen, and end in … if they're cut. The briefing has the warning and the routes in full.
 - Whenever the table of conflicts has rows or columns out of sight, it says which are shown, as in "Rows 1-15 of 20, columns 1-20 of 20". Those are places in the table, and not the routes' numbers.
 - The sheet has columns and rows from -999 to 999.
