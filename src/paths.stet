@@ -53,6 +53,12 @@ pub proof fn never_joins_branches(plan: Plan, path: Path, switch: Switch) {
   }
 }
 
+// Track leaves this point toward `heading`, and none comes to it from the other side.
+pub spec fn is_way_in(plan: Plan, end: Point, heading: Heading) -> Bool {
+  (any rail in plan.rails { rail.end(heading.opposite()) == end })
+    and every rail in plan.rails { rail.end(heading) != end }
+}
+
 // A train can run along these rails, from each onto the next.
 pub spec fn is_run(plan: Plan, heading: Heading, rails: [Rail]) -> Bool {
   rails.size > 0
@@ -186,10 +192,4 @@ fn Path.followed_by(take self, next: Rail) -> Path {
   var longer = self
   longer.rails.push(next)
   longer
-}
-
-// Track leaves this point toward `heading`, and none comes to it from the other side.
-pub spec fn is_way_in(plan: Plan, end: grid.Point, heading: Heading) -> Bool {
-  (any rail in plan.rails { rail.end(heading.opposite()) == end })
-    and every rail in plan.rails { rail.end(heading) != end }
 }
