@@ -1,8 +1,7 @@
 # Notes
 
 ## Open questions about the spec
-- **Where does the briefing list a route that has no way in and no way on?** The ticket says that the list of routes shows only "no way in" for it, and doesn't say that of the briefing. It's on both of the briefing's lines, since both are true of it.
-- **Does the quarter of a second for an edit hold however many routes there are?** Every route is traced again at each edit, so thousands of very long ones take longer, as they did before there were journeys: 8,192 routes of 1,000 rails each take 1.6 s. That's left as it was.
+- **How is a route marked if it follows another and also shares a section with it,** as at a signal with no joint? The ticket asks for `next`, `before`, `>` and `<`, but rule 2 says that such routes are always listed as conflicting. Rule 2 wins: the list says `conflicts`, and the table has `X` and its usual line. The details still give the route after `Next:`.
 
 ## Rules that must always hold
 1. A route never passes from one branch of a switch directly into the other.
@@ -14,6 +13,7 @@
 7. Every route, switch position and section is in the briefing, within 76 columns.
 8. Every journey is listed, and it's cut just when all of its ways pass closed track.
 9. A way that I'm offered never passes closed track.
+10. A route is shown as next or before only if a train can run straight from the one into the other.
 
 ## Other rules
 - Work closes whole sections, and a route is lost if it uses any part of one. It isn't lost just because its train would wait on closed track.
@@ -32,6 +32,10 @@
 - Where one edit removes exactly one track end and makes exactly one, the new end takes the old one's name.
 - Sections (T1, T2 …) are numbered from the west, and routes (R1, R2 …) eastbound first. Drawing can renumber them, but painting can't.
 - With more than 10,000 routes, none are listed and no briefing is printed. Each pair of switches between two signals can double the count.
+- One route follows another if it starts at the signal where the other ends. Nothing follows a route that ends at a track end. Following, like rule 10, is about the track and its signals, whatever is closed.
+- While Tab is in the routes, each route that follows the selected one is `next`, and each that the selected one follows is `before`, both in cyan. That's so even if the selected one is lost. A route that's itself lost, or conflicts with the selected one, says that instead.
+- A route's details end like `Next: R9 R10`, with the routes that follow it and aren't lost, in order of number, or `Next: -`. A journey's details have no such part.
+- In the table of conflicts, a cyan `>` says that the column's route follows the row's, and `<` the other way round. They take the place only of `o`, so never of `X` or in a lost route's row or column. On either, the line below reads like "R1 leads on to R8 at S4." The key explains them, and is whole at 80x24.
 - A way is one run of a train from a track end to another, without reversing, and signaled or not. It takes switches and crossings as a route does. It's open if it passes no closed section, counting the track before its first signal. A journey is an ordered pair of track ends with at least one way, open or not.
 - The better of two ways has fewer switches that aren't normal. In a tie, it takes the upper rail where they first part. A journey's usual way is its best, whatever is closed.
 - A journey is `open` if its usual way is open, `DIVERTED` if only another is, and `CUT` if none is.
@@ -40,9 +44,9 @@
 - An available route has "no way in" if no train from a track end can reach its first signal without passing a closed section. It has "no way on" if it ends at a signal from which no chain of available routes leads to a track end. The list shows those words in place of "available", or only "no way in" if both apply. Such a route isn't lost, so it changes neither the counts of routes nor the table of conflicts.
 - If there are any journeys, the title of the routes has `Journeys: 6 of 12 cut (t)`, even with no routes.
 - From the diagram or the routes, `t` puts the table of journeys in the list's place, with its first row selected. The selected journey's best open way lights up green from end to end, or if it's cut, its usual way in red. The details give that way's switch positions and sections. Of a way that's wider than the screen, the middle is shown. Nothing can be drawn until `t` or Esc goes back to the diagram.
-- In the briefing, "Routes with no way in:" and "Routes with no way on:" follow "Signals with no route left", each with its routes in order of number, or "none". The table of journeys comes before the lost routes, under a heading like `JOURNEYS: 6 of 12 cut, 0 diverted`. With no journeys, there's only the heading.
+- In the briefing, "Routes with no way in:" and "Routes with no way on:" follow "Signals with no route left", each with its routes in order of number, or "none". A route that lacks both is on both lines. The table of journeys comes before the lost routes, under a heading like `JOURNEYS: 6 of 12 cut, 0 diverted`. With no journeys, there's only the heading.
 - With more than 10,000 journeys or routes, the screen says `Journeys: too many to list`. If only the journeys are too many, the briefing has `JOURNEYS: too many to list` in the table's place. Ways have no limit.
-- An edit in a station of 32,800 rails takes under a quarter of a second, unless it has thousands of very long routes.
+- An edit in a station of 32,800 rails takes under a quarter of a second. It may take longer where there are thousands of very long routes.
 - The warning and the selected route's or journey's details share at most 7 rows of the screen, and end in … if they're cut. The briefing has the warning and the routes in full.
 - Whenever the table of conflicts has rows or columns out of sight, it says which are shown, as in "Rows 1-15 of 20, columns 1-20 of 20". Those are places in the table, and not the routes' numbers.
 - The sheet has columns and rows from -999 to 999.
