@@ -218,6 +218,11 @@ pub fn Sheet.are_in_conflict(self, first: Size, second: Size) -> Bool {
   @listed(first).1.conflicts_with(@listed(second).1)
 }
 
+// Returns whether the route at the second place in the listing follows the one at the first.
+pub fn Sheet.leads_on_to(self, first: Size, second: Size) -> Bool {
+  @listed(first).1.leads_on_to(@listed(second).1)
+}
+
 // Two routes on which trains could collide always share a section, wherever the joints are.
 pub proof fn trains_never_meet(sheet: Sheet, first: Size, second: Size) {
   require first < sheet.listing.size and second < sheet.listing.size

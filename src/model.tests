@@ -493,6 +493,9 @@ pub fn Entry.shares_with(self, other: Entry) -> List<Text> {
   @sections.filter(section => other.sections.has(section))
 }
 
+// No two signals or track ends have the same name.
+pub fn Entry.follows(self, other: Entry) -> Bool { @start == other.destination }
+
 // Returns the entries in the order that the screen lists them.
 pub fn lost_first(all: [Entry]) -> List<Entry> { all.sorted_by(entry => not entry.is_lost) }
 
@@ -560,5 +563,18 @@ test "the random plans have journeys that are cut, diverted and open" {
   all = List.filled_by(100, seed => journey_entries(Sheet.of(random_plan(:open, u64(seed)))))
   for status in ["CUT", "DIVERTED", "open"] {
     expect all.count(listed => listed.any(entry => entry.status == status)) >= 5
+  }
+}
+
+test "the open plans have routes that follow others, with and without a conflict or a loss" {
+  kinds = List.filled_by(100, seed => {
+    all = entries(Sheet.of(random_plan(:open, u64(seed))))
+    all.flat_map(first => all.filter(second => second.follows(first)).map(second => {
+      (first.shares_with(second).is_empty(), first.is_lost or second.is_lost)
+    }))
+  })
+
+  for kind in [(true, true), (true, false), (false, true), (false, false)] {
+    expect kinds.count(found => found.has(kind)) >= 5
   }
 }

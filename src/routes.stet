@@ -287,6 +287,9 @@ pub fn Route.conflicts_with(self, other: Route) -> Bool {
   @sections.any(section => other.sections.has(section))
 }
 
+// Returns whether `next` follows this route, which it does if it starts where this one ends.
+pub fn Route.leads_on_to(self, next: Route) -> Bool { @destination == :signal(next.start) }
+
 pub fn too_many_text() -> Text {
   "There are more than {max_routes.with_commas()} routes, which is too many to list. Add signals between the switches."
 }

@@ -54,10 +54,18 @@ fn status_beside(chosen: Entry, entry: Entry) -> Str {
     return if conflicts { "LOST conflicts" } else { "LOST" }
   }
 
-  if is_chosen { "selected" } else if conflicts { "conflicts" } else { "compatible" }
+  if is_chosen { return "selected" }
+  if conflicts { return "conflicts" }
+  if entry.follows(chosen) {
+    "next"
+  } else if chosen.follows(entry) {
+    "before"
+  } else {
+    "compatible"
+  }
 }
 
-test "whichever route is selected, the list marks each loss and each conflict" (
+test "whichever route is selected, the list marks each loss, conflict and neighbor" (
   seed: u64,
   choice: u8,
 ) {

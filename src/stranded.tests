@@ -1,12 +1,5 @@
 import ./typing { Editor }
 
-// Returns the routes that have this status in the list, on a screen that has room for them all.
-fn Editor.routes_with(edit self, status: Str) -> Text {
-  @session.resize((80, 70))
-  rows = @press("").lines().filter(line => line.starts_with("│R") and line.contains(status))
-  rows.map(row => row.trim_prefix("│").cut(' ').0).join(" ")
-}
-
 test "with T8 closed, four of the example's available routes have no way in" {
   printed = Editor.example("").briefing()
   expect printed.contains("""

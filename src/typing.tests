@@ -49,6 +49,13 @@ pub fn Editor.colors_of(edit self, word: Str, beside: Str = "") -> List<tui.Colo
   runs.map(run => run.style.color)
 }
 
+// Returns the routes that have this status in the list, on a screen that has room for them all.
+pub fn Editor.routes_with(edit self, status: Str) -> Text {
+  @session.resize((80, 70))
+  rows = @press("").lines().filter(line => line.starts_with("│R") and line.contains(status))
+  rows.map(row => row.trim_prefix("│").cut(' ').0).join(" ")
+}
+
 pub fn screen_after(keys: Str) -> Text {
   var editor = Editor.new(keys)
   editor.frame().text()

@@ -58,7 +58,7 @@ test "a selected route lights up, and the others are marked against it" {
   rows = screen.lines()
     .filter(line => line.contains(" → ") and not line.contains("From"))
     .map(line => line.words().list()[4])
-  expect rows[..5] == ["conflicts", "selected", "compatible", "compatible", "compatible"]
+  expect rows[..5] == ["conflicts", "selected", "compatible", "next", "compatible"]
 }
 
 test "drawing keys do nothing while the routes have the focus" {
@@ -144,6 +144,9 @@ test "the list shows a loss in red, a conflict in yellow, and only a usable rout
   _ = editor.press("\tjjj")
   expect editor.colors_of("LOST") == [:red, :red]
   expect editor.colors_of("conflicts", beside: "R4") == [:yellow]
+  expect editor.colors_of("before", beside: "R1") == [:cyan]
+
+  _ = editor.press("j")
   expect editor.colors_of("compatible", beside: "R1") == [:green]
 }
 

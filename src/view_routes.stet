@@ -18,14 +18,19 @@ fn route_in_focus(app: App) -> Route? {
 }
 
 // How a route stands to the one in focus.
-type Relation = no_focus | selected | conflicting | compatible
+type Relation = no_focus | selected | conflicting | next | before | compatible
 
+// A route that follows another can also share a section with it, and then the conflict is shown.
 fn relation(sheet: Sheet, place: Size, focus: Size?) -> Relation {
   chosen = focus else return :no_focus
   if place == chosen {
     :selected
   } else if sheet.are_in_conflict(place, chosen) {
     :conflicting
+  } else if sheet.leads_on_to(chosen, place) {
+    :next
+  } else if sheet.leads_on_to(place, chosen) {
+    :before
   } else {
     :compatible
   }
@@ -40,6 +45,8 @@ table route_status(is_lost: Bool, relation: Relation, lack: Lack) -> (Str, tui.S
   false | :no_focus    | :way_on  => ("no way on", tui.Style { color: :yellow })
   false | :selected    | _        => ("selected", tui.Style {})
   false | :conflicting | _        => ("conflicts", tui.Style { color: :yellow })
+  false | :next        | _        => ("next", tui.Style { color: :cyan })
+  false | :before      | _        => ("before", tui.Style { color: :cyan })
   false | :compatible  | _        => ("compatible", tui.Style { color: :green })
 }
 
