@@ -223,6 +223,14 @@ pub fn Sheet.leads_on_to(self, first: Size, second: Size) -> Bool {
   @listed(first).1.leads_on_to(@listed(second).1)
 }
 
+// Returns the indexes of the routes that follow the one at this place and aren't lost, in order.
+pub fn Sheet.next_routes(self, place: Size) -> List<Size> {
+  all = @routes else panic("only routes that were found are listed")
+  route = all[@listing[place]]
+  indexes: List<Size> = List.filled_by(all.size, index => index)
+  indexes.filter(index => route.leads_on_to(all[index]) and not @closure.loses(all[index]))
+}
+
 // Two routes on which trains could collide always share a section, wherever the joints are.
 pub proof fn trains_never_meet(sheet: Sheet, first: Size, second: Size) {
   require first < sheet.listing.size and second < sheet.listing.size

@@ -12,19 +12,19 @@ fn Editor.select(edit self, number: Size) -> Text {
 
 test "the route after the selected one is next, and the one that leads to it is before" {
   var editor = Editor.example("\t")
-  _ = editor.select(1)
+  expect editor.select(1).contains("Switches: P1:N P3:N   Sections: T3 T5 T7   Next: R8\n")
   expect editor.routes_with("next") == "R8" and editor.routes_with("before") == ""
   expect editor.routes_with("compatible").words().has("R7")
   expect editor.colors_of("next") == [:cyan]
 
-  _ = editor.select(8)
+  expect editor.select(8).contains("Next: -\n")
   expect editor.routes_with("before") == "R1" and editor.routes_with("next") == ""
   expect editor.colors_of("before") == [:cyan]
 }
 
 test "a lost route has routes next to it, but is never before one" {
   var editor = Editor.example("\t")
-  _ = editor.select(3)
+  expect editor.select(3).contains("Next: R9 R10\n")
   expect editor.routes_with("next") == "R9 R10"
 
   _ = editor.select(9)
@@ -43,7 +43,7 @@ test "several routes can be before one, or next" {
 
 test "a lost route is never next" {
   var editor = Editor.example("Wjj \t")
-  _ = editor.select(11)
+  expect editor.select(11).contains("Next: -\n")
   expect editor.routes_with("LOST").words().has("R16") and editor.routes_with("next") == ""
 }
 
@@ -62,15 +62,25 @@ test "a route isn't followed by one from the signal that faces the other way at 
   var editor = Editor.new("--|>--|<>--|<--\t")
   expect editor.routes_with("S1 → S3") == "R1" and editor.routes_with("S4 → S2") == "R3"
   expect editor.routes_with("next") == "R2" and editor.routes_with("compatible") == "R3"
+  expect editor.press("").contains("Next: R2\n")
 
-  _ = editor.select(3)
+  expect editor.select(3).contains("Next: R4\n")
   expect editor.routes_with("next") == "R4" and editor.routes_with("compatible") == "R1"
 }
 
 test "at a signal with no joint, the routes on both sides are still listed as conflicting" {
   var editor = Editor.new("--|>-->--\t")
   expect editor.routes_with("conflicts") == "R2" and editor.routes_with("next") == ""
+  expect editor.press("").contains("Next: R2\n")
 
   _ = editor.select(2)
   expect editor.routes_with("conflicts") == "R1" and editor.routes_with("before") == ""
+}
+
+test "hundreds of next routes leave room for the warning, the diagram and the list" {
+  // Nine loops follow the second signal, and the work is before the first.
+  var editor = Editor.new("-|>-|>-" + `---hh\/`.repeat(9) + "HHHhhhhhh ")
+  screen = editor.press("\t")
+  expect screen.contains("Next: R2 R3 R4 ") and screen.contains("…\nWarning: no signal")
+  expect screen.contains("S1→") and screen.contains("next")
 }

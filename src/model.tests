@@ -496,6 +496,11 @@ pub fn Entry.shares_with(self, other: Entry) -> List<Text> {
 // No two signals or track ends have the same name.
 pub fn Entry.follows(self, other: Entry) -> Bool { @start == other.destination }
 
+pub fn next_in_words(chosen: Entry, all: [Entry]) -> Text {
+  names = all.filter(entry => entry.follows(chosen) and not entry.is_lost).map(entry => entry.name)
+  cell_of(names.sorted_by(name => (name.size, name[..])))
+}
+
 // Returns the entries in the order that the screen lists them.
 pub fn lost_first(all: [Entry]) -> List<Entry> { all.sorted_by(entry => not entry.is_lost) }
 

@@ -77,7 +77,8 @@ test "whichever route is selected, the list marks each loss, conflict and neighb
   screen = editor.press("\t" + "j".repeat(place) + if place + 1 < listed.size { "jk" } else { "j" })
   chosen = listed[place]
   expect route_rows(screen) == listed.map(entry => list_row(entry, status_beside(chosen, entry)))
-  expect screen.contains("Switches: {chosen.switches}   Sections: {chosen.sections.join(" ")}\n")
+  details = "Switches: {chosen.switches}   Sections: {chosen.sections.join(" ")}"
+  expect screen.contains("{details}   Next: {model.next_in_words(chosen, listed)}\n")
 }
 
 fn pair_mark(first: Entry, second: Entry) -> Str {

@@ -28,7 +28,7 @@ fn journey_in_focus(app: App) -> Entry? {
 
 fn show_journey_details(app: App, entry: Entry) {
   switches = routes.settings_text(app.sheet.plan, entry.settings(app.sheet.plan))
-  show_details(switches, entry.sections(app.sheet.sections).map(sections.name).join(" "))
+  ui.text(details_text(switches, entry.sections(app.sheet.sections).map(sections.name).join(" ")))
 }
 
 fn show_journey_list(edit app: App, entries: [Entry]) {

@@ -63,13 +63,15 @@ fn status_at(sheet: Sheet, place: Size, focus: Size?) -> (Str, tui.Style) {
   route_status(sheet.is_lost(place), relation(sheet, place, focus), lack)
 }
 
-fn show_details(switches: Str, section_names: Str) {
-  ui.text("Switches: {switches}   Sections: {section_names}")
+fn details_text(switches: Str, section_names: Str) -> Text {
+  "Switches: {switches}   Sections: {section_names}"
 }
 
 // Shows the selected route in full, since the list may have cut it short.
 fn show_route_details(app: App, route: Route) {
-  show_details(route.settings_text(app.sheet.plan), route.sections_text())
+  details = details_text(route.settings_text(app.sheet.plan), route.sections_text())
+  next = app.sheet.next_routes(app.selected).map(routes.name)
+  ui.text("{details}   Next: {if next.is_empty() { "-" } else { next.join(" ") }}")
 }
 
 fn show_route_list(edit app: App) {
