@@ -35,7 +35,7 @@
 - One route follows another if it starts at the signal where the other ends. Nothing follows a route that ends at a track end. Following, like rule 10, is about the track and its signals, whatever is closed.
 - While Tab is in the routes, each route that follows the selected one is `next`, and each that the selected one follows is `before`, both in cyan. That's so even if the selected one is lost. A route that's itself lost, or conflicts with the selected one, says that instead.
 - A route's details end like `Next: R9 R10`, with the routes that follow it and aren't lost, in order of number, or `Next: -`. A journey's details have no such part.
-- In the table of conflicts, a cyan `>` says that the column's route follows the row's, and `<` the other way round. They take the place only of `o`, so never of `X` or in a lost route's row or column. On either, the line below reads like "R1 leads on to R8 at S4." The key explains them, and is whole at 80x24.
+- In the table of conflicts, a cyan `>` says that the column's route follows the row's, and `<` the other way round. They take the place only of `o`, so never of `X` or in a lost route's row or column. On either, the line below reads like "R1 leads on to R8 at S4." If the name makes that longer than 7 rows, it ends in …. The key explains them, and is whole at 80x24.
 - A way is one run of a train from a track end to another, without reversing, and signaled or not. It takes switches and crossings as a route does. It's open if it passes no closed section, counting the track before its first signal. A journey is an ordered pair of track ends with at least one way, open or not.
 - The better of two ways has fewer switches that aren't normal. In a tie, it takes the upper rail where they first part. A journey's usual way is its best, whatever is closed.
 - A journey is `open` if its usual way is open, `DIVERTED` if only another is, and `CUT` if none is.

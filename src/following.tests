@@ -1,4 +1,6 @@
 // Examples of how the routes that follow each other are shown.
+import ./grid { Spot }
+import ./plan { Signal }
 import ./typing { Editor }
 
 const three_signals = "--|>--|>--|>--"
@@ -83,4 +85,66 @@ test "hundreds of next routes leave room for the warning, the diagram and the li
   screen = editor.press("\t")
   expect screen.contains("Next: R2 R3 R4 ") and screen.contains("…\nWarning: no signal")
   expect screen.contains("S1→") and screen.contains("next")
+}
+
+// Returns the marks in each row of the table, on a screen that has room for them all.
+fn Editor.marks(edit self) -> List<Text> {
+  @session.resize((80, 70))
+  rows = @press("").lines().filter(line => line.starts_with("│R") and line.contains(" → "))
+  rows.map(row => row.replace("│", "").words().list()[4..].join(" "))
+}
+
+// Returns the row's route and the column's, for each cell that has this mark.
+fn Editor.pairs_with(edit self, mark: Str) -> List<Text> {
+  var pairs = List<Text>()
+  for row, marks in @marks() {
+    for column, found in marks.words().list() {
+      if found == mark {
+        pairs.push("{@app.sheet.listed(row).0} {@app.sheet.listed(column).0}")
+      }
+    }
+  }
+
+  pairs
+}
+
+test "the example's table marks four pairs of routes both ways round, and none that's lost" {
+  var editor = Editor.example("c")
+  expect editor.pairs_with(">") == ["R1 R8", "R2 R7", "R11 R16", "R13 R15"]
+  expect editor.pairs_with("<") == ["R7 R2", "R8 R1", "R15 R13", "R16 R11"]
+  expect editor.pairs_with("-").has("R3 R9")
+}
+
+test "the line below the table is the same on either mark" {
+  var editor = Editor.example("c")
+  (row, column) = each((1, 8), (8, 1))
+  place = editor.app.sheet.listing.find(column - 1) else panic("it's listed")
+  _ = editor.press("l".repeat(place))
+  expect editor.select(row).contains("│R1 leads on to R8 at S4. ")
+}
+
+test "along a line, the marks are beside the table's diagonal, in cyan" {
+  var editor = Editor.new(three_signals + "c")
+  expect editor.marks() == ["· > o", "< · >", "o < ·"]
+  expect editor.colors_of("<", beside: "S2 → S3") == [:cyan]
+  expect editor.colors_of(">", beside: "S2 → S3") == [:cyan]
+}
+
+test "at a signal with no joint, the table still marks the conflict" {
+  var editor = Editor.new("--|>-->--cl")
+  expect editor.marks() == ["· X", "X ·"]
+  expect editor.press("").contains("R1 and R2 conflict: both use T2.")
+}
+
+test "at 80x24 the table and its key are whole, however long the signal's name is" {
+  var plan = typing.drawn(three_signals)
+  signal = Signal { spot: Spot { column: 4, row: 0 }, heading: :east }
+  plan.rename(:signal(signal), "Home" + " x".repeat(each(0, 100, 1000)))
+
+  var editor = Editor.open(plan, 80, 24)
+  screen = editor.press("cl")
+  expect screen.contains("R1 leads on to R2 at Home") and screen.contains("o < ·")
+  expect screen.contains(
+    "X conflict  o can be used together  - one is lost  > leads on to  < follows"
+  )
 }

@@ -84,7 +84,8 @@ test "whichever route is selected, the list marks each loss, conflict and neighb
 fn pair_mark(first: Entry, second: Entry) -> Str {
   if first.name == second.name { return "·" }
   if not first.shares_with(second).is_empty() { return "X" }
-  if first.is_lost or second.is_lost { "-" } else { "o" }
+  if first.is_lost or second.is_lost { return "-" }
+  if second.follows(first) { ">" } else if first.follows(second) { "<" } else { "o" }
 }
 
 fn pair_sentence(first: Entry, second: Entry) -> Text {
@@ -93,6 +94,8 @@ fn pair_sentence(first: Entry, second: Entry) -> Text {
     "·" => "{first.name} uses {first.sections.join(" ")}."
     "X" => "{pair} conflict: both use {first.shares_with(second).join(" ")}."
     "-" => "{pair} could be used together, but for the work."
+    ">" => "{first.name} leads on to {second.name} at {first.destination}."
+    "<" => "{second.name} leads on to {first.name} at {second.destination}."
     else => "{pair} can be used together."
   }
 }
@@ -127,7 +130,7 @@ fn shown_pairs(screen: Str, listed: [Entry]) -> List<(Text, Text)> {
   for line in lines[1 + name_height..] {
     cells = line.char_list()
     if not line.starts_with("│R") or not cells[2].is_digit() { break }
-    if line.contains(" and ") or line.contains(" uses ") { break }
+    if [" and ", " uses ", " leads on to "].any(words => line.contains(words)) { break }
     first = entry_named(listed, line.trim_prefix("│").words().list()[0])
     for x, foot in headings[name_height - 1] {
       if not foot.is_digit() { continue }

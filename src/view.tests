@@ -79,16 +79,17 @@ test "painting shows the lost routes at once" {
 
 test "the table of conflicts marks each pair of routes, and says why" {
   var editor = Editor.new(loop_station)
-  expect editor.press("c").contains("R1 S1 → S3                · X o o X o X X")
+  expect editor.press("c").contains("R1 S1 → S3                · X > o X o X X")
   expect editor.press("l").contains("R1 and R2 conflict: both use T2.")
-  expect editor.press("l").contains("R1 and R3 can be used together.")
-  expect editor.press("\x1b c").contains("R1 S1 → S3                X - · o o X X X")
+  expect editor.press("l").contains("R1 leads on to R3 at S3.")
+  expect editor.press("l").contains("R1 and R4 can be used together.")
+  expect editor.press("\x1b c").contains("R1 S1 → S3                X - · > o X X X")
   expect editor.press("lll").contains("R2 and R3 could be used together, but for the work.")
 }
 
 test "the table of conflicts can reach the last pair of a long list" {
   var editor = Editor.new("|>-".repeat(60) + "c" + "JL".repeat(8))
-  expect editor.press("h").contains("R60 and R59 can be used together.")
+  expect editor.press("h").contains("R59 leads on to R60 at S60.")
   expect ui.highlighted_text(editor.frame()).contains("R60 S60 → E2")
 }
 
@@ -159,7 +160,7 @@ test "the table shows a lost route and its pairs in red" {
 
 test "the table highlights the pair that it explains" {
   var editor = Editor.new(loop_station + "cll")
-  expect ui.highlighted_text(editor.frame()).words().list().join(" ") == "R 3 R1 S1 → S3o"
+  expect ui.highlighted_text(editor.frame()).words().list().join(" ") == "R 3 R1 S1 → S3>"
 }
 
 test "a selected route scrolls into view, and its signals and switches light up" {

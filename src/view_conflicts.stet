@@ -1,7 +1,8 @@
 // The table of which routes can be used together. Its rows and columns are places in the listing.
 part of view
 
-type Pairing = same | conflicting | lost | compatible
+// How the column's route stands to the row's. One that's next or before is compatible too.
+type Pairing = same | conflicting | lost | next | before | compatible
 
 fn pairing(sheet: Sheet, row: Size, column: Size) -> Pairing {
   require row < sheet.listing.size and column < sheet.listing.size
@@ -10,23 +11,34 @@ fn pairing(sheet: Sheet, row: Size, column: Size) -> Pairing {
   claim (result is :conflicting) == (row != column and sheet.share_a_section(row, column))
 
   // It lets two routes be used together just when they're clear of each other and of the work.
-  claim (result is :compatible)
+  claim (result is :next | :before | :compatible)
     == (row != column
       and not sheet.share_a_section(row, column)
       and not sheet.meets_the_work(row)
       and not sheet.meets_the_work(column))
-  claim if sheet.runs_on_paint(row) or sheet.runs_on_paint(column) { result is not :compatible }
+  claim if sheet.runs_on_paint(row) or sheet.runs_on_paint(column) {
+    result is :same | :conflicting | :lost
+  }
 
   if row == column { return :same }
   if sheet.are_in_conflict(row, column) { return :conflicting }
-  if sheet.is_lost(row) or sheet.is_lost(column) { :lost } else { :compatible }
+  if sheet.is_lost(row) or sheet.is_lost(column) { return :lost }
+  if sheet.leads_on_to(row, column) { return :next }
+  if sheet.leads_on_to(column, row) { :before } else { :compatible }
 }
 
 table Pairing.mark(self) -> (Str, tui.Color) {
   :same        => ("·", :usual)
   :conflicting => ("X", :yellow)
   :lost        => ("-", :red)
+  :next        => (">", :cyan)
+  :before      => ("<", :cyan)
   :compatible  => ("o", :green)
+}
+
+fn leads_on_text(sheet: Sheet, earlier: Size, later: Size) -> Text {
+  (name, route) = sheet.listed(later)
+  "{sheet.listed(earlier).0} leads on to {name} at {sheet.plan.name_of(:signal(route.start))}."
 }
 
 fn pair_text(sheet: Sheet, row: Size, column: Size) -> Text {
@@ -38,8 +50,17 @@ fn pair_text(sheet: Sheet, row: Size, column: Size) -> Text {
     :same => "{first_name} uses {first.sections_text()}."
     :conflicting => "{pair} conflict: both use {common.join(" ")}."
     :lost => "{pair} could be used together, but for the work."
+    :next => leads_on_text(sheet, row, column)
+    :before => leads_on_text(sheet, column, row)
     :compatible => "{pair} can be used together."
   }
+}
+
+// A signal's name can be of any length, and mustn't push the table off the screen.
+fn show_pair_text(sheet: Sheet, row: Size, column: Size) {
+  text = pair_text(sheet, row, column)
+  if pairing(sheet, row, column) is not :next | :before { return ui.text(text) }
+  ui.column(height: :at_most(max_message_rows), () => ui.text(text))
 }
 
 // Says which rows and columns are shown, in as many lines as that takes. Each range is the first
@@ -109,7 +130,7 @@ fn show_conflicts(edit app: App) {
   }
 
   ui.canvas((edit frame) => draw_conflicts(app, edit frame))
-  ui.text(pair_text(app.sheet.value, app.selected, app.compared))
-  key = "X conflict   o can be used together   - one is lost to the work"
+  show_pair_text(app.sheet.value, app.selected, app.compared)
+  key = "X conflict  o can be used together  - one is lost  > leads on to  < follows"
   ui.label(key, style: ui.theme().muted)
 }
