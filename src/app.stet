@@ -218,17 +218,38 @@ pub fn Sheet.are_in_conflict(self, first: Size, second: Size) -> Bool {
   @listed(first).1.conflicts_with(@listed(second).1)
 }
 
-// Returns whether the route at the second place in the listing follows the one at the first.
-pub fn Sheet.leads_on_to(self, first: Size, second: Size) -> Bool {
-  @listed(first).1.leads_on_to(@listed(second).1)
+pub spec fn Sheet.is_followed_by(self, first: Size, second: Size) -> Bool {
+  @routes is some(all)
+    and paths.leads_on_to(@plan, all[@listing[first]].path, all[@listing[second]].path)
 }
 
-// Returns the indexes of the routes that follow the one at this place and aren't lost, in order.
-pub fn Sheet.next_routes(self, place: Size) -> List<Size> {
-  all = @routes else panic("only routes that were found are listed")
-  route = all[@listing[place]]
-  indexes: List<Size> = List.filled_by(all.size, index => index)
-  indexes.filter(index => route.leads_on_to(all[index]) and not @closure.loses(all[index]))
+pub spec fn Sheet.runs_straight_into(self, first: Size, second: Size) -> Bool {
+  @routes is some(all)
+    and paths.runs_straight_into(@plan, all[@listing[first]].path, all[@listing[second]].path)
+}
+
+// Returns whether the route at the second place in the listing follows the one at the first.
+pub fn Sheet.leads_on_to(self, first: Size, second: Size) -> Bool {
+  claim result == @is_followed_by(first, second)
+  claim if result { @runs_straight_into(first, second) }
+
+  (earlier, later) = (@listed(first).1, @listed(second).1)
+  proof paths.leading_on_is_running(@plan, earlier.path, later.path)
+  earlier.leads_on_to(later)
+}
+
+// Returns the places of the routes that follow the one at `place` and aren't lost. The listing has
+// those in order of number.
+pub fn Sheet.next_places(self, place: Size) -> List<Size> {
+  claim every next: Size {
+    result.has(next)
+      == (next < @listing.size and @is_followed_by(place, next) and not @meets_the_work(next))
+  }
+
+  claim every next in result { @runs_straight_into(place, next) }
+
+  places: List<Size> = List.filled_by(@listing.size, next => next)
+  places.filter(next => @leads_on_to(place, next) and not @is_lost(next))
 }
 
 // Two routes on which trains could collide always share a section, wherever the joints are.

@@ -41,6 +41,29 @@ pub spec fn is_whole(plan: Plan, path: Path) -> Bool {
       or every next in plan.rails { not can_follow(plan, path.heading, last, next) })
 }
 
+// `first` ends at a signal that faces its way, and `second` starts at that signal.
+pub spec fn leads_on_to(plan: Plan, first: Path, second: Path) -> Bool {
+  last = first.rails[first.rails.size - 1]
+  first.rails.size > 1
+    and has_signal_for(plan, first.heading, last)
+    and second.heading == first.heading
+    and second.rails[0].spot == last.spot
+}
+
+// A train that has run along `first` is on the rail where `second` begins, and can go on to the end
+// of that without reversing.
+pub spec fn runs_straight_into(plan: Plan, first: Path, second: Path) -> Bool {
+  rails = first.rails + second.rails[1..]
+  second.heading == first.heading
+    and second.rails[0] == first.rails[first.rails.size - 1]
+    and every i in 1..rails.size { can_follow(plan, first.heading, rails[i - 1], rails[i]) }
+}
+
+pub proof fn leading_on_is_running(plan: Plan, first: Path, second: Path) {
+  require is_whole(plan, first) and is_whole(plan, second)
+  claim if leads_on_to(plan, first, second) { runs_straight_into(plan, first, second) }
+}
+
 pub spec fn is_branch(switch: Switch, rail: Rail) -> Bool {
   rail.end(switch.heading.opposite()) == switch.point
 }

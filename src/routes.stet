@@ -54,6 +54,18 @@ pub spec fn lists_its_sections(plan: Plan, divided: Sections, route: Route) -> B
     }
 }
 
+// The route's start is the signal on its first rail. Its destination is the signal on its last, or
+// else the point where that ends.
+pub spec fn knows_its_ends(plan: Plan, route: Route) -> Bool {
+  (heading, last) = (route.path.heading, route.path.rails[route.path.rails.size - 1])
+  route.start == Signal { spot: route.path.rails[0].spot, heading }
+    and if route.path.rails.size > 1 and paths.has_signal_for(plan, heading, last) {
+      route.destination == :signal(Signal { spot: last.spot, heading })
+    } else {
+      route.destination == :end(last.end(heading))
+    }
+}
+
 // Trains on these two paths pass through one section.
 pub spec fn share_a_section(plan: Plan, divided: Sections, a: Path, b: Path) -> Bool {
   any on_a: Point {
@@ -212,6 +224,7 @@ fn Route.along(plan: Plan, divided: Sections, take path: Path) -> Route {
   proved require paths.is_whole(plan, path)
   claim result.path == path and lists_its_sections(plan, divided, result)
   claim sets_its_switches(plan, path, result.settings)
+  claim knows_its_ends(plan, result)
 
   points = points_passed(plan, path)
   destination: Feature = if path.ends_at_signal(plan) {
@@ -241,6 +254,7 @@ fn Route.rank(self) -> (Int, Int, Int, Int) {
 pub spec fn are_all_routes(plan: Plan, divided: Sections, all: [Route]) -> Bool {
   (every route in all {
     paths.is_whole(plan, route.path)
+      and knows_its_ends(plan, route)
       and lists_its_sections(plan, divided, route)
       and sets_its_switches(plan, route.path, route.settings)
   })

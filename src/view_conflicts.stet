@@ -20,6 +20,15 @@ fn pairing(sheet: Sheet, row: Size, column: Size) -> Pairing {
     result is :same | :conflicting | :lost
   }
 
+  // Of those pairs, it marks just the ones in which one route follows the other.
+  claim if result is :next | :before | :compatible {
+    (result is :next) == sheet.is_followed_by(row, column)
+      and (result is :before) == sheet.is_followed_by(column, row)
+  }
+
+  claim if result is :next { sheet.runs_straight_into(row, column) }
+  claim if result is :before { sheet.runs_straight_into(column, row) }
+
   if row == column { return :same }
   if sheet.are_in_conflict(row, column) { return :conflicting }
   if sheet.is_lost(row) or sheet.is_lost(column) { return :lost }

@@ -59,6 +59,27 @@ fn status_at(sheet: Sheet, place: Size, focus: Size?) -> (Str, tui.Style) {
   // Nobody is told that they may send a train over a painted rail.
   claim if sheet.runs_on_paint(place) { result.0 == "LOST" or result.0 == "LOST conflicts" }
 
+  // Any other route is next or before just when it follows the selected one, or leads on to it.
+  claim (result.0 == "next")
+    == (focus is some(chosen)
+      and sheet.is_followed_by(chosen, place)
+      and not sheet.share_a_section(place, chosen)
+      and not sheet.meets_the_work(place))
+  claim (result.0 == "before")
+    == (focus is some(chosen)
+      and sheet.is_followed_by(place, chosen)
+      and not sheet.share_a_section(place, chosen)
+      and not sheet.meets_the_work(place))
+
+  // Nobody is told to send a train on by a route that it can't run straight into.
+  claim if result.0 == "next" {
+    focus is some(chosen) and sheet.runs_straight_into(chosen, place)
+  }
+
+  claim if result.0 == "before" {
+    focus is some(chosen) and sheet.runs_straight_into(place, chosen)
+  }
+
   lack = sheet.stranded.lack(sheet.listing[place])
   route_status(sheet.is_lost(place), relation(sheet, place, focus), lack)
 }
@@ -70,7 +91,7 @@ fn details_text(switches: Str, section_names: Str) -> Text {
 // Shows the selected route in full, since the list may have cut it short.
 fn show_route_details(app: App, route: Route) {
   details = details_text(route.settings_text(app.sheet.plan), route.sections_text())
-  next = app.sheet.next_routes(app.selected).map(routes.name)
+  next = app.sheet.next_places(app.selected).map(place => app.sheet.listed(place).0)
   ui.text("{details}   Next: {if next.is_empty() { "-" } else { next.join(" ") }}")
 }
 
