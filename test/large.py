@@ -77,6 +77,14 @@ def write_loops(name, loops, length):
     write_plan(name, rails, [(0, 0, "east")], [], [])
 
 
+def write_fan(name, loops):
+    """One short route, and then a row of loops. Every route through them follows the first."""
+    rails = [(column, 0, "level") for column in range(-3, 3 * loops + 2)]
+    for loop in range(loops):
+        rails += [(3 * loop + 1, 1, "falling"), (3 * loop + 2, 1, "rising")]
+    write_plan(name, rails, [(-3, 0, "east"), (0, 0, "east")], [(-3, 0), (0, 0)], [])
+
+
 def briefing(name):
     command = [os.environ["PROGRAM"], name, "--briefing"]
     return subprocess.run(command, capture_output=True, text=True, timeout=50)
@@ -177,6 +185,13 @@ write_loops("loops.json", loops=13, length=999)
 printed = briefing("loops.json").stdout
 assert "AVAILABLE ROUTES: 8192 of 8192\n" in printed
 assert max(map(len, printed.splitlines())) <= 76 and printed.count(" P") >= 8192 * 26
+
+# The first route's details name 8,192 next routes. Each key selects it again, or leaves it.
+write_fan("fan.json", loops=13)
+assert "AVAILABLE ROUTES: 8193 of 8193\n" in briefing("fan.json").stdout
+start = processor_time()
+type_and_quit("fan.json", b"\t" + b"jk" * 50 + b"c" + b"l" * 100)
+assert processor_time() - start < 5
 
 write_loops("maze.json", loops=300, length=999)
 refused = briefing("maze.json")
