@@ -1,6 +1,6 @@
 # trackplan
 
-Draw a station's tracks, switches, signals and joints in the terminal. It lists every route with its switch positions, and shows which routes can be used together. Paint a work area to see the routes that are lost, and which journeys between track ends are cut or diverted, and print a briefing for the crew.
+Draw a station's tracks, switches, signals and joints in the terminal. It lists every route with its switch positions, and shows which routes can be used together and which come next. Paint a work area to see the routes that are lost, and which journeys between track ends are cut or diverted, and print a briefing for the crew.
 
 ```
                            ←S8┐              ┌T10
@@ -40,15 +40,17 @@ Track is typed like text, from west to east, and switches appear where rails mee
 | `n` | name a signal, a switch or a track end |
 | `x`, `u`, `r` | erase, undo, redo |
 | `w`, Space, `W` | paint the work area as you move, paint or clear one rail, clear it all |
-| Tab | go to the routes: the selected one lights up, and those that conflict with it are marked |
+| Tab | go to the routes: the selected one lights up, and the others are marked if they conflict with it, or come `next` or `before` |
 | `t` | show the journeys, or go back to drawing: the selected one's best open way lights up green, or if it's cut, its usual way red |
 | `c`, `p`, `?`, `q` | table of conflicts, print the briefing, help, quit |
+
+One route follows another if it starts at the signal where the other ends. The selected route's details end with those that follow it and aren't lost, as in `Next: R9 R10`. In the table of conflicts, `>` says that the row's route leads on to the column's, and `<` that it follows it. At a signal with no joint, the routes on both sides share a section, so the list and the table mark them as conflicting instead.
 
 ## What's proved
 These hold for the routes and journeys that the editor and the briefing work from, after any edit. The proofs stop short of the drawing of the screen and the wording of the briefing. They also take for granted which two points each rail joins. Those three are only tested.
 
 - A route never passes from one branch of a switch directly into the other.
-- A route starts at a signal that faces its way, and ends at the next such signal or where the track gives out. Signals that face the other way don't stop it. That it's listed under the names of those two places is only tested.
+- A route starts at a signal that faces its way, and ends at the next such signal or where the track gives out. Signals that face the other way don't stop it. Those two places are the ones that it's listed under. That they're shown by the right names is only tested.
 - Tracing finds every such route, unless it reports that there are too many. That it reports this only above 10,000, and finds no route twice, is only tested.
 - Lines make a plain crossing just where they all run straight on and there's no slip. Anywhere else that track forks, there's a switch.
 - A route has the position that it needs of every switch that it runs through, and no other. Their order is only tested.
@@ -56,6 +58,8 @@ These hold for the routes and journeys that the editor and the briefing work fro
 - A route lists the sections of just the track that it passes. Two routes that pass one point, or run on rails that cross, always share a section.
 - The list of routes and the table of conflicts each give two routes the status of a conflict just when they share a section.
 - A route's status in the list is LOST just when it passes through a section that has a painted rail, and always if it runs on one. The table never lets such a route be used with another. Sorting the briefing's routes into lost and available is only tested.
+- A route is next or before in the list, has `>` or `<` in the table, or is among those found for `Next:`, only if the track lets a train run straight from the one route into the other. That holds whatever is closed, and doesn't say that the selected route is available.
+- Each route that follows the selected one, or that it follows, has that status unless it's lost or shares a section with it. The table marks each such pair unless either is lost or they share a section. The routes found for `Next:` are just those that follow and aren't lost. Their order, and which way round the table's two symbols are drawn, are only tested.
 - If a train from a track end can reach a closed section without passing a signal, that end is among those found for the warning. That no other end is, and that the warning names them and is shown or printed, is only tested.
 - Any two track ends that a train can run between are in the table of journeys, and no others, unless it reports that there are too many. That it reports this only above 10,000 journeys or routes, and lists no journey twice, is only tested.
 - A journey is CUT just when each of its ways passes through a section that has a painted rail, counting the track before its first signal.
@@ -63,15 +67,15 @@ These hold for the routes and journeys that the editor and the briefing work fro
 - A plan reads back from its JSON unchanged. Writing and opening its file, or its copy, is only tested.
 
 ## What's only tested
-- On random stations, the screen and the briefing are read back and compared with a separate, plain model: every row of the list, every mark in the table of conflicts and which part of it is said to be shown, the symbol and color of all the track, the route that lights up, the warning, and the briefing's summary and tables. Each name has to point to what it names. A name that's cut by an edge has to show it, and be whole in another part of the briefing.
+- On random stations, the screen and the briefing are read back and compared with a separate, plain model: every row of the list, every mark in the table of conflicts and which part of it is said to be shown, the symbol and color of all the track, the route that lights up and its details, the warning, and the briefing's summary and tables. Each name has to point to what it names. A name that's cut by an edge has to show it, and be whole in another part of the briefing.
 - So are the journeys, against a model that goes through every way one by one: each row on the screen and in the briefing, their order, the counts of ways, whether a journey is open or diverted, the way that lights up and its details, and the routes with no way in or no way on.
 - With names of any length, in wide letters too, no line of the briefing is wider than 76 columns, and wrapping leaves nothing out.
 - Random edits, undo and redo are compared with a plain model of the sheet, to check that an edit changes nothing else, and that a track end's name moves with it.
 - Examples cover the other keys, scrolling, the colors of the list and the table, a briefing in several parts, and counts of over 999 ways, and the refusal to list more than 10,000 routes or journeys.
-- At 80x24, no length of names pushes the diagram, the routes or a warning off the screen.
+- At 80x24, no length of names pushes the diagram, the routes or a warning off the screen, or the table of conflicts or its key. Nor do hundreds of next routes push off the warning.
 - Saving is tested with a failing disk, a power cut half a second after a change, a kill, Ctrl-Z, a hangup, and another writer of the same file. So is the copy of a plan that can't be saved, with up to four editors drawing at once.
 - With keys that each take up to a second, no key is begun while a change of half a second ago is unsaved.
-- A station of 32,800 rails is run through the built program, which has to save it while 200 keys wait. In that one and in one with no signals, an edit has to take under a quarter of a second. The briefing of a line with 70 loops has to take under a second.
+- A station of 32,800 rails is run through the built program, which has to save it while 200 keys wait. In that one and in one with no signals, an edit has to take under a quarter of a second. The briefing of a line with 70 loops has to take under a second. With 8,192 routes that follow one, 200 moves in the list and the table have to take under 5 seconds.
 
 ## What's checked as it runs
 - A plan is checked whenever it's opened, and a damaged file is left alone.
