@@ -123,6 +123,7 @@ pub fn Ways.to(
   // Rails are added a column at a time, so each has had all of its offers before its turn comes.
   var done = 0
   while done < after_rail.size {
+    // Each start that has been found leads onto a rail that the search has reached.
     invariant starts_lead_on(plan, back, avoided, after_rail, at_start)
 
     (index, after) = (after_rail.key_at(done), after_rail.value_at(done))
