@@ -47,23 +47,38 @@ Track is typed like text, from west to east, and switches appear where rails mee
 One route follows another if it starts at the signal where the other ends. The selected route's details end with those that follow it and aren't lost, as in `Next: R9 R10`. In the table of conflicts, `>` says that the row's route leads on to the column's, and `<` that it follows it. At a signal with no joint, the routes on both sides share a section, so the list and the table mark them as conflicting instead.
 
 ## What's proved
-These hold for the routes and journeys that the editor and the briefing work from, after any edit. The proofs stop short of the drawing of the screen and the wording of the briefing. They also take for granted which two points each rail joins. Those three are only tested.
+These rules are proved of the routes and journeys that the program works out from any drawing. For all of them, these parts are only tested:
+- Showing the answers on the screen and in the briefing, with the right names, numbers, symbols and colors, and in the right order.
+- Which two points each rail joins.
+- That nothing is listed twice, and that "too many to list" is said only above 10,000 routes or journeys.
 
-- A route never passes from one branch of a switch directly into the other.
-- A route starts at a signal that faces its way, and ends at the next such signal or where the track gives out. Signals that face the other way don't stop it. Those two places are the ones that it's listed under. That they're shown by the right names is only tested.
-- Tracing finds every such route, unless it reports that there are too many. That it reports this only above 10,000, and finds no route twice, is only tested.
+**Track**
 - Lines make a plain crossing just where they all run straight on and there's no slip. Anywhere else that track forks, there's a switch.
-- A route has the position that it needs of every switch that it runs through, and no other. Their order is only tested.
-- A rail with no joint has both ends in one section, and track that can only be reached through joints shares no section with the rest.
+- A rail with no joint has both ends in one section. A joint parts two sections, unless other track joins them. The exception is a joint where two sloping rails cross (⊗): both lines still share a section there.
+
+**Routes**
+- A route never passes from one branch of a switch directly into the other.
+- A route starts at a signal that faces its way, and ends at the next such signal or where the track gives out. Signals that face the other way don't stop it.
+- Every such route is found, unless there are too many to list.
+- A route has the position that it needs of every switch that it runs through, and no other.
 - A route lists the sections of just the track that it passes. Two routes that pass one point, or run on rails that cross, always share a section.
-- The list of routes and the table of conflicts each give two routes the status of a conflict just when they share a section.
-- A route's status in the list is LOST just when it passes through a section that has a painted rail, and always if it runs on one. The table never lets such a route be used with another. Sorting the briefing's routes into lost and available is only tested.
-- A route is next or before in the list, has `>` or `<` in the table, or is among those found for `Next:`, only if the track lets a train run straight from the one route into the other. That holds whatever is closed, and doesn't say that the selected route is available.
-- Each route that follows the selected one, or that it follows, has that status unless it's lost or shares a section with it. The table marks each such pair unless either is lost or they share a section. The routes found for `Next:` are just those that follow and aren't lost. Their order, and which way round the table's two symbols are drawn, are only tested.
-- If a train from a track end can reach a closed section without passing a signal, that end is among those found for the warning. That no other end is, and that the warning names them and is shown or printed, is only tested.
-- Any two track ends that a train can run between are in the table of journeys, and no others, unless it reports that there are too many. That it reports this only above 10,000 journeys or routes, and lists no journey twice, is only tested.
+- Two routes conflict, in the list and in the table of conflicts, just when they share a section.
+
+**The work area**
+- A route is LOST in the list just when it passes through a section that has a painted rail, and always if it runs on such a rail. The table never lets it be used with another. Sorting the briefing's routes into lost and available is only tested.
+- If a train from a track end can reach a closed section without passing a signal that faces it, that end is found for the warning. That no other end is found is only tested.
+
+**What comes next**
+- A route is marked as next or before, in the list, the table or `Next:`, only if the track lets a train run straight from the one route into the other. That doesn't say that the selected route is available, or that the train can get any further.
+- No such route is missed, with these exceptions. None of the three marks a lost route. The list and the table show a conflict instead if the two share a section, and the table marks nothing as next or before a lost route.
+
+**Journeys**
+- There's a journey for any two track ends that a train can run between, and for no others, unless there are too many to list.
 - A journey is CUT just when each of its ways passes through a section that has a painted rail, counting the track before its first signal.
-- The way that's offered for any other journey runs from its first end to its last, and passes through no such section. No route that's offered for it is lost. That the search always finds such a way is checked on every call. That it's the best one, and that By has all of its routes and switches in order, is only tested.
+- The way that's offered for any other journey runs from its first end to its last, and passes through no such section. No route under By is lost. That the search finds such a way is checked on every call.
+- The rest of a journey is only tested: the switch positions in its details and under By, that By has all of its routes, that its way is the best, and whether it's open or DIVERTED. So is that the drawing can't change while the table of journeys is open.
+
+**Saving**
 - A plan reads back from its JSON unchanged. Writing and opening its file, or its copy, is only tested.
 
 ## What's only tested
