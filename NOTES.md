@@ -1,7 +1,7 @@
 # Notes
 
 ## Open questions about the spec
-- **How is a route marked if it follows another and also shares a section with it,** as at a signal with no joint? The ticket asks for `next`, `before`, `>` and `<`, but rule 2 says that such routes are always listed as conflicting. Rule 2 wins: the list says `conflicts`, and the table has `X` and its usual line. The details still give the route after `Next:`.
+None.
 
 ## Rules that must always hold
 1. A route never passes from one branch of a switch directly into the other.
@@ -34,6 +34,7 @@
 - With more than 10,000 routes, none are listed and no briefing is printed. Each pair of switches between two signals can double the count.
 - One route follows another if it starts at the signal where the other ends. Nothing follows a route that ends at a track end. Following, like rule 10, is about the track and its signals, whatever is closed.
 - While Tab is in the routes, each route that follows the selected one is `next`, and each that the selected one follows is `before`, both in cyan. That's so even if the selected one is lost. A route that's itself lost, or conflicts with the selected one, says that instead.
+- A route that follows another and shares a section with it, as at a signal with no joint, is `conflicts` in the list and `X` in the table, and is still given after `Next:`.
 - A route's details end like `Next: R9 R10`, with the routes that follow it and aren't lost, in order of number, or `Next: -`. A journey's details have no such part.
 - In the table of conflicts, a cyan `>` says that the column's route follows the row's, and `<` the other way round. They take the place only of `o`, so never of `X` or in a lost route's row or column. On either, the line below reads like "R1 leads on to R8 at S4." If the name makes that longer than 7 rows, it ends in …. The key explains them, and is whole at 80x24.
 - A way is one run of a train from a track end to another, without reversing, and signaled or not. It takes switches and crossings as a route does. It's open if it passes no closed section, counting the track before its first signal. A journey is an ordered pair of track ends with at least one way, open or not.
