@@ -5,10 +5,10 @@ import extra/tui
 import server/scenarios { HostProcess, main_host, read_file, start_command, write_file }
 import ./main
 import ./plan { Plan }
-import ./typing { Editor, drawn, loop_station }
+import ./typing { Editor, drawn, example_station, loop_station }
 
-fn start_editor() -> HostProcess {
-  editor = start_command("alby.json", has_terminal: true)
+fn start_editor(name: Str = "alby.json") -> HostProcess {
+  editor = start_command(name, has_terminal: true)
   scenarios.wait(1s)
   editor
 }
@@ -258,5 +258,78 @@ test "the warning has the copy's name in one piece, wherever its line ends" with
     write_file("{station}.json", "theirs")
     press(editor, "-")
     expect screen(editor).contains("{station}-unsaved.json")
+  })
+}
+
+const two_routes = "--|>--|>--"
+
+fn start_halt() -> HostProcess {
+  editor = start_editor("halt.json")
+  press(editor, two_routes)
+  editor
+}
+
+test "a drawing whose file is replaced after the last edit is warned of at t, and copied"
+    with scenarios {
+  run_as_written()
+  scenarios.run(main.main, autostart: false, () => {
+    editor = start_halt()
+    write_file("halt.json", example_station)
+    press(editor, "t")
+    expect screen(editor).contains("Not saved") and screen(editor).contains("halt-unsaved.json")
+    expect plan_on_disk("halt-unsaved.json") == drawn(two_routes)
+
+    editor.type_text("q")
+    expect editor.wait_for_exit(2s) == 1 and read_file("halt.json") == example_station.utf8()
+  })
+}
+
+test "a drawing whose file is cut short after the last edit is copied at exit" with scenarios {
+  run_as_written()
+  scenarios.run(main.main, autostart: false, () => {
+    editor = start_halt()
+    stump = json.encode(drawn(two_routes)).first_bytes(50)
+    write_file("halt.json", stump)
+    editor.type_text("q")
+    expect editor.wait_for_exit(2s) == 1 and editor.stderr().contains("halt-unsaved.json")
+    expect read_file("halt.json") == stump
+    expect plan_on_disk("halt-unsaved.json") == drawn(two_routes)
+  })
+}
+
+test "a file that's removed after the last edit is written again at exit" with scenarios {
+  run_as_written()
+  scenarios.run(main.main, autostart: false, () => {
+    editor = start_halt()
+    scenarios.remove_file("halt.json")
+    editor.type_text("q")
+    expect editor.wait_for_exit(2s) == 0 and plan_on_disk("halt.json") == drawn(two_routes)
+    expect read_file("halt-unsaved.json") is none
+  })
+}
+
+fn has_lines(name: Str, lines: [Str]) -> Bool {
+  read_file(name) is some(text) and lines.all(line => text.lines().has(line))
+}
+
+test "an editor that's out of date leaves the crew's briefing alone, and prints its copy's"
+    with scenarios {
+  run_as_written()
+  scenarios.run(main.main, autostart: false, () => {
+    write_file("alby.json", json.encode(Editor.example("W").app.sheet.plan))
+    (first, second) = (start_editor(), start_editor())
+    press(first, "jj p")
+    press(second, "p")
+    expect has_lines("alby-briefing.txt", ["Closed sections: T1", "LOST ROUTES: 4 of 20"])
+    expect screen(second).contains("Not saved") and screen(second).contains("alby-unsaved.json")
+    expect screen(second).contains("Printed to alby-unsaved-briefing.txt")
+    expect has_lines("alby-unsaved-briefing.txt", [
+      "WORK BRIEFING: alby-unsaved",
+      "Closed sections: none",
+    ])
+
+    first.type_text("q")
+    second.type_text("q")
+    expect first.wait_for_exit(2s) == 0 and second.wait_for_exit(2s) == 1
   })
 }

@@ -19,7 +19,7 @@ pub fn Editor.new(keys: Str) -> Editor {
   editor
 }
 
-const example_station: [u8] = embed "../examples/alby.json"
+pub const example_station: [u8] = embed "../examples/alby.json"
 
 // Opens the example, in which T8 is closed, and types the keys.
 pub fn Editor.example(keys: Str) -> Editor {
