@@ -7,25 +7,25 @@ import ./main
 import ./plan { Plan }
 import ./typing { Editor, drawn, example_station, loop_station }
 
-fn start_editor(name: Str = "alby.json") -> HostProcess {
+pub fn start_editor(name: Str = "alby.json") -> HostProcess {
   editor = start_command(name, has_terminal: true)
   scenarios.wait(1s)
   editor
 }
 
 // Types the keys, and waits for as long as a save may take to come.
-fn press(editor: HostProcess, keys: Str) {
+pub fn press(editor: HostProcess, keys: Str) {
   editor.type_text(keys)
   scenarios.wait(510ms)
 }
 
-fn screen(editor: HostProcess) -> Text {
+pub fn screen(editor: HostProcess) -> Text {
   var pane = tui.Pane.new(80, 24, 0)
   _ = pane.push(editor.terminal_output().bytes)
   pane.frame(0).text()
 }
 
-fn plan_on_disk(name: Str = "alby.json") -> Plan? { json.decode_saved<Plan>(try read_file(name)) }
+pub fn plan_on_disk(name: Str = "alby.json") -> Plan? { json.decode_saved<Plan>(try read_file(name)) }
 
 test "a change survives a power cut half a second later, whatever is on the screen" with scenarios {
   run_as_written()
