@@ -1,7 +1,7 @@
 # Notes
 
 ## Open questions about the spec
-None.
+- **What if something else makes the file of a new station that I never drew in?** The ticket says both that a changed file brings the warning, the copy and exit code 1, and that such a station leaves nothing. There's no drawing to lose, so it leaves nothing and exits with 0. With no copy, `p` writes no file, and says so.
 
 ## Rules that must always hold
 1. A route never passes from one branch of a switch directly into the other.
@@ -9,7 +9,7 @@ None.
 3. A signal applies only to trains traveling in the direction it faces.
 4. Every route through the station is listed, with the position of every switch on it.
 5. A route that runs through the work area is never shown as available.
-6. My drawing is never lost or damaged, and saving it never destroys another.
+6. My drawing is never lost or damaged, whatever happens to its file while the editor is open, and saving it never destroys another.
 7. Every route, switch position and section is in the briefing, within 76 columns.
 8. Every journey is listed, and it's cut just when all of its ways pass closed track.
 9. A way that I'm offered never passes closed track.
@@ -53,12 +53,14 @@ None.
 - The sheet has columns and rows from -999 to 999.
 - Undo goes back 1,000 edits, or fewer in a station of over 2,000 rails.
 - A change is saved within half a second of being made, even while more keys wait. If an edit is under way then, the save follows that edit. A hangup or another signal drops the keys that are still waiting at the next save.
-- The plan is also saved at `t`, `p`, Ctrl-Z and exit. If something else has changed the file, it isn't overwritten.
+- The plan is also saved at `t`, `p`, Ctrl-Z and exit, edited or not. A file that has gone is written again. One that something else has changed, or that can no longer be read, is left alone, and the plan counts as unsaved.
+- An untouched file isn't written, and a new station that was never drawn in leaves no file. A plan that was piped in counts as untouched until it's edited.
 - A plan that can't be saved to its own file is saved just as promptly to NAME-unsaved.json in the working folder, or to the first free name of NAME-unsaved-2.json, NAME-unsaved-3.json and so on. The run keeps to that name while the file is its own, goes on trying the plan's own file, and never deletes the copy.
 - If someone else changes the copy during the run, that file is left to them, and the copy moves to the next free name.
 - The warning and the message at exit name the copy, and quitting with the plan unsaved exits with 1. The plan is printed as JSON at exit only if the copy can't be saved either.
 - A file isn't opened if it has fields that this version doesn't know, or if its path goes through a link that leads out of the working folder. Its real path works.
 - `p` writes NAME-briefing.txt in the working folder, and replaces an earlier one. A diagram wider than 76 columns is printed in parts that overlap, so that each name of up to 66 columns is whole in one of them. A name that has no room in it is listed below, with its column and row.
+- While something else has changed the plan's file, `p` leaves the plan's briefing alone, and prints one that's named and headed after the copy, like halt-unsaved-briefing.txt. If there's no copy, it shows the briefing, writes no file, and says so.
 - In the briefing a wide letter counts as two columns. What doesn't fit goes on in indented lines, broken between names. Only a name of over 74 columns is itself broken.
 - A table of routes or journeys that fits has a line for each. In one that doesn't, each cell goes on under its own title, and the next starts where it ends, or below. A name that's wider than its column runs over it.
 - A name that's cut by the edge of the screen or of a printed part has … there.

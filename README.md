@@ -20,7 +20,7 @@ Build it with `stet build`, which writes tmp/main. Then:
     cp examples/alby.json tmp/ && tmp/main tmp/alby.json    # opens a copy of the station above
     tmp/main examples/alby.json --briefing   # prints its briefing, which you can pipe to a printer
 
-The plan is saved as you go. If its file can't take it, as when another editor has changed that, a warning names a copy in the working folder, such as halt-unsaved.json. A copy opens like any other plan.
+The plan is saved as you go. If its file can't take it, as when another editor has changed that, a warning names a copy in the working folder, such as halt-unsaved.json. A copy opens like any other plan. At `t`, `p`, Ctrl-Z and exit, the editor checks the file even if you haven't edited, and writes it again if it has gone. While something else has changed it, `p` prints to the copy's name, such as halt-unsaved-briefing.txt, so that an out-of-date editor doesn't replace the crew's briefing.
 
 Track is typed like text, from west to east, and switches appear where rails meet. In a new station, type these in turn:
 
@@ -89,11 +89,12 @@ These rules are proved of the routes and journeys that the program works out fro
 - Examples cover the other keys, scrolling, the colors of the list and the table, a briefing in several parts, and counts of over 999 ways, and the refusal to list more than 10,000 routes or journeys.
 - At 80x24, no length of names pushes the diagram, the routes or a warning off the screen, or the table of conflicts or its key. Nor do hundreds of next routes push off the warning.
 - Saving is tested with a failing disk, a power cut half a second after a change, a kill, Ctrl-Z, a hangup, and another writer of the same file. So is the copy of a plan that can't be saved, with up to four editors drawing at once.
+- The file is replaced, cut short or removed at random moments, to check that the drawing is in it or in the copy after each `t`, `p`, Ctrl-Z and exit, and that `p` prints under the right name.
 - With keys that each take up to a second, no key is begun while a change of half a second ago is unsaved.
 - A station of 32,800 rails is run through the built program, which has to save it while 200 keys wait. In that one and in one with no signals, an edit has to take under a quarter of a second. The briefing of a line with 70 loops has to take under a second. With 8,192 routes that follow one, 200 moves in the list and the table have to take under 5 seconds.
 
 ## What's checked as it runs
 - A plan is checked whenever it's opened, and a damaged file is left alone.
-- A save first checks that nothing else has changed the file, or the copy.
+- A save first checks that nothing else has changed the file, or the copy. So does `p`, before it replaces the plan's briefing.
 
 It's a planning aid, and doesn't stand in for a railway's own protection rules. NOTES.md says what it assumes.

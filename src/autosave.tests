@@ -25,7 +25,9 @@ pub fn screen(editor: HostProcess) -> Text {
   pane.frame(0).text()
 }
 
-pub fn plan_on_disk(name: Str = "alby.json") -> Plan? { json.decode_saved<Plan>(try read_file(name)) }
+pub fn plan_on_disk(name: Str = "alby.json") -> Plan? {
+  json.decode_saved<Plan>(try read_file(name))
+}
 
 test "a change survives a power cut half a second later, whatever is on the screen" with scenarios {
   run_as_written()
@@ -331,5 +333,35 @@ test "an editor that's out of date leaves the crew's briefing alone, and prints 
     first.type_text("q")
     second.type_text("q")
     expect first.wait_for_exit(2s) == 0 and second.wait_for_exit(2s) == 1
+  })
+}
+
+test "the briefing is named after the copy, whatever that's called and whyever the save fails"
+    with scenarios {
+  run_as_written()
+  is_denied = each(false, true)
+  scenarios.run(main.main, autostart: false, () => {
+    write_file("halt-unsaved.json", "earlier")
+    editor = start_halt()
+    write_file("halt.json", example_station)
+    if is_denied { deny(["halt.json"]) }
+    press(editor, "p")
+    expect has_lines("halt-unsaved-2-briefing.txt", ["WORK BRIEFING: halt-unsaved-2"])
+    expect read_file("halt-briefing.txt") is none
+  })
+}
+
+test "an editor that's out of date and can't save its copy prints no file, and says so"
+    with scenarios {
+  run_as_written()
+  earlier_keys = each("", "tt")
+  scenarios.run(main.main, autostart: false, () => {
+    editor = start_halt()
+    write_file("halt.json", example_station)
+    press(editor, earlier_keys)
+    deny(["halt-unsaved.json"])
+    press(editor, "p")
+    expect screen(editor).contains("Not printed") and screen(editor).contains("No copy either")
+    expect main_host().edit_disk(disk => disk.files.keys()).all(name => not name.ends_with(".txt"))
   })
 }

@@ -38,8 +38,10 @@ type State {
   app: App,
   file: PlanFile,
   spare: SpareFile,
-  // The plan that the file holds, or none if a failed save has left that unknown.
+  // The plan that this run last read or saved, or none after a failed save.
   saved: Frozen<Plan>?,
+  // The name of the copy that has the plan, for as long as its own file doesn't.
+  copy_name: Text? = none,
   next_save: MonotonicTime,
 }
 
@@ -57,8 +59,9 @@ fn State.has_changes(self) -> Bool {
   if @saved is some(saved) { saved.value != @app.sheet.plan } else { true }
 }
 
-fn State.save_changes(edit self) {
-  if not @has_changes() { return }
+// Makes sure that the file has the plan, which something else may have removed or overwritten.
+fn State.save(edit self) {
+  if not @has_changes() and not @file.has_lost_plan() { return }
   @saved = none
   @file.save(@app.sheet.plan)
   @saved = Frozen.of(@app.sheet.plan)
@@ -67,8 +70,13 @@ fn State.save_changes(edit self) {
 
 // After a failure the plan goes to a copy, with a warning, and its own file is tried again.
 fn State.save_or_warn(edit self) {
-  @save_changes() catch e {
-    outcome = "A copy is in {@spare.save(@app.sheet.plan)}." catch problem {
+  @copy_name = none
+  @save() catch e {
+    outcome = {
+      name = @spare.save(@app.sheet.plan)
+      @copy_name = name
+      "A copy is in {name}."
+    } catch problem {
       "No copy either: {problem}"
     }
 
@@ -78,15 +86,21 @@ fn State.save_or_warn(edit self) {
   @next_save = Clock.monotonic() + save_interval
 }
 
+// This is called at every interval, so it doesn't read the file unless there's something to save.
+fn State.save_changes(edit self) {
+  if @has_changes() { @save_or_warn() } else { @next_save = Clock.monotonic() + save_interval }
+}
+
 fn autosave(edit state: State) {
-  if ui.every("save", save_interval) { state.save_or_warn() }
+  if ui.every("save", save_interval) { state.save_changes() }
 
   ui.intercept_keys(event => {
     // Keys that are waiting hold up the timer, and Ctrl-Z goes on to stop it with the program. In a
     // large station, t and p can take seconds to work out the table of journeys.
+    // Each of the three also checks that the plan is still in its file.
     holds_up_timer = event is :key(:char('z'), :ctrl) | :key(:char('t' | 'p'), _)
     if Clock.monotonic() >= state.next_save or holds_up_timer {
-      state.save_or_warn()
+      if holds_up_timer { state.save_or_warn() } else { state.save_changes() }
 
       // They would hold up a signal too, for longer than the program has to stop.
       if not tasks.yield_now() { ui.quit() }
@@ -102,12 +116,23 @@ fn station_name(file: Str) -> Text {
   printf.replace_control_chars((name else folder).trim_suffix(".json"))
 }
 
-// Saves the briefing in the working folder, and shows it.
-fn print_to_file(edit app: App, station: Str) {
-  text = briefing.text(app.sheet.value, station, Clock.now())
+// Returns the name to print the briefing under, or none if it has none. Once something else has
+// changed the file, the plan's own briefing may be of a later plan than this one.
+fn State.briefing_name(self, station: Str) -> Text? {
+  if @file.is_changed_elsewhere() { station_name(try @copy_name) } else { station }
+}
+
+// Saves the briefing in the working folder, and shows it. The plan has just been saved or copied.
+fn print_to_file(edit state: State, station: Str) {
+  chosen = state.briefing_name(station)
+  edit app = state.app
+  text = briefing.text(app.sheet.value, chosen else station, Clock.now())
     else return app.notice.add("Not printed. {routes.too_many_text()}")
   app.page = :briefing(Frozen.of(text.lines().map(line => Text(line))))
-  name = "{station}-briefing.txt"
+  title = chosen else return app.notice.add(
+    "Not printed: something else has changed the file, and there's no copy."
+  )
+  name = "{title}-briefing.txt"
   io.save("./{name}", text) catch e { return app.notice.add("Not printed: {e}") }
   app.notice = "Printed to {name}."
 }
@@ -123,7 +148,7 @@ fn run_on_screen(edit state: State, station: Str) -> ui.Ending {
   options = ui.Options { uses_mouse: false, uses_alt: false }
   (ending, received) = terminal.full_screen(time_to_stop, screen => with ScreenIo = screen.io() {
     ui.run(edit state, options, (edit draft, edit provider) => with ui.View = edit provider {
-      if view.show(edit draft.app) { print_to_file(edit draft.app, station) }
+      if view.show(edit draft.app) { print_to_file(edit draft, station) }
       autosave(edit draft)
     })
   })
@@ -140,7 +165,7 @@ fn edit_plan(take file: PlanFile, plan: Plan, station: Str) -> u8 {
     none
   }
 
-  state.save_changes() catch e {
+  state.save() catch e {
     name = state.spare.save(state.app.sheet.plan) catch _ {
       Console.print(json.encode(state.app.sheet.plan))
       fail Failure { message: "can't save the plan, so it's printed above: {e.message}" }

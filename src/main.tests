@@ -1,12 +1,13 @@
 // These tests run the real main on a fake terminal. Time is simulated, so waiting takes no time.
+import file_details
 import sockets { FakeSignals }
 import system { FakeDisk, FakeEnv, FakeLog, FakeStdin, FakeStdout }
 import tasks
 import unix { FakeTerminal }
-import ./typing { drawn, loop_station, maze }
+import ./typing { drawn, example_station, loop_station, maze }
 
 with Env = FakeEnv { vars: Map(), arguments: ["alby.json"] },
-  Fs, Disk = FakeDisk.new(),
+  Fs, Disk, FileInfo, FileControl = FakeDisk.new(),
   Log = FakeLog.new(),
   Signals = FakeSignals.new(),
   Stdin = FakeStdin { input: [], stays_open: true },
@@ -105,6 +106,28 @@ test "a briefing that can't be written says so" {
   Stdin.after(1s, "p")
   Stdin.after(2s, "q")
   expect main() == 0 and Stdout.out.contains("Not printed")
+}
+
+test "an untouched file isn't written or warned of, even if it or its folder is read-only" {
+  run_as_written()
+  Env.arguments = ["plans/alby.json"]
+  Fs.write_file("plans/alby.json", example_station)
+  file_details.chmod("plans/alby.json", each(0o644, 0o444))
+  file_details.chmod("plans", each(0o755, 0o555))
+  before = io.stat("plans/alby.json")
+  Stdin.after(1s, "ttpq")
+  expect main() == 0 and not Stdout.out.contains("Not saved")
+  expect io.stat("plans/alby.json") == before
+  expect io.list_names(".") == ["alby-briefing.txt", "plans"]
+}
+
+test "a plan that can't be saved, but that nothing else has changed, has its usual briefing" {
+  run_as_written()
+  Fs.write_file("alby.json", example_station)
+  file_details.chmod("alby.json", 0o444)
+  Stdin.after(1s, "Wpq")
+  expect main() == 1 and io.read_text("alby-briefing.txt").contains("Closed sections: none")
+  expect io.list_names(".") == ["alby-briefing.txt", "alby-unsaved.json", "alby.json"]
 }
 
 test "there's no briefing for a plan that doesn't exist" {

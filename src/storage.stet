@@ -10,11 +10,16 @@ pub type PlanFile {
   // What the file holds, if nobody else has changed it. A save that fails may still have happened,
   // so there can be several.
   own_contents: List<List<u8>>,
+  // A plan that was piped in has no file that could lose it.
+  is_piped: Bool = false,
 }
+
+// Returns whether the path leads to a pipe, a folder or anything else that isn't a plain file.
+fn is_special(path: Path) -> Bool { io.stat(path) is some(stat) and stat.kind is not :file }
 
 // Returns the file and its plan, which is none if the file doesn't exist yet.
 pub fn open(take path: Path) -> (PlanFile, Plan?) {
-  bytes = io.read(path) catch e {
+  (is_piped, bytes) = (is_special(path), io.read(path)) catch e {
     if e.reason is :missing { return (PlanFile { path, own_contents: [] }, none) }
     fail StorageError { message: "can't read the plan: {e}" }
   }
@@ -27,8 +32,30 @@ pub fn open(take path: Path) -> (PlanFile, Plan?) {
     fail StorageError { message: "that plan is damaged: its parts don't fit its rails" }
   }
 
-  (PlanFile { path, own_contents: [bytes] }, plan)
+  (PlanFile { path, own_contents: [bytes], is_piped }, plan)
 }
+
+// A file that can't be read counts as someone else's, since it can't be shown to be this run's.
+type Contents = own | missing | foreign
+
+// This only reads, so it also works where a save would fail before it had looked.
+fn PlanFile.contents(self) -> Contents {
+  if @is_piped { return :own }
+
+  {
+    // Reading a pipe that has taken the file's place would wait forever.
+    if not is_special(@path) and @own_contents.has(io.read(@path)) { :own } else { :foreign }
+  } catch e {
+    if e.reason is :missing { :missing } else { :foreign }
+  }
+}
+
+// Returns whether a plan that was read from the file, or saved in it, is no longer there.
+pub fn PlanFile.has_lost_plan(self) -> Bool {
+  not @own_contents.is_empty() and @contents() is not :own
+}
+
+pub fn PlanFile.is_changed_elsewhere(self) -> Bool { @contents() is :foreign }
 
 type ChangedElsewhere {}
 

@@ -1,0 +1,59 @@
+#!/usr/bin/env python3
+"""Puts a pipe where the built program, $PROGRAM, has its plan. A fake disk can't show a hang."""
+import fcntl
+import os
+import pty
+import select
+import struct
+import subprocess
+import termios
+
+
+def edit(name, keys, meanwhile=lambda: None, pass_fds=()):
+    """Opens the editor, calls `meanwhile`, types the keys, and returns the exit code."""
+    keyboard, terminal = pty.openpty()
+    fcntl.ioctl(terminal, termios.TIOCSWINSZ, struct.pack("4H", 24, 80, 0, 0))
+    command = [os.environ["PROGRAM"], name]
+    editor = subprocess.Popen(command, stdin=terminal, stdout=terminal, pass_fds=pass_fds)
+    os.close(terminal)
+    try:
+        screen = b""
+        while b"Diagram" not in screen:
+            screen += os.read(keyboard, 4096)
+
+        meanwhile()
+        os.write(keyboard, keys)
+        while select.select([keyboard], [], [], 20)[0]:
+            try:
+                os.read(keyboard, 65536)
+            except OSError:  # The terminal closes when the editor ends.
+                break
+        return editor.wait(timeout=20)
+    finally:
+        editor.kill()
+        editor.wait()
+
+
+def put_pipe_in_place():
+    os.remove("halt.json")
+    os.mkfifo("halt.json")
+
+
+os.mkdir("pipes")
+os.chdir("pipes")
+assert edit("halt.json", b"--|>--q") == 0
+with open("halt.json", "rb") as file:
+    plan = file.read()
+
+# A pipe that takes the file's place is someone else's change.
+assert edit("halt.json", b"pq", put_pipe_in_place) == 1
+assert sorted(os.listdir()) == ["halt-unsaved-briefing.txt", "halt-unsaved.json", "halt.json"]
+with open("halt-unsaved.json", "rb") as file:
+    assert file.read() == plan
+
+# A plan that's piped in can't be read twice, and that isn't a change.
+reader, writer = os.pipe()
+os.write(writer, plan)
+os.close(writer)
+assert edit(f"/dev/fd/{reader}", b"pq", pass_fds=[reader]) == 0
+assert os.path.exists(f"{reader}-briefing.txt") and not os.path.exists(f"{reader}-unsaved.json")
