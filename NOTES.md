@@ -2,6 +2,7 @@
 
 ## Open questions about the spec
 - **What if something else makes the file of a new station that I never drew in?** The ticket says both that a changed file brings the warning, the copy and exit code 1, and that such a station leaves nothing. There's no drawing to lose, so it leaves nothing and exits with 0. With no copy, `p` writes no file, and says so.
+- **While painting, should `|`, `>` and `<` paint the rail that they lay on bare ground?** The ticket names only `-`, `/` and `\`, and these three don't move the cursor, so they don't. A `-` that follows paints that rail, but any other move leaves it unpainted, as it does one that Space has cleared.
 
 ## Rules that must always hold
 1. A route never passes from one branch of a switch directly into the other.
@@ -14,6 +15,7 @@
 8. Every journey is listed, and it's cut just when all of its ways pass closed track.
 9. A way that I'm offered never passes closed track.
 10. A route is shown as next or before only if a train can run straight from the one into the other.
+11. While I paint, every rail that the cursor passes is painted, whichever key moves it.
 
 ## Other rules
 - Work closes whole sections, and a route is lost if it uses any part of one. It isn't lost just because its train would wait on closed track.
@@ -25,6 +27,7 @@
 - Two sloping rails that cross between tracks always share a section. A joint there parts the upper half from the lower.
 - A signal stands on level track, and doesn't divide it. Without a joint it's drawn hollow, and the routes on both sides of it conflict.
 - A route uses the sections from its first signal up to its last, and not the one where the train waits.
+- While painting, `-`, `/` and `\` paint the rail that they lay or run along, and any rail that the cursor lands on. One `u` takes back all that one such key did.
 - Paint on a joint closes the sections on both sides.
 - In the diagram, paint covers a crossing that has no joint, but never a switch or a track end. A painted joint or signal keeps its symbol, in the paint's color. The cells to its left and right show ▓, even beside a sloping rail, except where a switch or a track end stands. If one stands on both sides, paint covers the symbol.
 - If a train from a track end can reach a closed section without passing a signal, the screen and the briefing warn of it.

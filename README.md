@@ -39,7 +39,7 @@ Track is typed like text, from west to east, and switches appear where rails mee
 | `s` | turn the crossing left of the cursor into a slip, or back |
 | `n` | name a signal, a switch or a track end |
 | `x`, `u`, `r` | erase, undo, redo |
-| `w`, Space, `W` | paint the work area as you move, paint or clear one rail, clear it all |
+| `w`, Space, `W` | paint the work area as you move or lay rails, paint or clear one rail, clear it all |
 | Tab | go to the routes: the selected one lights up, and the others are marked if they conflict with it, or come `next` or `before` |
 | `t` | show the journeys, or go back to drawing: the selected one's best open way lights up green, or if it's cut, its usual way red |
 | `c`, `p`, `?`, `q` | table of conflicts, print the briefing, help, quit |
@@ -86,6 +86,7 @@ These rules are proved of the routes and journeys that the program works out fro
 - So are the journeys, against a model that goes through every way one by one: each row on the screen and in the briefing, their order, the counts of ways, whether a journey is open or diverted, the way that lights up and its details, and the routes with no way in or no way on.
 - With names of any length, in wide letters too, no line of the briefing is wider than 76 columns, and wrapping leaves nothing out.
 - Random edits, undo and redo are compared with a plain model of the sheet, to check that an edit changes nothing else, and that a track end's name moves with it.
+- While painting, each key that moves the cursor has to paint just the rails that it passes.
 - Examples cover the other keys, scrolling, the colors of the list and the table, a briefing in several parts, and counts of over 999 ways, and the refusal to list more than 10,000 routes or journeys.
 - At 80x24, no length of names pushes the diagram, the routes or a warning off the screen, or the table of conflicts or its key. Nor do hundreds of next routes push off the warning.
 - Saving is tested with a failing disk, a power cut half a second after a change, a kill, Ctrl-Z, a hangup, and another writer of the same file. So is the copy of a plan that can't be saved, with up to four editors drawing at once.

@@ -353,7 +353,7 @@ pub fn App.move(edit self, columns: Int, rows: Int, count: Size = 1) {
 }
 
 // Lays a rail eastward from the cursor, and moves to its far end, so that track can be typed like
-// text.
+// text. The brush paints that rail, and any that the cursor lands on, in the same edit.
 pub fn App.lay(edit self, slope: Slope) {
   place: Rail? = if @cursor.is_on_track_row() {
     @cursor.point().rail_toward(:east, slope)
@@ -362,9 +362,14 @@ pub fn App.lay(edit self, slope: Slope) {
   }
 
   rail = place else return @refuse(:off_sheet)
-  if @change((edit plan) => plan.lay(rail)) and rail.end(:east).spot() is some(next) {
-    @cursor = next
-  }
+  next = rail.end(:east).spot() else @cursor
+  painted: List<Spot> = if @is_painting { [rail.spot, next] } else { [] }
+  is_laid = @change((edit plan) => {
+    plan.lay(rail)
+    plan.paint(painted)
+  })
+
+  if is_laid { @cursor = next }
 }
 
 pub fn App.erase(edit self) {
