@@ -1,4 +1,4 @@
-import ./typing { picture_of }
+import ./typing { Editor, picture_of, with_slashes }
 
 test "typed rails join up into a line" {
   expect picture_of(`--\--//-`) == """
@@ -59,7 +59,7 @@ test "paint shows on a sloping rail" {
 }
 
 test "a painted joint has paint on both sides, and closes both sections" {
-  expect typing.Editor.new("---|---hhh ").app.sheet.closure.sections == Set.of([0, 1])
+  expect Editor.new("---|---hhh ").app.sheet.closure.sections == Set.of([0, 1])
   expect picture_of("---|---hhh ") == """
                  ┌T2
     E1 ■══T1═▓╫▓═══■ E2
@@ -82,8 +82,25 @@ test "paint never hides a switch or a track end, and covers a signal that's betw
 }
 
 test "a name in wide letters shows that it's cut, even if the edge is inside a letter" {
-  sheet = typing.Editor.new(">n東京駅\r\r").app.sheet
+  sheet = Editor.new(">n東京駅\r\r").app.sheet
   var frame = tui.Frame.new((each(3, 4), 1))
   sheet.picture.draw(edit frame, Cell { x: each(3, 4), y: 1 }, _ => tui.Style {})
   expect frame.text().starts_with("…") and frame.text().trim_end().ends_with("…")
+}
+
+test "closed sloping track is shaded, on the screen and in the briefing" {
+  var editor = Editor.new(`--|>--h \\\--|>--`)
+  for shown in [editor.press(""), editor.briefing().cut_text("Key").0] {
+    expect shown.count("░") == 5 and not with_slashes(shown).contains("`") and shown.contains("╰═")
+  }
+
+  expect editor.briefing().contains("═ ░ rest of a closed section")
+}
+
+test "sloping track is only shaded in a closed section" {
+  var editor = Editor.example("Wjj" + "l".repeat(8) + " ")
+  expect editor.briefing().contains("Closed sections: T5\n")
+
+  diagram = with_slashes(editor.app.sheet.picture.strips(200)[0])
+  expect diagram.count("░") == 1 and diagram.count("/") == 0 and diagram.count("`") == 2
 }
