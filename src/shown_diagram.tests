@@ -8,7 +8,7 @@ import ./grid { Rail }
 import ./model { Place, Shape, middle, random_plan, tips }
 import ./picture
 import ./plan { Plan, Signal, Switch }
-import ./typing { Editor, with_slashes }
+import ./typing { Editor, drawn, with_slashes }
 
 // The symbol at a place, and the state of the track there.
 data Expected { symbol: Text, is_painted: Bool, is_closed: Bool }
@@ -188,20 +188,42 @@ test "just the selected journey's way lights up, in red if it's cut and else in 
   }
 }
 
-test "the briefing shows each rail as open, closed or painted" (seed: u64) {
-  sheet = Sheet.of(random_plan(each(Shape.all), seed))
+// Returns what the briefing prints at each place of the track.
+fn printed_track(plan: Plan) -> Map<Place, Char> {
+  sheet = Sheet.of(plan)
   printed = briefing.text(sheet, "alby", Moment.epoch()) else panic("a small plan has few routes")
-  (corner, _) = sheet.picture.bounds() else return
+  (corner, _) = sheet.picture.bounds() else return Map()
 
   // The diagram follows the summary. It has rulers if it's followed by names that didn't fit.
   lines = with_slashes(printed.split_text("\n\n").list()[2..].join("\n\n"))
     .lines()
     .map(line => line.char_list())
   (left, top) = if printed.contains("No room to label") { (5, 1) } else { (0, 0) }
-  for place, expected in expected_track(sheet.plan) {
-    letter = lines[top + place.y - corner.y][left + place.x - corner.x]
+  Map.of(
+    expected_track(plan).keys(),
+    place => (place, lines[top + place.y - corner.y][left + place.x - corner.x]),
+  )
+}
+
+test "the briefing shows each rail as open, closed or painted" (seed: u64) {
+  plan = random_plan(each(Shape.all), seed)
+  printed = printed_track(plan)
+  for place, expected in expected_track(plan) {
+    letter = printed[place]
     expect expected.is_hidden_by(letter) or (place, "{letter}") == (place, expected.symbol)
   }
+}
+
+// This takes from the model only which track is closed, and none of its symbols.
+test "on paper, no closed track looks like open straight track" (seed: u64) {
+  open_looks = Set.of(["-", "/", `\`].flat_map(key => {
+    printed_track(drawn(key.repeat(2))).values().filter(letter => letter != '■')
+  }))
+
+  plan = random_plan(each(Shape.all), seed)
+  printed = printed_track(plan)
+  closed = expected_track(plan).filter((_, expected) => expected.is_closed).keys()
+  expect closed.filter(place => open_looks.has(printed[place])).is_empty()
 }
 
 // Returns each name as the diagram writes it, and the places that it may point to.
