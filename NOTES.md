@@ -16,6 +16,7 @@
 9. A way that I'm offered never passes closed track.
 10. A route is shown as next or before only if a train can run straight from the one into the other.
 11. While I paint, every rail that the cursor passes is painted, whichever key moves it.
+12. Closed straight track, level or sloping, never looks open on paper.
 
 ## Other rules
 - Work closes whole sections, and a route is lost if it uses any part of one. It isn't lost just because its train would wait on closed track.
@@ -29,6 +30,7 @@
 - A route uses the sections from its first signal up to its last, and not the one where the train waits.
 - While painting, `-`, `/` and `\` paint the rail that they lay or run along, and any rail that the cursor lands on. One `u` takes back all that one such key did.
 - Paint on a joint closes the sections on both sides.
+- In a closed section, ═ takes the place of ─, and ░ of each ╱ and ╲, on the screen and on paper. Corners, crossings and all other symbols are the same as on open track.
 - In the diagram, paint covers a crossing that has no joint, but never a switch or a track end. A painted joint or signal keeps its symbol, in the paint's color. The cells to its left and right show ▓, even beside a sloping rail, except where a switch or a track end stands. If one stands on both sides, paint covers the symbol.
 - If a train from a track end can reach a closed section without passing a signal, the screen and the briefing warn of it.
 - Signals, switches and track ends keep their names, which have to differ from each other, but may be the same as a section's or a route's. A new one gets the lowest free number.

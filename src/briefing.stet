@@ -10,7 +10,7 @@ import ./sections
 import ./wrapping { Item, Row, page_width }
 
 const key = """
-  Key  ▓ work area    ═ rest of a closed section    ╫ ╪ joint    ■ track end
+  Key  ▓ work area    ═ ░ rest of a closed section    ╫ ╪ joint    ■ track end
        ● switch    ◉ two switches    ╳ crossing    ⊗ crossing with a joint
        ► ◄ ◆ signal at a joint    ▷ ◁ ◇ signal with no joint
        Switch positions: N normal (the level branch), R reverse

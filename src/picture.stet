@@ -26,21 +26,25 @@ const plain_track = "─"
 const closed_track = "═"
 const painted_track = "▓"
 
+// The diagonals are escapes because source code can't hold look-alikes of a slash.
+const rising_track = "\u{2571}"
+const falling_track = "\u{2572}"
+const closed_slope = "░"
+
 pub fn spot_cell(spot: Spot) -> Cell { Cell { x: 2 * spot.column + 1, y: spot.row } }
 
 pub fn point_cell(point: Point) -> Cell { Cell { x: 2 * point.column, y: point.row } }
 
-// The diagonals are escapes because source code can't hold look-alikes of a slash.
 table line_symbol(west: Slope, east: Slope) -> Str {
   :level   | :level   => plain_track
   :level   | :rising  => "╯"
   :level   | :falling => "╮"
   :rising  | :level   => "╭"
-  :rising  | :rising  => "\u{2571}"
+  :rising  | :rising  => rising_track
   :rising  | :falling => "∧"
   :falling | :level   => "╰"
   :falling | :rising  => "∨"
-  :falling | :falling => "\u{2572}"
+  :falling | :falling => falling_track
 }
 
 // A signal is solid if it stands at a joint, as signals usually do.
@@ -115,9 +119,13 @@ fn point_mark(plan: Plan, point: Point, is_closed: Bool) -> Mark {
   if is_closed { mark.closed() } else { mark }
 }
 
-fn Mark.closed(self) -> Mark {
-  Mark { ..self, text: if @text == plain_track { closed_track } else { @text }, use: :closed }
+// Only straight track has other symbols for when it's closed.
+fn closed_symbol(symbol: Str) -> Str {
+  if symbol == plain_track { return closed_track }
+  if symbol == rising_track or symbol == falling_track { closed_slope } else { symbol }
 }
+
+fn Mark.closed(self) -> Mark { Mark { ..self, text: closed_symbol(@text), use: :closed } }
 
 pub fn Picture.of(plan: Plan, sections: Sections, closed: Set<Section>) -> Picture {
   rails = plan.rails.map(rail => rail_mark(plan, rail, closed.has_any(sections.of_rails([rail]))))

@@ -47,8 +47,8 @@ fn rail_symbol(plan: Plan, rail: Rail, is_closed: Bool) -> Str {
 
   match rail.slope {
     :level => if has_joint { "╫" } else if is_closed { "═" } else { "─" }
-    :rising => if has_joint { "╪" } else { "/" }
-    :falling => if has_joint { "╪" } else { "`" }
+    :rising => if has_joint { "╪" } else if is_closed { "░" } else { "/" }
+    :falling => if has_joint { "╪" } else if is_closed { "░" } else { "`" }
   }
 }
 
@@ -77,7 +77,11 @@ fn place_symbol(plan: Plan, place: Place, is_painted: Bool, is_closed: Bool) -> 
   if middles.size == 1 { return "■" }
   if is_painted { return "▓" }
   bend = bend_symbol(west[0].y - place.y, east[0].y - place.y)
-  if bend == "─" and is_closed { "═" } else { bend }
+  match bend {
+    "─" if is_closed => "═"
+    "/" | "`" if is_closed => "░"
+    else => bend
+  }
 }
 
 fn expected_track(plan: Plan) -> Map<Place, Expected> {
