@@ -112,21 +112,6 @@ fn Expected.is_hidden_by(self, letter: Char) -> Bool {
   (@symbol == "─" or @symbol == "═") and letter is 'T' | '0'..='9'
 }
 
-// Returns what the screen shows at each place of the diagram.
-fn Editor.cells(edit self) -> Map<Place, (Char, tui.Style)> {
-  var cells = Map<Place, (Char, tui.Style)>()
-  for row, runs in @frame().runs() {
-    letters =
-      runs.flat_map(run => with_slashes(run.text).char_list().map(letter => (letter, run.style)))
-    for column, cell in letters {
-      // The panel's border takes a row and a column.
-      cells[Place { x: @app.corner.x + column - 1, y: @app.corner.y + row - 1 }] = cell
-    }
-  }
-
-  cells
-}
-
 // Checks the symbol and the style of all the track, of which `lit` is the selected route's or
 // journey's.
 fn check_screen(edit editor: Editor, lit: [Place], is_cut: Bool = false) {

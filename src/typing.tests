@@ -4,6 +4,7 @@ import extra/term_ui as ui
 import extra/tui
 import ./app { App }
 import ./briefing
+import ./model { Place }
 import ./plan { Plan }
 import ./view
 
@@ -40,6 +41,21 @@ pub fn Editor.frame(edit self) -> tui.Frame {
 pub fn Editor.press(edit self, keys: Str) -> Text {
   @session.send_keys(keys, uses_alt: false)
   @frame().text()
+}
+
+// Returns what the screen shows at each place of the diagram.
+pub fn Editor.cells(edit self) -> Map<Place, (Char, tui.Style)> {
+  var cells = Map<Place, (Char, tui.Style)>()
+  for row, runs in @frame().runs() {
+    letters =
+      runs.flat_map(run => with_slashes(run.text).char_list().map(letter => (letter, run.style)))
+    for column, cell in letters {
+      // The panel's border takes a row and a column.
+      cells[Place { x: @app.corner.x + column - 1, y: @app.corner.y + row - 1 }] = cell
+    }
+  }
+
+  cells
 }
 
 // Returns the colors that a word has on the screen, in lines that have `beside`.
