@@ -49,7 +49,8 @@
 - Cut journeys come first, then diverted, then open. Within each, eastbound ones come first, sorted by their first end and then their last. Ends sort from top to bottom, and then from west to east.
 - An available route has "no way in" if no train from a track end can reach its first signal without passing a closed section. It has "no way on" if it ends at a signal from which no chain of available routes leads to a track end. The list shows those words in place of "available", or only "no way in" if both apply. Such a route isn't lost, so it changes neither the counts of routes nor the table of conflicts.
 - If there are any journeys, the title of the routes has `Journeys: 6 of 12 cut (t)`, even with no routes.
-- From the diagram or the routes, `t` puts the table of journeys in the list's place, with its first row selected. The selected journey's best open way lights up green from end to end, or if it's cut, its usual way in red. The details give that way's switch positions and sections. Of a way that's wider than the screen, the middle is shown. Nothing can be drawn until `t` or Esc goes back to the diagram.
+- From the diagram or the routes, `t` puts the table of journeys in the list's place, with its first row selected. The selected journey's best open way lights up green from end to end, or if it's cut, its usual way in red. The details give that way's switch positions and sections. Nothing can be drawn until `t` or Esc goes back to the diagram.
+- Some of the selected route's or journey's track is always in view and lit. If all of it fits, all of it is shown, and otherwise its middle.
 - In the briefing, "Routes with no way in:" and "Routes with no way on:" follow "Signals with no route left", each with its routes in order of number, or "none". A route that lacks both is on both lines. The table of journeys comes before the lost routes, under a heading like `JOURNEYS: 6 of 12 cut, 0 diverted`. With no journeys, there's only the heading.
 - With more than 10,000 journeys or routes, the screen says `Journeys: too many to list`. If only the journeys are too many, the briefing has `JOURNEYS: too many to list` in the table's place. Ways have no limit.
 - An edit in a station of 32,800 rails takes under a quarter of a second. It may take longer where there are thousands of very long routes.

@@ -85,6 +85,7 @@ These rules are proved of the routes and journeys that the program works out fro
 - On random stations, the screen and the briefing are read back and compared with a separate, plain model: every row of the list, every mark in the table of conflicts and which part of it is said to be shown, the symbol and color of all the track, the route that lights up and its details, the warning, and the briefing's summary and tables. Each name has to point to what it names. A name that's cut by an edge has to show it, and be whole in another part of the briefing.
 - So are the journeys, against a model that goes through every way one by one: each row on the screen and in the briefing, their order, the counts of ways, whether a journey is open or diverted, the way that lights up and its details, and the routes with no way in or no way on.
 - No closed track is printed like open straight track, level or sloping.
+- On lines of random shape, and screens that barely fit them, some of the selected route or journey is lit, and all of it is shown if it fits.
 - With names of any length, in wide letters too, no line of the briefing is wider than 76 columns, and wrapping leaves nothing out.
 - Random edits, undo and redo are compared with a plain model of the sheet, to check that an edit changes nothing else, and that a track end's name moves with it.
 - While painting, each key that moves the cursor has to paint just the rails that it passes.

@@ -14,24 +14,41 @@ fn scrolled(start: Int, size: Int, low: Int, high: Int) -> Int {
 data Highlight {
   inks: Set<Ink>,
   // What to keep in view.
-  rails: List<Rail>,
+  part: Path,
   // The way of a cut journey is red all along, and not just on closed track.
   is_cut: Bool = false,
 }
 
-// Scrolls to what's being looked at, or else to the cursor.
-fn keep_in_view(edit app: App, lit: Highlight?, columns: Int, rows: Int) {
-  spots: List<Spot> = if lit is some(shown) {
-    shown.rails.map(rail => rail.spot)
-  } else {
-    [app.cursor]
+// Scrolls a window of so many columns and rows to a box around the cells, with a gap on each side.
+fn scroll_to(edit app: App, window: (Int, Int), cells: [Cell], gap: Cell = Cell { x: 0, y: 0 }) {
+  (first, last) = picture.bounds_of(cells) else panic("a route has rails")
+  app.corner = Cell {
+    x: scrolled(app.corner.x, window.0, first.x - gap.x, last.x + gap.x),
+    y: scrolled(app.corner.y, window.1, first.y - gap.y, last.y + gap.y),
+  }
+}
+
+// Returns the cells of a path's track in running order, with the point at each end.
+fn cells_along(path: Path) -> List<Cell> {
+  var cells: List<Cell> = [picture.point_cell(path.rails[0].end(path.heading.opposite()))]
+  for rail in path.rails {
+    cells.extend([picture.spot_cell(rail.spot), picture.point_cell(rail.end(path.heading))])
   }
 
-  (first, last) = picture.bounds_of(spots.map(picture.spot_cell)) else panic("a route has rails")
-  app.corner = Cell {
-    x: scrolled(app.corner.x, columns, first.x - margin.x, last.x + margin.x),
-    y: scrolled(app.corner.y, rows, first.y - margin.y, last.y + margin.y),
-  }
+  cells
+}
+
+// Scrolls to what's being looked at, or else to the cursor.
+fn keep_in_view(edit app: App, lit: Highlight?, window: (Int, Int)) {
+  shown = lit else return scroll_to(edit app, window, [picture.spot_cell(app.cursor)], margin)
+
+  // Each scroll moves as little as it can, so where room is short, the later ones win. The margin
+  // is given up first, then the point behind, and then the one ahead.
+  cells = cells_along(shown.part)
+  scroll_to(edit app, window, shown.part.rails.map(rail => picture.spot_cell(rail.spot)), margin)
+  scroll_to(edit app, window, cells)
+  scroll_to(edit app, window, cells[1..])
+  scroll_to(edit app, window, cells[1..cells.size - 1])
 }
 
 // Dots mark the rows that level track can go on. They keep clear of the names of track ends.
@@ -78,20 +95,21 @@ fn inks_of_way(plan: Plan, entry: Entry) -> Set<Ink> {
   inks
 }
 
-// Returns the part of a way that fits in so many columns. The middle of a box around all of a long
-// way may have none of it.
-fn middle_of(way: Path, columns: Int) -> List<Rail> {
-  excess = max(0, way.rails.size - max(1, columns / 2))
-  way.rails[excess / 2..way.rails.size - (excess + 1) / 2]
+// Returns the part of a path that fits in so many columns. The middle of a box around all of a long
+// path may have none of it, but this part has track in each of its rows.
+fn middle_of(path: Path, columns: Int) -> Path {
+  excess = max(0, path.rails.size - max(1, columns.ceil_div(2)))
+  Path { heading: path.heading, rails: path.rails[excess / 2..path.rails.size - (excess + 1) / 2] }
 }
 
 fn highlight(app: App, columns: Int) -> Highlight? {
   if journey_in_focus(app) is some(entry) {
     inks = inks_of_way(app.sheet.plan, entry)
-    return Highlight { inks, rails: middle_of(entry.way, columns), is_cut: entry.status is :cut }
+    return Highlight { inks, part: middle_of(entry.way, columns), is_cut: entry.status is :cut }
   }
 
-  route_in_focus(app).map(route => Highlight { inks: inks_of(route), rails: route.path.rails })
+  route = try route_in_focus(app)
+  Highlight { inks: inks_of(route), part: middle_of(route.path, columns) }
 }
 
 table track_style(use: picture.Use) -> tui.Style {
@@ -147,7 +165,7 @@ fn handle_drawing_keys(edit app: App) {
 fn show_picture(edit app: App) {
   ui.with_size((columns, rows) => {
     lit = highlight(app, columns)
-    keep_in_view(edit app, lit, columns, rows)
+    keep_in_view(edit app, lit, (columns, rows))
     ui.canvas((edit frame) => draw_diagram(app, lit, edit frame))
   })
 }
