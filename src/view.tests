@@ -228,3 +228,22 @@ test "joints and signals show through the paint, on the screen and in the briefi
     briefing.text(editor.app.sheet.value, "alby", Moment.epoch()) else panic("it has few routes")
   expect printed.contains(track) and printed.contains("LOST ROUTES: 3 of 3")
 }
+
+// Returns the rows of the panel of conflicts, without its border and padding.
+fn conflict_rows(screen: Str) -> List<Text> {
+  rows = screen.lines().filter(line => line.starts_with("│"))
+  rows.map(row => Text(row.replace("│", "").trim_end()))
+}
+
+test "a route of 400 sections leaves the table of conflicts on the screen" {
+  var editor = Editor.new("|>-" + "|-".repeat(400) + "|<-c")
+  for (keys, start) in [("", "R1 uses T2 T3"), ("l", "R1 and R2 conflict")] {
+    rows = conflict_rows(editor.press(keys))
+    expect rows[2].ends_with(" · X") and rows[3].ends_with(" X ·")
+
+    // The line has the seven rows above the key.
+    expect rows[rows.size - 8].starts_with(start) and rows[rows.size - 2].ends_with("…")
+    expect rows[rows.size - 1]
+      == "X conflict  o can be used together  - one is lost  > leads on to  < follows"
+  }
+}
