@@ -2,7 +2,9 @@
 // model's, on random stations.
 import random
 import ./app { Sheet }
+import ./grid { Heading, Spot }
 import ./model { Entry, Shape, random_plan }
+import ./plan { Plan, Signal }
 import ./typing { Editor }
 
 // Returns an editor with room for every route, and the entries that it should list.
@@ -151,6 +153,46 @@ test "on a small screen, each mark is under the right name" (seed: u64, choice: 
   (row, column) = (choice.0 % listed.size, choice.1 % listed.size)
   screen = editor.press("c" + "j".repeat(row) + "l".repeat(column))
   expect shown_pairs(screen, listed).has((listed[row].name, listed[column].name))
+}
+
+// Returns a line with a joint on every rail, some work, and a few signals that have long names.
+fn wordy_line(edit rng: random.Rng) -> Plan {
+  var plan = Plan.new()
+  length = 1 + rng.below(80)
+  for column in 0..length { plan.toggle_joint(Spot { column, row: 0 }) }
+  for _ in 0..4 {
+    spot = Spot { column: rng.below(length), row: 0 }
+    plan.toggle_signal(Signal { spot, heading: Heading.all[rng.below(2)] })
+  }
+
+  plan.toggle_work(Spot { column: rng.below(length), row: 0 })
+  for feature, name in copy plan.names { plan.rename(feature, name + " x".repeat(rng.below(150))) }
+  plan
+}
+
+// The screen is narrow, so that fewer sections fill it.
+test "whatever the line below the table says, it takes 7 rows at most, and shows if it's cut" (
+  seed: u64,
+) {
+  set_time_limit(120s)
+  var rng = random.new(seed), editor = Editor.open(wordy_line(edit rng), 26, 24)
+  listed = model.lost_first(model.entries(editor.app.sheet.value))
+  _ = editor.press("c")
+  for row, first in listed {
+    for column, second in listed {
+      (editor.app.selected, editor.app.compared) = (row, column)
+      screen = editor.press("")
+      expect shown_pairs(screen, listed).has((first.name, second.name))
+
+      // A blank row follows the table, and the key is the last of the panel's.
+      above_key = screen.replace("│", "").cut_text("\nX conflict").0
+      rows = above_key.lines().split_where(line => line.is_blank()).last() else panic("it has rows")
+      (line, sentence) = (rows.map(text => text.trim()).join(" "), pair_sentence(first, second))
+      expect rows.size <= 7
+      expect line == sentence
+        or (rows.size == 7 and line.ends_with("…") and sentence.starts_with(line.first_bytes(100)))
+    }
+  }
 }
 
 fn check_part_shown(screen: Str, listed: [Entry]) {
