@@ -41,7 +41,7 @@
 - While Tab is in the routes, each route that follows the selected one is `next`, and each that the selected one follows is `before`, both in cyan. That's so even if the selected one is lost. A route that's itself lost, or conflicts with the selected one, says that instead.
 - A route that follows another and shares a section with it, as at a signal with no joint, is `conflicts` in the list and `X` in the table, and is still given after `Next:`.
 - A route's details end like `Next: R9 R10`, with the routes that follow it and aren't lost, in order of number, or `Next: -`. A journey's details have no such part.
-- In the table of conflicts, a cyan `>` says that the column's route follows the row's, and `<` the other way round. They take the place only of `o`, so never of `X` or in a lost route's row or column. On either, the line below reads like "R1 leads on to R8 at S4." If the name makes that longer than 7 rows, it ends in …. The key explains them, and is whole at 80x24.
+- In the table of conflicts, a cyan `>` says that the column's route follows the row's, and `<` the other way round. They take the place only of `o`, so never of `X` or in a lost route's row or column. On either, the line below reads like "R1 leads on to R8 at S4." The key explains them, and is whole at 80x24.
 - A way is one run of a train from a track end to another, without reversing, and signaled or not. It takes switches and crossings as a route does. It's open if it passes no closed section, counting the track before its first signal. A journey is an ordered pair of track ends with at least one way, open or not.
 - The better of two ways has fewer switches that aren't normal. In a tie, it takes the upper rail where they first part. A journey's usual way is its best, whatever is closed.
 - A journey is `open` if its usual way is open, `DIVERTED` if only another is, and `CUT` if none is.
@@ -55,6 +55,7 @@
 - With more than 10,000 journeys or routes, the screen says `Journeys: too many to list`. If only the journeys are too many, the briefing has `JOURNEYS: too many to list` in the table's place. Ways have no limit.
 - An edit in a station of 32,800 rails takes under a quarter of a second. It may take longer where there are thousands of very long routes.
 - The warning and the selected route's or journey's details share at most 7 rows of the screen, and end in … if they're cut. The briefing has the warning and the routes in full.
+- The line below the table of conflicts takes 7 rows at most, whatever it says, and ends in … if it's cut.
 - Whenever the table of conflicts has rows or columns out of sight, it says which are shown, as in "Rows 1-15 of 20, columns 1-20 of 20". Those are places in the table, and not the routes' numbers.
 - The sheet has columns and rows from -999 to 999.
 - Undo goes back 1,000 edits, or fewer in a station of over 2,000 rails.

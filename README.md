@@ -90,7 +90,7 @@ These rules are proved of the routes and journeys that the program works out fro
 - Random edits, undo and redo are compared with a plain model of the sheet, to check that an edit changes nothing else, and that a track end's name moves with it.
 - While painting, each key that moves the cursor has to paint just the rails that it passes.
 - Examples cover the other keys, scrolling, the colors of the list and the table, a briefing in several parts, and counts of over 999 ways, and the refusal to list more than 10,000 routes or journeys.
-- At 80x24, no length of names pushes the diagram, the routes or a warning off the screen, or the table of conflicts or its key. Nor do hundreds of next routes push off the warning.
+- At 80x24, no length of names pushes the diagram, the routes or a warning off the screen, or the table of conflicts or its key. Nor do hundreds of next routes push off the warning, or hundreds of sections the table.
 - Saving is tested with a failing disk, a power cut half a second after a change, a kill, Ctrl-Z, a hangup, and another writer of the same file. So is the copy of a plan that can't be saved, with up to four editors drawing at once.
 - The file is replaced, cut short or removed at random moments, to check that the drawing is in it or in the copy after each `t`, `p`, Ctrl-Z and exit, and that `p` prints under the right name.
 - With keys that each take up to a second, no key is begun while a change of half a second ago is unsaved.

@@ -65,13 +65,6 @@ fn pair_text(sheet: Sheet, row: Size, column: Size) -> Text {
   }
 }
 
-// A signal's name can be of any length, and mustn't push the table off the screen.
-fn show_pair_text(sheet: Sheet, row: Size, column: Size) {
-  text = pair_text(sheet, row, column)
-  if pairing(sheet, row, column) is not :next | :before { return ui.text(text) }
-  ui.column(height: :at_most(max_message_rows), () => ui.text(text))
-}
-
 // Says which rows and columns are shown, in as many lines as that takes. Each range is the first
 // place and the one after the last.
 fn part_shown(
@@ -139,7 +132,11 @@ fn show_conflicts(edit app: App) {
   }
 
   ui.canvas((edit frame) => draw_conflicts(app, edit frame))
-  show_pair_text(app.sheet.value, app.selected, app.compared)
+
+  // This can have any number of sections, or a long name, and mustn't push the table off the
+  // screen.
+  text = pair_text(app.sheet.value, app.selected, app.compared)
+  ui.column(height: :at_most(max_message_rows), () => ui.text(text))
   key = "X conflict  o can be used together  - one is lost  > leads on to  < follows"
   ui.label(key, style: ui.theme().muted)
 }
