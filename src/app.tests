@@ -1,4 +1,4 @@
-import ./typing { drawn, loop_station, screen_after }
+import ./typing { Editor, drawn, loop_station, screen_after }
 
 test "Backspace takes back a rail, so that typing can go on from there" {
   expect drawn("--\\\x7f/-") == drawn("--/-")
@@ -15,6 +15,19 @@ test "everything can be undone, and then redone" {
 
 test "a new edit leaves nothing to redo" {
   expect screen_after("--u/r").contains("nothing to redo")
+}
+
+test "the cursor stays on a rail in the last column, and laying it again isn't an edit" {
+  last = Spot { column: 999, row: 0 }
+  var editor = Editor.new("L".repeat(125))
+  for _ in 0..2 {
+    _ = editor.press("-")
+    expect editor.app.sheet.plan.rails.map(rail => rail.spot) == [last]
+    expect editor.app.cursor == last
+  }
+
+  _ = editor.press("u")
+  expect editor.app.sheet.plan.rails.is_empty()
 }
 
 test "only the oldest steps are forgotten" {
@@ -35,7 +48,7 @@ test "undo and Esc each put the brush down" {
 }
 
 test "fewer steps are kept of a huge plan" {
-  var versions = copy typing.Editor.new("-----").app.earlier
+  var versions = copy Editor.new("-----").app.earlier
   forget_oldest(edit versions, max_count: 10, max_rails: 7)
   expect versions.map(version => version.plan.rails.size) == [3, 4]
 }

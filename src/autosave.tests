@@ -286,6 +286,29 @@ test "a drawing whose file is replaced after the last edit is warned of at t, an
   })
 }
 
+test "once the file is put back, the warning goes by itself, and the copy stays" with scenarios {
+  run_as_written()
+  scenarios.run(main.main, autostart: false, () => {
+    editor = start_editor("halt.json")
+    press(editor, "--|>--")
+    saved = read_file("halt.json") else panic("it wasn't saved")
+    write_file("halt.json", example_station)
+    press(editor, "tt")
+    expect screen(editor).contains("Not saved") and screen(editor).contains("halt-unsaved.json")
+
+    write_file("halt.json", saved)
+    scenarios.wait(1s)
+    expect not screen(editor).contains("Not saved")
+
+    press(editor, "p")
+    expect screen(editor).contains("Printed to halt-briefing.txt")
+    expect has_lines("halt-briefing.txt", ["WORK BRIEFING: halt"])
+
+    editor.type_text("q")
+    expect editor.wait_for_exit(2s) == 0 and plan_on_disk("halt-unsaved.json") == drawn("--|>--")
+  })
+}
+
 test "a drawing whose file is cut short after the last edit is copied at exit" with scenarios {
   run_as_written()
   scenarios.run(main.main, autostart: false, () => {

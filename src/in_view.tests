@@ -1,10 +1,11 @@
 // The diagram scrolls to the selected route or journey.
+import json
 import random
 import ./grid { Heading, Rail, Slope, Spot }
 import ./model { Place, middle, tips }
 import ./picture { Cell }
 import ./plan { Plan, Signal }
-import ./typing { Editor, with_slashes }
+import ./typing { Editor, drawn, with_slashes }
 
 // Returns the track that's lit in the diagram, from top to bottom, without any names.
 fn Editor.lit_track(edit self) -> Text {
@@ -28,6 +29,20 @@ test "in a ladder of seven long sidings, some of each route and each journey is 
 test "some of a route is lit, though the middle of a box around it is bare" {
   var editor = Editor.new("--|>-" + `\`.repeat(12) + "-".repeat(70) + "|>--\t")
   expect not editor.lit_track().is_empty()
+}
+
+test "a station that's far from the origin opens out of view, and Tab finds its routes" {
+  saved = json.encode(drawn("J--|>--|>--"))
+  var editor = Editor.open(json.decode_saved<Plan>(saved), 80, 24)
+  screen = editor.press("")
+  expect screen.contains("Column 0, row 0") and screen.contains("Routes: 2 (Tab)")
+
+  // The diagram has nothing but its dots.
+  diagram = screen.cut_text("\n╰").0.lines()[1..].join("")
+  expect Set.of(diagram.char_list()) == Set.of(['│', '·', ' '])
+
+  _ = editor.press("\t")
+  expect editor.lit_track() == "►───►"
 }
 
 // Returns a line of a few straight legs, from west to east. Only its first rail is always level.

@@ -165,6 +165,20 @@ test "a briefing has the latest work area, and replaces the one in the working f
   expect main() == 0 and io.read_text("alby-briefing.txt").contains("LOST ROUTES: 2 of 8")
 }
 
+test "two plans with one file name share a briefing" {
+  run_as_written()
+  for (folder, keys) in [("north", "--|>--pq"), ("south", "--|>--|>--pq")] {
+    io.make_folders("./{folder}")
+    Env.arguments = ["{folder}/halt.json"]
+    Stdin.after(1s, keys)
+    expect main() == 0 and io.list_names("./{folder}") == ["halt.json"]
+  }
+
+  expect io.list_names(".") == ["halt-briefing.txt", "north", "south"]
+  printed = io.read_text("halt-briefing.txt").lines()
+  expect printed.has("WORK BRIEFING: halt") and printed.has("AVAILABLE ROUTES: 2 of 2")
+}
+
 test "p on the help page says so if it prints nothing" {
   run_as_written()
   io.save("alby.json", json.encode(maze()))
@@ -175,51 +189,61 @@ test "p on the help page says so if it prints nothing" {
 
 fn rails_on_disk(name: Path) -> Size { storage.open(name).1?.rails.size else 0 }
 
-// A session takes all of its keys before any timer, as the real event loop does. Each key takes up
-// to a second here, as it might in a large station.
-test "no key is begun while a change of half a second ago is unsaved" (steps: List<(u8, Bool)>) {
-  run_as_written()
-  is_overtaken = each(false, true)
-  var state = State(storage.open("alby.json").0, Plan.new(), "alby")
-  if is_overtaken { io.save("alby.json", "theirs") }
-
-  var session = ui.Session.new((80, 24)), history = List<(MonotonicTime, Size)>()
-  for (_, lays_rail) in steps.first_items(30) {
-    session.send_keys(if lays_rail { "-" } else { "?" })
-  }
-
+// Runs the editor's view and its saving on keys that are all waiting, and calls `on_key` as each is
+// begun. A session takes all of its keys before any timer, as the real event loop does.
+fn take_waiting_keys(edit state: State, keys: Str, on_key: fn(Plan)) {
+  var session = ui.Session.new((80, 24))
+  session.send_keys(keys)
   _ = session.render((edit provider) => with ui.View = edit provider {
     _ = view.show(edit state.app)
     autosave(edit state)
     ui.intercept_keys(_ => {
-      saved = rails_on_disk(if is_overtaken { "alby-unsaved.json" } else { "alby.json" }) catch _ {
-        -1
-      }
-
-      for (time, rails) in history { expect saved >= rails or Clock.monotonic() - time < 500ms }
-      delay = 4ms * steps[history.size].0
-      history.push((Clock.monotonic(), state.app.sheet.plan.rails.size))
-      _ = tasks.sleep(delay)
+      on_key(state.app.sheet.plan)
       false
     })
   })
+}
 
-  expect history.size == min(steps.size, 30)
+// Each step is how long a key takes, and whether it lays a rail. If the editor is overtaken,
+// something else has made its file, so the changes have to be in the copy.
+fn check_saved_in_time(steps: [(Duration, Bool)], is_overtaken: Bool) {
+  var state = State(storage.open("alby.json").0, Plan.new(), "alby")
+  if is_overtaken { io.save("alby.json", "theirs") }
+
+  var history = List<(MonotonicTime, Size)>()
+  keys = steps.map(((_, lays_rail)) => if lays_rail { "-" } else { "?" }).join("")
+  take_waiting_keys(edit state, keys, plan => {
+    saved = rails_on_disk(if is_overtaken { "alby-unsaved.json" } else { "alby.json" }) catch _ {
+      -1
+    }
+
+    for (time, rails) in history { expect saved >= rails or Clock.monotonic() - time < 500ms }
+    delay = steps[history.size].0
+    history.push((Clock.monotonic(), plan.rails.size))
+    _ = tasks.sleep(delay)
+  })
+
+  expect history.size == steps.size
+}
+
+// Each key takes up to a second here, as it might in a large station.
+test "no key is begun while a change of half a second ago is unsaved" (steps: List<(u8, Bool)>) {
+  run_as_written()
+  timed = steps.first_items(30).map(((length, lays_rail)) => (4ms * length, lays_rail))
+  check_saved_in_time(timed, is_overtaken: each(false, true))
+}
+
+test "forty quick rails are each saved in time, before the first save and after every other" {
+  run_as_written()
+  check_saved_in_time(List.filled(40, (50ms, true)), is_overtaken: each(false, true))
 }
 
 test "a change is saved before the table of journeys is begun, however long that takes" {
   run_as_written()
   var state = State(storage.open("alby.json").0, Plan.new(), "alby")
-  var session = ui.Session.new((80, 24))
-  session.send_keys("-" + each("t", "p"))
   var saved_at_each_key = List<Size>()
-  _ = session.render((edit provider) => with ui.View = edit provider {
-    _ = view.show(edit state.app)
-    autosave(edit state)
-    ui.intercept_keys(_ => {
-      saved_at_each_key.push(rails_on_disk("alby.json") catch _ { 0 })
-      false
-    })
+  take_waiting_keys(edit state, "-" + each("t", "p"), _ => {
+    saved_at_each_key.push(rails_on_disk("alby.json") catch _ { 0 })
   })
 
   expect saved_at_each_key == [0, 1]

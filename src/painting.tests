@@ -38,6 +38,16 @@ test "a rail that's laid with the brush down is painted, and one u takes back bo
   expect editor.app.sheet.plan.work_area == spots([(3, 1), (4, 3)])
 }
 
+test "a rail that a joint or a signal lays is painted only by a - that follows" {
+  var editor = Editor.new("--w|>l")
+  expect editor.app.sheet.plan.rails.size == 3 and editor.app.sheet.plan.work_area.is_empty()
+  expect editor.routes_with("available") == "R1"
+
+  editor = Editor.new("--w|>-")
+  expect editor.app.sheet.plan.work_area == spots([(2, 0)])
+  expect editor.routes_with("LOST") == "R1"
+}
+
 // Returns the spots that the cursor has passed between two places, with the last but not the first.
 // It only changes both its column and its row along a sloping rail, which is in an odd row.
 fn passed_between(from: Spot, to: Spot) -> List<Spot> {

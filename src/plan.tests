@@ -59,3 +59,13 @@ test "a track end keeps its name when the track is lengthened or shortened" {
     expect screen.contains("Routes: 1 ") and screen.contains("S1 → Up Main")
   }
 }
+
+fn example_ends(keys: Str) -> List<Text> {
+  plan = typing.Editor.example(keys).app.sheet.plan
+  plan.names.filter((feature, _) => feature is :end(_)).values().sorted()
+}
+
+test "a line that's extended westward keeps its end's name only if that's a rail at a time" {
+  expect example_ends("jjhh--") == ["Bay", "E1", "East", "Mill", "Port"]
+  expect example_ends("jjh-hh-") == ["Bay", "East", "Mill", "Port", "West"]
+}

@@ -31,6 +31,15 @@ test "the cursor stops at the edge of the sheet" {
   expect editor.press("h").contains("edge of the sheet") and editor.app.cursor.column == -999
 }
 
+test "Shift with an arrow moves by 8, and Delete erases" {
+  (shift_right, shift_left, delete) = ("\x1b[1;2C", "\x1b[1;2D", "\x1b[3~")
+  var editor = Editor.new("---")
+  expect editor.press(shift_right).contains("Column 11, row 0")
+  expect editor.press(shift_left).contains("Column 3, row 0")
+  expect editor.press("h" + delete).contains("Column 2, row 0")
+  expect editor.app.sheet.plan.rails == drawn("--").rails
+}
+
 test "the status line says what the cursor is on" {
   expect screen_after(`---hh\hkk`).contains("Column 1, row 0  Switch P1")
 }
