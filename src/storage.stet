@@ -35,27 +35,34 @@ pub fn open(take path: Path) -> (PlanFile, Plan?) {
   (PlanFile { path, own_contents: [bytes], is_piped }, plan)
 }
 
-// A file that can't be read counts as someone else's, since it can't be shown to be this run's.
-type Contents = own | missing | foreign
+// Whose the file is, as far as this run can tell.
+type Owner = this_run | nobody | someone_else
 
-// This only reads, so it also works where a save would fail before it had looked.
-fn PlanFile.contents(self) -> Contents {
-  if @is_piped { return :own }
+// `found` is what the file holds, or none if it's missing.
+fn PlanFile.owner_of(self, found: [u8]?) -> Owner {
+  contents = found else return :nobody
+  if @own_contents.has(contents) { :this_run } else { :someone_else }
+}
+
+// This only reads, so it also works where a save would fail before it had looked. A file that can't
+// be read counts as someone else's, since it can't be shown to be this run's.
+fn PlanFile.current_owner(self) -> Owner {
+  if @is_piped { return :this_run }
 
   {
     // Reading a pipe that has taken the file's place would wait forever.
-    if not is_special(@path) and @own_contents.has(io.read(@path)) { :own } else { :foreign }
+    if is_special(@path) { :someone_else } else { @owner_of(io.read(@path)) }
   } catch e {
-    if e.reason is :missing { :missing } else { :foreign }
+    if e.reason is :missing { :nobody } else { :someone_else }
   }
 }
 
 // Returns whether a plan that was read from the file, or saved in it, is no longer there.
 pub fn PlanFile.has_lost_plan(self) -> Bool {
-  not @own_contents.is_empty() and @contents() is not :own
+  not @own_contents.is_empty() and @current_owner() is not :this_run
 }
 
-pub fn PlanFile.is_changed_elsewhere(self) -> Bool { @contents() is :foreign }
+pub fn PlanFile.is_changed_elsewhere(self) -> Bool { @current_owner() is :someone_else }
 
 type ChangedElsewhere {}
 
@@ -64,11 +71,8 @@ const lock_wait = 50ms
 
 // Replaces the whole file at once, unless that would erase what someone else has saved in it.
 fn PlanFile.replace(edit self, bytes: List<u8>) {
-  io.update(@path, wait: lock_wait, found => {
-    if found is some(contents) and contents != bytes and not @own_contents.has(contents) {
-      fail ChangedElsewhere {}
-    }
-
+  io.update(copy @path, wait: lock_wait, found => {
+    if @owner_of(found) is :someone_else and found != bytes { fail ChangedElsewhere {} }
     @own_contents = if found is some(contents) { [contents, bytes] } else { [bytes] }
     bytes
   })
