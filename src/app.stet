@@ -80,8 +80,6 @@ pub type App {
   // The row of the table of journeys that's being looked at.
   pub selected_journey: Size = 0,
   pub page: Page = :diagram,
-  // Why the plan isn't in its file, for as long as that lasts.
-  pub save_problem: Text? = none,
   pub naming: Naming? = none,
   earlier: List<Version> = [],
   later: List<Version> = [],

@@ -187,6 +187,16 @@ test "p on the help page says so if it prints nothing" {
   expect main() == 0 and Stdout.out.contains("Not printed.")
 }
 
+test "printing makes the copy itself, if no save has met the change to the file" {
+  run_as_written()
+  io.save("alby.json", json.encode(drawn("--")))
+  var state = State(storage.open("alby.json").0, drawn("--"), "alby")
+  io.save("alby.json", "theirs")
+  print_to_file(edit state, "alby")
+  expect io.list_names(".") == ["alby-unsaved-briefing.txt", "alby-unsaved.json", "alby.json"]
+  expect storage.open("alby-unsaved.json").1 == drawn("--")
+}
+
 fn rails_on_disk(name: Path) -> Size { storage.open(name).1?.rails.size else 0 }
 
 // Runs the editor's view and its saving on keys that are all waiting, and calls `on_key` as each is
@@ -195,7 +205,7 @@ fn take_waiting_keys(edit state: State, keys: Str, on_key: fn(Plan)) {
   var session = ui.Session.new((80, 24))
   session.send_keys(keys)
   _ = session.render((edit provider) => with ui.View = edit provider {
-    _ = view.show(edit state.app)
+    _ = view.show(edit state.app, state.saver.warning())
     autosave(edit state)
     ui.intercept_keys(_ => {
       on_key(state.app.sheet.plan)

@@ -232,7 +232,7 @@ test "however long its texts are, a screen of 80x24 still shows every part" (
   for feature, name in copy plan.names { plan.rename(feature, name + " x".repeat(name_length)) }
 
   var editor = Editor.open(plan, 80, 24)
-  editor.app.save_problem = "Not saved: the disk is full"
+  editor.save_warning = "Not saved: the disk is full"
   has_routes = not editor.app.sheet.listing.is_empty()
   for key in ["", "\t"] {
     screen = editor.press(key)

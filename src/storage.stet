@@ -1,6 +1,7 @@
 // Keeps a plan in its file, or else in a copy.
 import io
 import json
+import printf
 import ./plan { Plan }
 
 pub type StorageError { pub message: LogLine }
@@ -12,6 +13,12 @@ pub type PlanFile {
   own_contents: List<List<u8>>,
   // A plan that was piped in has no file that could lose it.
   is_piped: Bool = false,
+}
+
+// The station is known by its file's name, without the folder or ".json".
+pub fn station_name(file: Str) -> Text {
+  (folder, name) = file.cut_last('/')
+  printf.replace_control_chars((name else folder).trim_suffix(".json"))
 }
 
 // Returns whether the path leads to a pipe, a folder or anything else that isn't a plain file.

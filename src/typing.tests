@@ -8,7 +8,7 @@ import ./model { Place }
 import ./plan { Plan }
 import ./view
 
-pub type Editor { pub app: App, pub session: ui.Session }
+pub type Editor { pub app: App, pub session: ui.Session, pub save_warning: Text? = none }
 
 pub fn Editor.open(plan: Plan, columns: Int, rows: Int) -> Editor {
   Editor { app: App.new(plan), session: ui.Session.new((columns, rows)) }
@@ -34,7 +34,9 @@ pub fn Editor.briefing(self) -> Text {
 }
 
 pub fn Editor.frame(edit self) -> tui.Frame {
-  @session.render((edit provider) => with ui.View = edit provider { _ = view.show(edit @app) })
+  @session.render((edit provider) => with ui.View = edit provider {
+    _ = view.show(edit @app, @save_warning)
+  })
 }
 
 // Types the keys, and returns the text on the screen.

@@ -143,7 +143,7 @@ table key_hints(page: Page) -> Str {
 }
 
 // Returns true if the planner has asked to print the briefing, which takes a clock and a disk.
-pub fn show(edit app: App) -> Bool {
+pub fn show(edit app: App, save_warning: Text?) -> Bool {
   // A notice lasts until the next key.
   ui.intercept_keys(_ => {
     app.notice.clear()
@@ -162,7 +162,7 @@ pub fn show(edit app: App) -> Bool {
     show_notice(app.notice)
   }
 
-  if app.save_problem is some(problem) { ui.text(problem, style: alarm) }
+  if save_warning is some(warning) { ui.text(warning, style: alarm) }
   ui.label(key_hints(app.page), style: ui.theme().muted)
   handle_page_key(edit app, 'c', :conflicts)
   handle_page_key(edit app, '?', :help)

@@ -184,7 +184,7 @@ test "a selected route scrolls into view, and its signals and switches light up"
 
 test "a plan that isn't saved is warned of on every page" {
   var editor = Editor.new(loop_station)
-  editor.app.save_problem = "Not saved: the disk is full"
+  editor.save_warning = "Not saved: the disk is full"
   expect editor.press(each("", "\t", "t", "c", "?")).contains("Not saved: the disk is full")
 }
 
