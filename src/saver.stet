@@ -14,7 +14,7 @@ pub type Outcome =
   | nowhere(problem: StorageError, copy_problem: io.Error)
 
 pub type Saver {
-  station: Text,
+  pub readonly station: Text,
   file: PlanFile,
   spare: SpareFile,
   pub readonly outcome: Outcome,
