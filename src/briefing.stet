@@ -1,12 +1,12 @@
 // The briefing for the work crew, as plain text for a printer.
 import time
-import ./app { Sheet }
 import ./closure
 import ./journey_table { Entry }
 import ./journeys
 import ./plan { Feature, Plan }
 import ./routes { Route }
 import ./sections
+import ./sheet { Sheet }
 import ./wrapping { Item, Row, page_width }
 
 const key = """

@@ -1,5 +1,5 @@
-import ./app { Sheet }
 import ./model { Shape, random_plan }
+import ./sheet { Sheet }
 import ./typing { Editor, comb, drawn, maze, screen_after }
 
 test "the journeys are the ends of the model's ways, and are cut if those are all closed" (

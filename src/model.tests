@@ -2,10 +2,10 @@
 // The model reads what was drawn, and calls none of the program's geometry or tracing.
 import json
 import random
-import ./app { Sheet }
 import ./grid { Heading, Point, Rail, Slope, Spot }
 import ./plan { Feature, Plan, Signal, Switch }
 import ./routes { Route }
+import ./sheet { Sheet }
 
 // Erasing is among the edits, so that anything it leaves behind would show.
 fn crowded_plan(edit rng: random.Rng) -> Plan {

@@ -1,11 +1,12 @@
 // Sends the briefing to a file, or to the program's output.
 import io
 import system
-import ./app { App, Sheet }
+import ./app { App }
 import ./briefing
 import ./plan { Plan }
 import ./routes
 import ./saver { Saver }
+import ./sheet { Sheet }
 
 pub type PrintError { pub message: LogLine }
 

@@ -1,9 +1,9 @@
 // Reads the words of the briefing back, and compares them with the model's, on random stations.
 import random
 import unicode
-import ./app { Sheet }
 import ./briefing
 import ./model { Entry, Shape, random_plan }
+import ./sheet { Sheet }
 
 // Returns the parts of the briefing that have blank lines between them.
 fn paragraphs(sheet: Sheet, station: Str = "alby") -> List<Text> {

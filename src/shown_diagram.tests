@@ -2,12 +2,12 @@
 // model puts there, on random stations.
 import random
 import extra/tui
-import ./app { Sheet }
 import ./briefing
 import ./grid { Rail }
 import ./model { Place, Shape, middle, random_plan, tips }
 import ./picture
 import ./plan { Plan, Signal, Switch }
+import ./sheet { Sheet }
 import ./typing { Editor, drawn, with_slashes }
 
 // The symbol at a place, and the state of the track there.

@@ -1,8 +1,8 @@
 // Reads the table of journeys off the screen, in the ticket's cases and on random stations.
 import extra/term_ui as ui
 import extra/tui
-import ./app { Sheet }
 import ./model { Shape, random_plan }
+import ./sheet { Sheet }
 import ./typing { Editor, comb, drawn, loop_station, maze, screen_after }
 
 // Returns the rows of the table, without their borders, scroll bar and padding.

@@ -1,10 +1,10 @@
 // Reads the list of routes and the table of conflicts off the screen, and compares them with the
 // model's, on random stations.
 import random
-import ./app { Sheet }
 import ./grid { Heading, Spot }
 import ./model { Entry, Shape, random_plan }
 import ./plan { Plan, Signal }
+import ./sheet { Sheet }
 import ./typing { Editor }
 
 // Returns an editor with room for every route, and the entries that it should list.

@@ -3,7 +3,7 @@ part view_conflicts, view_diagram, view_journeys, view_routes
 
 import extra/term_ui as ui
 import extra/tui
-import ./app { App, Page, Sheet }
+import ./app { App, Page }
 import ./grid { Point, Rail, Spot }
 import ./journey_table { Entry }
 import ./journeys
@@ -12,6 +12,7 @@ import ./picture { Cell, Ink, Mark }
 import ./plan { Plan, Signal }
 import ./routes { Route }
 import ./sections { Section }
+import ./sheet { Sheet }
 import ./stranded { Lack }
 
 const alarm = tui.Style { color: :red, bold: true }

@@ -1,6 +1,6 @@
-import ./app { Sheet }
 import ./model { Shape, random_plan }
 import ./network { Networks }
+import ./sheet { Sheet }
 import ./typing { Editor, drawn }
 
 test "the count and the best way are the model's, with or without the closed track" (seed: u64) {
