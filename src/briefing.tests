@@ -1,11 +1,6 @@
 import ./typing { Editor, loop_station, with_slashes }
 
-fn briefing_after(keys: Str) -> Text {
-  sheet = Editor.new(keys).app.sheet
-  with_slashes(
-    text(sheet.value, "alby", Moment.epoch() + 90m) else panic("there are too many routes")
-  )
-}
+fn briefing_after(keys: Str) -> Text { with_slashes(Editor.new(keys).briefing()) }
 
 test "the briefing has the closure, the diagram, the journeys and both lists of routes" {
   expect briefing_after(loop_station + "whhw") == """

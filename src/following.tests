@@ -1,9 +1,7 @@
 // Examples of how the routes that follow each other are shown.
 import ./grid { Spot }
 import ./plan { Signal }
-import ./typing { Editor }
-
-const three_signals = "--|>--|>--|>--"
+import ./typing { Editor, drawn, three_routes }
 
 // Moves to the route with this number, in the list or in the rows of the table.
 fn Editor.select(edit self, number: Size) -> Text {
@@ -50,7 +48,7 @@ test "a lost route is never next" {
 }
 
 test "only the nearest routes along a line are marked, and only while Tab is in the routes" {
-  var editor = Editor.new(three_signals + "\t")
+  var editor = Editor.new(three_routes + "\t")
   expect editor.routes_with("next") == "R2" and editor.routes_with("compatible") == "R3"
 
   _ = editor.select(2)
@@ -87,11 +85,9 @@ test "hundreds of next routes leave room for the warning, the diagram and the li
   expect screen.contains("S1→") and screen.contains("next")
 }
 
-// Returns the marks in each row of the table, on a screen that has room for them all.
+// Returns the marks in each row of the table, which follow the route's name and its ends.
 fn Editor.marks(edit self) -> List<Text> {
-  @session.resize((80, 70))
-  rows = @press("").lines().filter(line => line.starts_with("│R") and line.contains(" → "))
-  rows.map(row => row.replace("│", "").words().list()[4..].join(" "))
+  @whole_table().map(row => row.words().list()[4..].join(" "))
 }
 
 // Returns the row's route and the column's, for each cell that has this mark.
@@ -124,7 +120,7 @@ test "the line below the table is the same on either mark" {
 }
 
 test "along a line, the marks are beside the table's diagonal, in cyan" {
-  var editor = Editor.new(three_signals + "c")
+  var editor = Editor.new(three_routes + "c")
   expect editor.marks() == ["· > o", "< · >", "o < ·"]
   expect editor.colors_of("<", beside: "S2 → S3") == [:cyan]
   expect editor.colors_of(">", beside: "S2 → S3") == [:cyan]
@@ -137,7 +133,7 @@ test "at a signal with no joint, the table still marks the conflict" {
 }
 
 test "at 80x24 the table and its key are whole, however long the signal's name is" {
-  var plan = typing.drawn(three_signals)
+  var plan = drawn(three_routes)
   signal = Signal { spot: Spot { column: 4, row: 0 }, heading: :east }
   plan.rename(:signal(signal), "Home" + " x".repeat(each(0, 100, 1000)))
 

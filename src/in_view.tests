@@ -7,11 +7,9 @@ import ./picture { Cell }
 import ./plan { Plan, Signal }
 import ./typing { Editor, drawn, with_slashes }
 
-// Returns the track that's lit in the diagram, from top to bottom, without any names.
-fn Editor.lit_track(edit self) -> Text {
-  runs = @frame().runs().flat_map(runs => runs.filter(run => run.style.reverse))
-  lit = runs.filter(run => run.style.color is :green | :red).map(run => run.text).join("")
-  letters = with_slashes(lit).char_list().filter(letter => "─/`╭╮╰╯∧∨●■►▷◁".contains("{letter}"))
+// Returns the symbols of open track in some text, without any names.
+fn track_in(text: Str) -> Text {
+  letters = with_slashes(text).char_list().filter(letter => "─/`╭╮╰╯∧∨●■►▷◁".contains("{letter}"))
   letters.map(letter => "{letter}").join("")
 }
 
@@ -21,14 +19,14 @@ test "in a ladder of seven long sidings, some of each route and each journey is 
   (key, count) = each(("\t", 7), ("t", 14))
   expect editor.press(key).contains(if key == "t" { "0 of 14 cut" } else { "Routes: 7 " })
   for _ in 0..count {
-    expect not editor.lit_track().is_empty()
+    expect not track_in(editor.lit_in(:green)).is_empty()
     _ = editor.press("j")
   }
 }
 
 test "some of a route is lit, though the middle of a box around it is bare" {
   var editor = Editor.new("--|>-" + `\`.repeat(12) + "-".repeat(70) + "|>--\t")
-  expect not editor.lit_track().is_empty()
+  expect not track_in(editor.lit_in(:green)).is_empty()
 }
 
 test "a station that's far from the origin opens out of view, and Tab finds its routes" {
@@ -42,7 +40,7 @@ test "a station that's far from the origin opens out of view, and Tab finds its 
   expect Set.of(diagram.char_list()) == Set.of(['│', '·', ' '])
 
   _ = editor.press("\t")
-  expect editor.lit_track() == "►───►"
+  expect track_in(editor.lit_in(:green)) == "►───►"
 }
 
 // Returns a line of a few straight legs, from west to east. Only its first rail is always level.

@@ -2,13 +2,11 @@
 import random
 import ./grid { Spot }
 import ./model { Shape, random_plan }
-import ./typing { Editor, drawn }
+import ./typing { Editor, drawn, three_routes }
 
 fn spots(places: [(grid.Coordinate, grid.Coordinate)]) -> Set<Spot> {
   Set.of(places.map(((column, row)) => Spot { column, row }))
 }
-
-const three_routes = "--|>--|>--|>--"
 
 test "- paints the rails that it runs along, just as l does" {
   var editor = Editor.new(three_routes + "Hlllw" + each("-", "l").repeat(5))

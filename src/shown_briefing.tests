@@ -1,14 +1,13 @@
 // Reads the words of the briefing back, and compares them with the model's, on random stations.
 import random
 import unicode
-import ./briefing
 import ./model { Entry, Shape, random_plan }
 import ./sheet { Sheet }
+import ./typing { briefing_of }
 
 // Returns the parts of the briefing that have blank lines between them.
 fn paragraphs(sheet: Sheet, station: Str = "alby") -> List<Text> {
-  printed = briefing.text(sheet, station, Moment.epoch()) else panic("a small plan has few routes")
-  printed.trim_end().split_text("\n\n").map(part => Text(part))
+  briefing_of(sheet, station).trim_end().split_text("\n\n").map(part => Text(part))
 }
 
 // Returns each line that starts at the margin, together with the indented lines that go on with it.

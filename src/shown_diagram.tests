@@ -2,13 +2,12 @@
 // model puts there, on random stations.
 import random
 import extra/tui
-import ./briefing
 import ./grid { Rail }
 import ./model { Place, Shape, middle, random_plan, tips }
 import ./picture
 import ./plan { Plan, Signal, Switch }
 import ./sheet { Sheet }
-import ./typing { Editor, drawn, with_slashes }
+import ./typing { Editor, briefing_of, drawn, with_slashes }
 
 // The symbol at a place, and the state of the track there.
 data Expected { symbol: Text, is_painted: Bool, is_closed: Bool }
@@ -180,7 +179,7 @@ test "just the selected journey's way lights up, in red if it's cut and else in 
 // Returns what the briefing prints at each place of the track.
 fn printed_track(plan: Plan) -> Map<Place, Char> {
   sheet = Sheet.of(plan)
-  printed = briefing.text(sheet, "alby", Moment.epoch()) else panic("a small plan has few routes")
+  printed = briefing_of(sheet)
   (corner, _) = sheet.picture.bounds() else return Map()
 
   // The diagram follows the summary. It has rulers if it's followed by names that didn't fit.
@@ -253,7 +252,7 @@ fn pointed_to(shown: Map<Place, Char>, start: Place, width: Size) -> List<Place>
 
 test "each name points to what it names, or else is printed with its place" (seed: u64) {
   sheet = Sheet.of(random_plan(each(Shape.all), seed))
-  printed = briefing.text(sheet, "alby", Moment.epoch()) else panic("a small plan has few routes")
+  printed = briefing_of(sheet)
   var shown = Map<Place, Char>()
   for mark in sheet.picture.marks {
     shown[Place { x: mark.cell.x, y: mark.cell.y }] = mark.text.char_list()[0]

@@ -1,24 +1,8 @@
 // Reads the table of journeys off the screen, in the ticket's cases and on random stations.
 import extra/term_ui as ui
-import extra/tui
 import ./model { Shape, random_plan }
 import ./sheet { Sheet }
-import ./typing { Editor, comb, drawn, loop_station, maze, screen_after }
-
-// Returns the rows of the table, without their borders, scroll bar and padding.
-fn journey_rows(screen: Str) -> List<Text> {
-  screen.lines()
-    .filter(line => ["│CUT ", "│DIVERTED ", "│open "].any(start => line.starts_with(start)))
-    .map(line => line.replace("│", "").replace("┃", "").words().list().join(" "))
-}
-
-// Returns what lights up in this color in the diagram, from top to bottom.
-fn Editor.lit_in(edit self, color: tui.Color) -> Text {
-  runs = @frame()
-    .runs()
-    .flat_map(runs => runs.filter(run => run.style == tui.Style { color, reverse: true }))
-  runs.map(run => run.text).join(" ")
-}
+import ./typing { Editor, comb, drawn, loop_station, maze, screen_after, table_rows }
 
 test "the table has every journey, and the details are the selected one's" (seed: u64, choice: u8) {
   plan = random_plan(each(Shape.all), seed)
@@ -29,7 +13,7 @@ test "the table has every journey, and the details are the selected one's" (seed
   var editor = Editor.open(plan, 200, 3 * listed.size + 30)
   place = choice % listed.size
   screen = editor.press("t" + "j".repeat(place) + if place + 1 < listed.size { "jk" } else { "j" })
-  expect journey_rows(screen) == listed.map(entry => entry.row)
+  expect table_rows(screen) == listed.map(entry => entry.row)
   expect screen.contains("\n{listed[place].details}\n")
   expect screen.contains(
     "Journeys: {listed.count(entry => entry.status == "CUT")} of {listed.size} cut (t)"
@@ -39,7 +23,7 @@ test "the table has every journey, and the details are the selected one's" (seed
 test "with T7 closed, West to East is diverted through T6, in green" {
   var editor = Editor.example("WjjLLh ")
   screen = editor.press("t")
-  expect journey_rows(screen)[..2]
+  expect table_rows(screen)[..2]
     == ["DIVERTED West → East 2 of 3 R2 R7", "DIVERTED East → West 2 of 3 R13 R15"]
   expect screen.contains("Switches: P1:N P3:R P4:R P7:N   Sections: T1 T3 T5 T6 T10 T12 T13\n")
   expect ["West", "╭─", "─╮", "S3→", "East"].all(part => editor.lit_in(:green).contains(part))
@@ -49,7 +33,7 @@ test "with T7 closed, West to East is diverted through T6, in green" {
 test "with T1 closed, West to East is cut, and its usual way through T7 is red" {
   var editor = Editor.example("Wjj ")
   screen = editor.press("t")
-  expect journey_rows(screen)[0] == "CUT West → East 0 of 3 -"
+  expect table_rows(screen)[0] == "CUT West → East 0 of 3 -"
   expect screen.contains("Sections: T1 T3 T5 T7 T10 T12 T13\n")
   expect ["West", "S4→", "East"].all(part => editor.lit_in(:red).contains(part))
   expect editor.lit_in(:green) == ""
@@ -77,8 +61,8 @@ test "keys that come all at once open and close the table too" {
 test "nothing can be drawn while the table is open, and it's new each time" {
   var editor = Editor.new(loop_station + "t x-u\t x-u")
   expect editor.app.sheet.plan == drawn(loop_station)
-  expect journey_rows(editor.press(""))[0] == "open E1 → E2 2 of 2 R1 R3"
-  expect journey_rows(editor.press("t t"))[0] == "open E1 → E2 1 of 2 R1 R3"
+  expect table_rows(editor.press(""))[0] == "open E1 → E2 2 of 2 R1 R3"
+  expect table_rows(editor.press("t t"))[0] == "open E1 → E2 1 of 2 R1 R3"
 }
 
 test "t is a letter in a name, and opens nothing from another page" {
@@ -87,7 +71,7 @@ test "t is a letter in a name, and opens nothing from another page" {
 }
 
 test "a station with no routes has a table, and one with no track says that it has no journeys" {
-  expect journey_rows(screen_after(`---hhkk\\t`))[0] == "open E3 → E4 1 of 1 -"
+  expect table_rows(screen_after(`---hhkk\\t`))[0] == "open E3 → E4 1 of 1 -"
   expect screen_after("t").contains("There are no journeys yet")
   expect drawn("tt-") == drawn("-")
 }

@@ -5,20 +5,13 @@ import ./grid { Heading, Spot }
 import ./model { Entry, Shape, random_plan }
 import ./plan { Plan, Signal }
 import ./sheet { Sheet }
-import ./typing { Editor }
+import ./typing { Editor, table_rows }
 
 // Returns an editor with room for every route, and the entries that it should list.
 fn opened(shape: Shape, seed: u64) -> (Editor, List<Entry>) {
   plan = random_plan(shape, seed)
   listed = model.lost_first(model.entries(Sheet.of(plan)))
   (Editor.open(plan, 2 * listed.size + 200, 3 * listed.size + 30), listed)
-}
-
-// Returns the lines that begin with a route's name, without their borders and padding.
-fn route_rows(screen: Str) -> List<Text> {
-  screen.lines()
-    .filter(line => line.starts_with("│R") and line.contains(" → ") and not line.contains("From"))
-    .map(line => line.replace("│", "").words().list().join(" "))
 }
 
 fn list_row(entry: Entry, status: Str) -> Text {
@@ -30,7 +23,7 @@ test "the list has every route, and each is lost, stranded or available" (seed: 
   screen = editor.press("")
   plan = editor.app.sheet.plan
   (no_way_in, no_way_on) = (model.with_no_way_in(plan, listed), model.with_no_way_on(listed))
-  expect route_rows(screen) == listed.map(entry => {
+  expect table_rows(screen) == listed.map(entry => {
     if entry.is_lost { return list_row(entry, "LOST") }
     if no_way_in.has(entry.name) { return list_row(entry, "no way in") }
     list_row(entry, if no_way_on.has(entry.name) { "no way on" } else { "available" })
@@ -78,7 +71,7 @@ test "whichever route is selected, the list marks each loss, conflict and neighb
   place = choice % listed.size
   screen = editor.press("\t" + "j".repeat(place) + if place + 1 < listed.size { "jk" } else { "j" })
   chosen = listed[place]
-  expect route_rows(screen) == listed.map(entry => list_row(entry, status_beside(chosen, entry)))
+  expect table_rows(screen) == listed.map(entry => list_row(entry, status_beside(chosen, entry)))
   details = "Switches: {chosen.switches}   Sections: {chosen.sections.join(" ")}"
   expect screen.contains("{details}   Next: {model.next_in_words(chosen, listed)}\n")
 }
@@ -111,7 +104,7 @@ test "the table marks every pair, and explains the selected one" (seed: u64, cho
 
   (row, column) = (choice.0 % listed.size, choice.1 % listed.size)
   screen = editor.press("c" + "j".repeat(row) + "l".repeat(column))
-  expect route_rows(screen) == listed.map(first => {
+  expect table_rows(screen) == listed.map(first => {
     marks = listed.map(second => pair_mark(first, second)).join(" ")
     "{first.name} {first.start} → {first.destination} {marks}"
   })

@@ -1,4 +1,4 @@
-// Helpers that let a test draw a station as a planner would, by typing.
+// Helpers that let a test draw a station as a planner would, by typing, and read what's shown.
 import json
 import extra/term_ui as ui
 import extra/tui
@@ -6,6 +6,7 @@ import ./app { App }
 import ./briefing
 import ./model { Place }
 import ./plan { Plan }
+import ./sheet { Sheet }
 import ./view
 
 pub type Editor { pub app: App, pub session: ui.Session, pub save_warning: Text? = none }
@@ -29,9 +30,12 @@ pub fn Editor.example(keys: Str) -> Editor {
   editor
 }
 
-pub fn Editor.briefing(self) -> Text {
-  briefing.text(@app.sheet.value, "alby", Moment.epoch()) else panic("there are too many routes")
+// Returns the briefing as it would be printed at 01:30 on 1970-01-01.
+pub fn briefing_of(sheet: Sheet, station: Str = "alby") -> Text {
+  briefing.text(sheet, station, Moment.epoch() + 90m) else panic("there are too many routes")
 }
+
+pub fn Editor.briefing(self) -> Text { briefing_of(@app.sheet.value) }
 
 pub fn Editor.frame(edit self) -> tui.Frame {
   @session.render((edit provider) => with ui.View = edit provider {
@@ -67,11 +71,35 @@ pub fn Editor.colors_of(edit self, word: Str, beside: Str = "") -> List<tui.Colo
   runs.map(run => run.style.color)
 }
 
-// Returns the routes that have this status in the list, on a screen that has room for them all.
-pub fn Editor.routes_with(edit self, status: Str) -> Text {
+// Returns the track and the names that light up in this color, from top to bottom.
+pub fn Editor.lit_in(edit self, color: tui.Color) -> Text {
+  lit = tui.Style { color, reverse: true }
+  runs = @frame().runs().flat_map(runs => runs.filter(run => run.style == lit))
+  runs.map(run => run.text).join(" ")
+}
+
+// Returns the rows inside the screen's panels, without borders, scroll bars or trailing spaces.
+pub fn panel_rows(screen: Str) -> List<Text> {
+  rows = screen.lines().filter(line => line.starts_with("│"))
+  rows.map(row => Text(row.replace("│", "").replace("┃", "").trim_end()))
+}
+
+// Returns the row of each route or journey in whichever table is shown, with single spaces.
+pub fn table_rows(screen: Str) -> List<Text> {
+  panel_rows(screen)
+    .filter(row => row.contains(" → ") and not row.starts_with(" ") and not row.contains("From"))
+    .map(row => row.words().list().join(" "))
+}
+
+// Makes the screen tall enough for the whole table, and returns its rows.
+pub fn Editor.whole_table(edit self) -> List<Text> {
   @session.resize((80, 70))
-  rows = @press("").lines().filter(line => line.starts_with("│R") and line.contains(status))
-  rows.map(row => row.trim_prefix("│").cut(' ').0).join(" ")
+  table_rows(@press(""))
+}
+
+// Returns the names of the routes that have this status in the list.
+pub fn Editor.routes_with(edit self, status: Str) -> Text {
+  @whole_table().filter(row => row.contains(status)).map(row => row.cut(' ').0).join(" ")
 }
 
 pub fn screen_after(keys: Str) -> Text {
@@ -87,6 +115,9 @@ pub fn with_slashes(text: Str) -> Text { text.replace("\u{2571}", "/").replace("
 pub fn picture_of(keys: Str) -> Text {
   with_slashes(Editor.new(keys).app.sheet.picture.strips(200).join("\n"))
 }
+
+// A line with three eastbound signals, each at a joint. The cursor ends just past its east end.
+pub const three_routes = "--|>--|>--|>--"
 
 // A single line with a passing loop below it, and signals both ways. The cursor ends on the loop.
 pub const loop_station = `---|>-----|<------|>-----|<---HHh\--|<------|>---/jjhhhhhhh`

@@ -1,7 +1,6 @@
-import ./briefing
 import ./grid { Rail }
 import ./plan { Plan, Signal }
-import ./typing { Editor, drawn, loop_station, maze, screen_after }
+import ./typing { Editor, drawn, loop_station, maze, panel_rows, screen_after, table_rows }
 
 test "level track is refused between the track rows" {
   var editor = Editor.new("j")
@@ -64,9 +63,7 @@ test "a selected route lights up, and the others are marked against it" {
   screen = editor.press("\tj")
   expect ui.highlighted_text(editor.frame()).contains("╰────◄")
   expect screen.contains("Switches: P1:R")
-  rows = screen.lines()
-    .filter(line => line.contains(" → ") and not line.contains("From"))
-    .map(line => line.words().list()[4])
+  rows = table_rows(screen).map(row => Text(row.words().list()[4]))
   expect rows[..5] == ["conflicts", "selected", "compatible", "next", "compatible"]
 }
 
@@ -191,8 +188,7 @@ test "a plan that isn't saved is warned of on every page" {
 test "the page of the briefing shows its lines in order" {
   var editor = Editor.new("")
   editor.app.page = :briefing(Frozen.of(["first", "second", "third"]))
-  expect editor.press("").lines()[1..4].map(line => Text(line.replace("│", "").trim_end()))
-    == ["first", "second", "third"]
+  expect panel_rows(editor.press(""))[..3] == ["first", "second", "third"]
 }
 
 test "a warning that names many track ends leaves the diagram on the screen" {
@@ -233,21 +229,14 @@ test "joints and signals show through the paint, on the screen and in the briefi
   screen = editor.press("hhhwHHw")
   expect screen.contains(track) and screen.contains("3 of 3 lost")
 
-  printed =
-    briefing.text(editor.app.sheet.value, "alby", Moment.epoch()) else panic("it has few routes")
+  printed = editor.briefing()
   expect printed.contains(track) and printed.contains("LOST ROUTES: 3 of 3")
-}
-
-// Returns the rows of the panel of conflicts, without its border and padding.
-fn conflict_rows(screen: Str) -> List<Text> {
-  rows = screen.lines().filter(line => line.starts_with("│"))
-  rows.map(row => Text(row.replace("│", "").trim_end()))
 }
 
 test "a route of 400 sections leaves the table of conflicts on the screen" {
   var editor = Editor.new("|>-" + "|-".repeat(400) + "|<-c")
   for (keys, start) in [("", "R1 uses T2 T3"), ("l", "R1 and R2 conflict")] {
-    rows = conflict_rows(editor.press(keys))
+    rows = panel_rows(editor.press(keys))
     expect rows[2].ends_with(" · X") and rows[3].ends_with(" X ·")
 
     // The line has the seven rows above the key.
