@@ -1,33 +1,11 @@
 // Runs the real main on a simulated machine, and looks at its file and its screen while it runs.
 import json
 import unix { SignalKind }
-import extra/tui
-import server/scenarios { HostProcess, main_host, read_file, start_command, write_file }
+import server/scenarios { HostProcess, main_host, read_file, write_file }
+import ./machine { deny, plan_on_disk, press, screen, start_editor }
 import ./main
 import ./plan { Plan }
 import ./typing { Editor, drawn, example_station, loop_station }
-
-pub fn start_editor(name: Str = "alby.json") -> HostProcess {
-  editor = start_command(name, has_terminal: true)
-  scenarios.wait(1s)
-  editor
-}
-
-// Types the keys, and waits for as long as a save may take to come.
-pub fn press(editor: HostProcess, keys: Str) {
-  editor.type_text(keys)
-  scenarios.wait(510ms)
-}
-
-pub fn screen(editor: HostProcess) -> Text {
-  var pane = tui.Pane.new(80, 24, 0)
-  _ = pane.push(editor.terminal_output().bytes)
-  pane.frame(0).text()
-}
-
-pub fn plan_on_disk(name: Str = "alby.json") -> Plan? {
-  json.decode_saved<Plan>(try read_file(name))
-}
 
 test "a change survives a power cut half a second later, whatever is on the screen" with scenarios {
   run_as_written()
@@ -210,10 +188,6 @@ test "an earlier copy is left alone, and the message at exit names the new one" 
   })
 }
 
-fn deny(names: List<Text>) {
-  main_host().edit_disk((edit disk) => { disk.denied = names })
-}
-
 test "the plan's own file is tried again, and one copy serves for the whole run" with scenarios {
   run_as_written()
   scenarios.run(main.main, autostart: false, () => {
@@ -255,8 +229,7 @@ test "the warning has the copy's name in one piece, wherever its line ends" with
   run_as_written()
   station = "up-{"x".repeat(each(0..30))}"
   scenarios.run(main.main, autostart: false, () => {
-    editor = start_command("{station}.json", has_terminal: true)
-    scenarios.wait(1s)
+    editor = start_editor("{station}.json")
     write_file("{station}.json", "theirs")
     press(editor, "-")
     expect screen(editor).contains("{station}-unsaved.json")

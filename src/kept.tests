@@ -2,18 +2,16 @@
 // draws on a row of its own and never erases, so a plan that has all of its rails has its drawing.
 import json
 import random
-import server/scenarios { HostProcess, main_host, read_file, start_command, write_file }
+import server/scenarios { HostProcess, main_host, start_command, write_file }
 import ./grid { Rail, Slope, Spot }
+import ./machine { deny, plan_on_disk }
 import ./main
 import ./plan { Plan }
 
 // `rails` are those that it opened, and those that it has drawn since.
 type Planner { process: HostProcess, cursor: Spot, rails: Set<Rail>, is_running: Bool = true }
 
-fn rails_in(name: Str) -> Set<Rail> {
-  text = read_file(name) else return Set()
-  json.decode_saved<Plan>(text).rails
-}
+fn rails_in(name: Str) -> Set<Rail> { plan_on_disk(name)?.rails else Set() }
 
 fn plan_files() -> List<Text> {
   main_host().edit_disk(disk => disk.files.keys()).filter(name => name.ends_with(".json"))
@@ -62,9 +60,7 @@ test "whoever else draws, and however an editor is left, every drawing is in som
       // A copy can be opened too, even while its own editor is running.
       names = plan_files()
       planners.push(Planner(names[rng.below(names.size)], 2 * planners.size))
-      if rng.below(3) == 0 {
-        main_host().edit_disk((edit disk) => { disk.denied = ["alby.json"] })
-      }
+      if rng.below(3) == 0 { deny(["alby.json"]) }
 
       for edit planner in planners {
         if planner.is_running and rng.below(3) > 0 { planner.draw() }
@@ -72,7 +68,7 @@ test "whoever else draws, and however an editor is left, every drawing is in som
       }
 
       scenarios.wait(500ms)
-      main_host().edit_disk((edit disk) => { disk.denied = [] })
+      deny([])
       saved = plan_files().map(name => rails_in(name))
       for planner in planners { expect saved.any(rails => rails.has_all(planner.rails)) }
     }

@@ -1,7 +1,7 @@
 // Something else meddles with the plan's file at random moments, between a planner's keys.
 import json
 import server/scenarios { HostProcess, read_file, remove_file, write_file }
-import ./autosave { plan_on_disk, press, screen, start_editor }
+import ./machine { plan_on_disk, press, screen, start_editor }
 import ./main
 import ./typing { drawn }
 
