@@ -1,18 +1,12 @@
 #!/usr/bin/env python3
 """Runs very large stations through the built program, $PROGRAM."""
 import collections
-import contextlib
-import fcntl
 import json
-import os
-import pty
 import resource
-import select
 import signal
-import struct
-import subprocess
-import termios
 import time
+
+from program import Editor, briefing
 
 FALL = {"rising": -1, "level": 0, "falling": 1}
 
@@ -85,40 +79,15 @@ def write_fan(name, loops):
     write_plan(name, rails, [(-3, 0, "east"), (0, 0, "east")], [(-3, 0), (0, 0)], [])
 
 
-def briefing(name):
-    command = [os.environ["PROGRAM"], name, "--briefing"]
-    return subprocess.run(command, capture_output=True, text=True, timeout=50)
-
-
 def rail_count(name):
     with open(name) as file:
         return file.read().count('"slope"')
 
 
-@contextlib.contextmanager
-def editing(name):
-    """Gives the editor and its keyboard, once it has drawn the screen."""
-    keyboard, terminal = pty.openpty()
-    fcntl.ioctl(terminal, termios.TIOCSWINSZ, struct.pack("4H", 24, 80, 0, 0))
-    editor = subprocess.Popen([os.environ["PROGRAM"], name], stdin=terminal, stdout=terminal)
-    os.close(terminal)
-    try:
-        screen = b""
-        while b"Diagram" not in screen:
-            screen += os.read(keyboard, 4096)
-        yield editor, keyboard
-    finally:
-        editor.kill()
-        editor.wait()
-
-
 def type_and_quit(name, keys):
-    with editing(name) as (editor, keyboard):
-        os.write(keyboard, keys + b"q")
-        with contextlib.suppress(OSError):  # The terminal closes when the editor ends.
-            while os.read(keyboard, 65536):
-                pass
-        assert editor.wait(timeout=50) == 0
+    with Editor(name) as editor:
+        editor.type(keys + b"q")
+        assert editor.exit_code(timeout=50) == 0
 
 
 def processor_time():
@@ -138,20 +107,19 @@ def check_edits_are_quick(name):
 def check_saves_while_keys_wait(name):
     """Sends 200 rails at once, and hangs up when three saves have each had some of them."""
     counts = [rail_count(name)]
-    with editing(name) as (editor, keyboard):
-        os.write(keyboard, b"KK" + b"-" * 200)
+    with Editor(name) as editor:
+        editor.type(b"KK" + b"-" * 200)
         deadline = time.monotonic() + 50
         while len(counts) <= 3:
             assert time.monotonic() < deadline, "the plan wasn't saved"
-            if select.select([keyboard], [], [], 0.05)[0]:
-                os.read(keyboard, 65536)
+            editor.skip_output(timeout=0.05)
             if (count := rail_count(name)) != counts[-1]:
                 assert count < counts[0] + 200, f"saves waited for the keys to run out: {counts}"
                 counts.append(count)
 
         # The editor has 5 s to stop, which isn't enough for the keys that are left.
-        editor.send_signal(signal.SIGHUP)
-        assert editor.wait(timeout=4) == -signal.SIGHUP and rail_count(name) >= counts[-1]
+        editor.process.send_signal(signal.SIGHUP)
+        assert editor.process.wait(timeout=4) == -signal.SIGHUP and rail_count(name) >= counts[-1]
 
 
 # Each signal has a route straight on. Each crossover adds an eastbound route, and a westbound one

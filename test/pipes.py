@@ -1,37 +1,16 @@
 #!/usr/bin/env python3
 """Puts a pipe where the built program, $PROGRAM, has its plan. A fake disk can't show a hang."""
-import fcntl
 import os
-import pty
-import select
-import struct
-import subprocess
-import termios
+
+from program import Editor
 
 
 def edit(name, keys, meanwhile=lambda: None, pass_fds=()):
     """Opens the editor, calls `meanwhile`, types the keys, and returns the exit code."""
-    keyboard, terminal = pty.openpty()
-    fcntl.ioctl(terminal, termios.TIOCSWINSZ, struct.pack("4H", 24, 80, 0, 0))
-    command = [os.environ["PROGRAM"], name]
-    editor = subprocess.Popen(command, stdin=terminal, stdout=terminal, pass_fds=pass_fds)
-    os.close(terminal)
-    try:
-        screen = b""
-        while b"Diagram" not in screen:
-            screen += os.read(keyboard, 4096)
-
+    with Editor(name, pass_fds) as editor:
         meanwhile()
-        os.write(keyboard, keys)
-        while select.select([keyboard], [], [], 20)[0]:
-            try:
-                os.read(keyboard, 65536)
-            except OSError:  # The terminal closes when the editor ends.
-                break
-        return editor.wait(timeout=20)
-    finally:
-        editor.kill()
-        editor.wait()
+        editor.type(keys)
+        return editor.exit_code(timeout=20)
 
 
 def put_pipe_in_place():
