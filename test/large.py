@@ -2,10 +2,16 @@
 """Runs very large stations through the built program, $PROGRAM."""
 import resource
 import signal
+import statistics
 import time
 
 import stations
 from program import Editor, briefing
+
+MAX_EDIT_SECONDS = 0.25
+
+# What an optimized build takes, on an ordinary machine, to read the JSON of yard.json.
+USUAL_READING_SECONDS = 0.010
 
 
 def rail_count(name):
@@ -36,13 +42,27 @@ def timed(run, *arguments):
     return processor_time() - start, result
 
 
-def check_edits_are_quick(name):
+def measure_slowness():
+    """Returns how many times slower than usual this build is on this machine, and at least 1.
+
+    The limit on an edit is for an optimized build, as `stet test --thorough` makes. A plain
+    `stet test` makes a development build, which is two to four times slower. The yardstick is
+    reading a plan that lacks its last byte. That runs none of an edit's code, so a slow edit
+    can't raise its own limit."""
+    with open("yard.json") as whole, open("cut.json", "w") as cut:
+        cut.write(whole.read()[:-1])
+    runs = [timed(briefing, "cut.json") for _ in range(9)]
+    assert all("ends too soon" in run.stderr for _, run in runs), runs[0]
+    return max(1, statistics.median(seconds for seconds, _ in runs) / USUAL_READING_SECONDS)
+
+
+def check_edits_are_quick(name, slowness):
     """Lays ten rails and paints ten times, which has to include opening and saving the plan."""
     rails = rail_count(name)
     seconds, _ = timed(type_and_quit, name, b"KKKK" + b"-h l" * 10)
     assert rail_count(name) == rails + 10, f"the edits of {name} weren't saved"
-    each = seconds / 20
-    assert each < 0.25, f"an edit of {name} took {each} s"
+    each, limit = seconds / 20, MAX_EDIT_SECONDS * slowness
+    assert each < limit, f"an edit of {name} took {each:.2f} s, and the limit is {limit:.2f} s"
 
 
 def check_saves_while_keys_wait(name):
@@ -116,13 +136,14 @@ def check_too_many_routes_are_refused():
 
 
 stations.write_yard("yard.json", tracks=40, blocks=40)
+slowness = measure_slowness()
 check_yard_briefing("yard.json")
-check_edits_are_quick("yard.json")
+check_edits_are_quick("yard.json", slowness)
 check_saves_while_keys_wait("yard.json")
 
 stations.write_linked_yard("linked.json", tracks=40, length=782)
 assert rail_count("linked.json") >= 32800, "this yard is smaller than the first"
-check_edits_are_quick("linked.json")
+check_edits_are_quick("linked.json", slowness)
 check_journeys_with_no_signals("linked.json")
 
 check_countless_ways_are_printed_quickly()
