@@ -1,3 +1,6 @@
+import ./model
+import ./random_plans { Shape, random_plan }
+import ./sheet { Sheet }
 import ./typing { Editor, loop_station }
 
 // Returns the lost routes, the signals that have none left, and the warning.
@@ -48,4 +51,17 @@ test "a train that reaches the work over a sloping rail is warned of" {
   branch = `-----hhh\-|--|<-hh `
   expect effects(branch).2 == "Warning: no signal protects the closed track from trains at E1."
   expect effects(branch + "h>").2 is none
+}
+
+test "a route is lost just when it shares a section with the work" (seed: u64) {
+  sheet = Sheet.of(random_plan(each(Shape.all), seed))
+  closed = model.closed_places(sheet.plan)
+  for (route, run) in model.matched(sheet) {
+    expect sheet.closure.loses(route) == run.places.any(place => closed.has(place))
+  }
+}
+
+test "the warning names just the ends from which no signal protects the work" (seed: u64) {
+  sheet = Sheet.of(random_plan(each(Shape.all), seed))
+  expect sheet.closure.warning(sheet.plan) == model.expected_warning(sheet.plan)
 }

@@ -3,8 +3,9 @@
 import json
 import random
 import ./grid { Point, Rail, Slope, Spot }
-import ./model { Place, Shape, random_plan }
+import ./model { Place }
 import ./plan { Feature, Plan, Signal }
+import ./random_plans { Shape, random_plan }
 import ./typing { Editor }
 
 // What's drawn, apart from the slips and the names, which depend on how the rails meet.

@@ -1,4 +1,5 @@
-import ./model { Shape, random_plan }
+import ./model
+import ./random_plans { Shape, random_plan }
 import ./sheet { Sheet }
 import ./typing { Editor, comb, drawn, maze, screen_after }
 

@@ -1,75 +1,9 @@
-// Checks random stations against a slow, plain model that's written from the spec's words.
-// The model reads what was drawn, and calls none of the program's geometry or tracing.
-import json
-import random
-import ./grid { Heading, Point, Rail, Slope, Spot }
+// A slow, plain model of the railway that's written from the spec's words, for tests to compare
+// with. It reads what was drawn, and calls none of the program's geometry or tracing.
+import ./grid { Heading, Point, Rail }
 import ./plan { Feature, Plan, Signal, Switch }
 import ./routes { Route }
 import ./sheet { Sheet }
-
-// Erasing is among the edits, so that anything it leaves behind would show.
-fn crowded_plan(edit rng: random.Rng) -> Plan {
-  var plan = Plan.new()
-  for _ in 0..rng.below(160) {
-    spot = Spot.at(rng.below(6) - 3, rng.below(5) - 2) else panic("it's on the sheet")
-    {
-      match rng.below(24) {
-        0..=13 => plan.lay(Rail { spot, slope: Slope.all[rng.below(3)] })
-        14..=16 => plan.toggle_joint(spot)
-        17..=19 => plan.toggle_signal(Signal { spot, heading: Heading.all[rng.below(2)] })
-        20..=21 => plan.toggle_slip(spot.point())
-        22 => plan.erase(spot)
-        else => plan.toggle_work(spot)
-      }
-    } catch _ {}  // A refused edit is just skipped, as it is for a planner.
-  }
-
-  // A random spot is seldom at a crossing, so slips get a turn of their own.
-  for point in plan.points() {
-    if plan.is_crossing(point) and rng.below(2) == 0 { plan.toggle_slip(point) }
-  }
-
-  plan
-}
-
-// Three lines with crossovers, and many joints. A crowded plan is mostly one section, whereas here
-// the work closes only a part, and a train crosses others to reach it.
-fn open_plan(edit rng: random.Rng) -> Plan {
-  var plan = Plan.new()
-  for column in -4..4 {
-    for row in -2..=2 {
-      spot = Spot { column, row }
-      if spot.is_on_track_row() {
-        if rng.below(10) > 0 { plan.lay(Rail { spot, slope: :level }) }
-      } else {
-        for slope in [Slope.rising, Slope.falling] {
-          if rng.below(5) == 0 { plan.lay(Rail { spot, slope }) }
-        }
-      }
-
-      if not plan.has_rail_in(spot) { continue }
-      if rng.below(2) == 0 { plan.toggle_joint(spot) }
-      if rng.below(16) == 0 { plan.toggle_work(spot) }
-      for heading in Heading.all {
-        if spot.is_on_track_row() and rng.below(5) == 0 {
-          plan.toggle_signal(Signal { spot, heading })
-        }
-      }
-    }
-  }
-
-  plan
-}
-
-pub type Shape = crowded | open
-
-pub fn random_plan(shape: Shape, seed: u64) -> Plan {
-  var rng = random.new(seed)
-  match shape {
-    :crowded => crowded_plan(edit rng)
-    :open => open_plan(edit rng)
-  }
-}
 
 // A place on the paper, in characters.
 pub data Place { x: Int, y: Int }
@@ -167,7 +101,7 @@ fn all_ways(plan: Plan) -> List<Run> {
 
 // Returns every place that's connected to these without a joint. In a spot where two rails cross, a
 // joint runs from side to side.
-fn whole_sections(plan: Plan, places: [Place]) -> Set<Place> {
+pub fn whole_sections(plan: Plan, places: [Place]) -> Set<Place> {
   var found = Set.of(places), done = 0
   while done < found.size {
     place = copy found.key_at(done)
@@ -186,7 +120,7 @@ fn whole_sections(plan: Plan, places: [Place]) -> Set<Place> {
 }
 
 // Returns the plan's routes, each with the model's run along the same rails.
-fn matched(sheet: Sheet) -> List<(Route, Run)> {
+pub fn matched(sheet: Sheet) -> List<(Route, Run)> {
   all = sheet.routes else panic("a small plan has few routes")
   expected = runs_from_signals(sheet.plan)
   expect all.size == expected.size
@@ -201,28 +135,9 @@ fn matched(sheet: Sheet) -> List<(Route, Run)> {
   })
 }
 
-test "routes conflict just when they share a section" (seed: u64) {
-  sheet = Sheet.of(random_plan(each(Shape.all), seed))
-  pairs = matched(sheet)
-  for (route, run) in pairs {
-    occupied = whole_sections(sheet.plan, run.places)
-    for (other, other_run) in pairs {
-      expect route.conflicts_with(other) == other_run.places.any(place => occupied.has(place))
-    }
-  }
-}
-
 pub fn closed_places(plan: Plan) -> Set<Place> {
   painted = plan.rails.keys().filter(rail => plan.work_area.has(rail.spot))
   whole_sections(plan, painted.flat_map(tips))
-}
-
-test "a route is lost just when it shares a section with the work" (seed: u64) {
-  sheet = Sheet.of(random_plan(each(Shape.all), seed))
-  closed = closed_places(sheet.plan)
-  for (route, run) in matched(sheet) {
-    expect sheet.closure.loses(route) == run.places.any(place => closed.has(place))
-  }
 }
 
 // Returns the tips of all the rails, from west to east.
@@ -258,11 +173,6 @@ pub fn expected_warning(plan: Plan) -> Text? {
   "Warning: no signal protects the closed track from trains at {names.join(", ")}."
 }
 
-test "the warning names just the ends from which no signal protects the work" (seed: u64) {
-  sheet = Sheet.of(random_plan(each(Shape.all), seed))
-  expect sheet.closure.warning(sheet.plan) == expected_warning(sheet.plan)
-}
-
 // Returns how a switch at `place` has to lie for `rail`, or none if that isn't one of its branches.
 fn needed(plan: Plan, place: Place, rail: Rail) -> (Place, Bool, Text)? {
   branches = meeting_at(plan, place).filter(other => middle(other).x == middle(rail).x)
@@ -283,7 +193,7 @@ fn needed(plan: Plan, place: Place, rail: Rail) -> (Place, Bool, Text)? {
   (place, faces_east, position)
 }
 
-fn needed_along(plan: Plan, run: Run) -> List<(Place, Bool, Text)> {
+pub fn needed_along(plan: Plan, run: Run) -> List<(Place, Bool, Text)> {
   var all = List<(Place, Bool, Text)>()
   for index, place in run.places {
     all.append(run.rails[index..].first_items(2).filter_map(rail => needed(plan, place, rail)))
@@ -313,23 +223,6 @@ pub fn ways_by_ends(plan: Plan) -> Map<(Place, Place), List<Run>> {
 }
 
 pub fn Run.is_open(self, closed: Set<Place>) -> Bool { not @places.any(place => closed.has(place)) }
-
-test "a route sets every switch that it passes for the rail that it takes" (seed: u64) {
-  sheet = Sheet.of(random_plan(each(Shape.all), seed))
-  for (route, run) in matched(sheet) {
-    expect needed_along(sheet.plan, run) == route.settings.map(setting => {
-      Point { column, row } = setting.switch.point
-      (
-        Place { x: 2 * column, y: row },
-        setting.switch.heading is :east,
-        Text(setting.position.name),
-      )
-    })
-
-    // These look up the name of everything on the route.
-    expect route.ends_text(sheet.plan).size > 0 and route.settings_text(sheet.plan).size > 0
-  }
-}
 
 // Returns the name of each place's section. They're numbered from the west.
 pub fn section_names(plan: Plan) -> Map<Place, Text> {
@@ -503,83 +396,3 @@ pub fn next_in_words(chosen: Entry, all: [Entry]) -> Text {
 
 // Returns the entries in the order that the screen lists them.
 pub fn lost_first(all: [Entry]) -> List<Entry> { all.sorted_by(entry => not entry.is_lost) }
-
-test "eastbound routes are numbered first, and painting renumbers nothing" (seed: u64) {
-  painted = Sheet.of(random_plan(each(Shape.all), seed))
-  var plan = copy painted.plan
-  plan.clear_work()
-  clear = Sheet.of(plan)
-  expect clear.routes == painted.routes and clear.sections.points() == painted.sections.points()
-  expect matched(clear).map(((route, _)) => route.path.heading is :west).is_sorted()
-}
-
-test "any plan that can be drawn can be saved and opened again" (seed: u64) {
-  plan = random_plan(each(Shape.all), seed)
-  expect plan.is_sound() and json.decode_saved<Plan>(json.encode(plan)) == plan
-}
-
-test "names never hide each other, or any track that isn't plain" (seed: u64) {
-  sheet = Sheet.of(random_plan(each(Shape.all), seed))
-  var shown = Map<Place, Char>()
-  for mark in sheet.picture.marks {
-    for offset, letter in mark.text.char_list() {
-      place = Place { x: mark.cell.x + offset, y: mark.cell.y }
-      if shown.get(place) is some(under) { expect under is '─' | '═' or under == letter }
-      shown[place] = letter
-    }
-  }
-}
-
-test "the crowded plans have routes, slips, crossings and lost routes to check" {
-  sheets = List.filled_by(50, seed => Sheet.of(random_plan(:crowded, u64(seed))))
-  expect sheets.count(sheet => sheet.listing.size >= 10) >= 10
-  expect sheets.any(sheet => not sheet.plan.slips.is_empty())
-  expect sheets.any(sheet => sheet.plan.points().any(point => sheet.plan.is_crossing(point)))
-  expect sheets.count(sheet => not sheet.closure.sections.is_empty()) >= 10
-}
-
-test "the open plans have work that only some track ends can reach, and only some routes" {
-  worked = List
-    .filled_by(50, seed => Sheet.of(random_plan(:open, u64(seed))))
-    .filter(sheet => not sheet.plan.work_area.is_empty())
-  expect worked.count(sheet => {
-    ends = all_places(sheet.plan).count(place => is_track_end(sheet.plan, place))
-    0 < sheet.closure.unguarded_ends.size < ends
-  }) >= 10
-
-  expect worked.count(sheet => {
-    all = sheet.routes else panic("a small plan has few routes")
-    0 < all.count(route => sheet.closure.loses(route)) < all.size
-  }) >= 10
-}
-
-test "the open plans have routes with no way in, with no way on, and with neither" {
-  found = List.filled_by(100, seed => {
-    sheet = Sheet.of(random_plan(:open, u64(seed)))
-    (Set.of(with_no_way_in(sheet.plan, entries(sheet))), Set.of(with_no_way_on(entries(sheet))))
-  })
-
-  expect found.count(((no_way_in, no_way_on)) => not no_way_on.has_all(no_way_in)) >= 10
-  expect found.count(((no_way_in, no_way_on)) => not no_way_in.has_all(no_way_on)) >= 10
-  expect found.any(((no_way_in, no_way_on)) => no_way_in.has_any(no_way_on))
-}
-
-test "the random plans have journeys that are cut, diverted and open" {
-  all = List.filled_by(100, seed => journey_entries(Sheet.of(random_plan(:open, u64(seed)))))
-  for status in ["CUT", "DIVERTED", "open"] {
-    expect all.count(listed => listed.any(entry => entry.status == status)) >= 5
-  }
-}
-
-test "the open plans have routes that follow others, with and without a conflict or a loss" {
-  kinds = List.filled_by(100, seed => {
-    all = entries(Sheet.of(random_plan(:open, u64(seed))))
-    all.flat_map(first => all.filter(second => second.follows(first)).map(second => {
-      (first.shares_with(second).is_empty(), first.is_lost or second.is_lost)
-    }))
-  })
-
-  for kind in [(true, true), (true, false), (false, true), (false, false)] {
-    expect kinds.count(found => found.has(kind)) >= 5
-  }
-}

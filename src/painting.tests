@@ -1,7 +1,7 @@
 // The brush, which paints the work area as the cursor moves.
 import random
 import ./grid { Spot }
-import ./model { Shape, random_plan }
+import ./random_plans { Shape, random_plan }
 import ./typing { Editor, drawn, three_routes }
 
 fn spots(places: [(grid.Coordinate, grid.Coordinate)]) -> Set<Spot> {

@@ -1,3 +1,6 @@
+import ./model { Place }
+import ./random_plans { Shape, random_plan }
+import ./sheet { Sheet }
 import ./typing { Editor, picture_of, with_slashes }
 
 test "typed rails join up into a line" {
@@ -103,4 +106,16 @@ test "sloping track is only shaded in a closed section" {
 
   diagram = with_slashes(editor.app.sheet.picture.strips(200)[0])
   expect diagram.count("░") == 1 and diagram.count("/") == 0 and diagram.count("`") == 2
+}
+
+test "names never hide each other, or any track that isn't plain" (seed: u64) {
+  sheet = Sheet.of(random_plan(each(Shape.all), seed))
+  var shown = Map<Place, Char>()
+  for mark in sheet.picture.marks {
+    for offset, letter in mark.text.char_list() {
+      place = Place { x: mark.cell.x + offset, y: mark.cell.y }
+      if shown.get(place) is some(under) { expect under is '─' | '═' or under == letter }
+      shown[place] = letter
+    }
+  }
 }

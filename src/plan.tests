@@ -1,3 +1,4 @@
+import ./random_plans { Shape, random_plan }
 import ./typing { drawn }
 
 fn names(keys: Str) -> List<Text> { drawn(keys).names.values().sorted() }
@@ -68,4 +69,9 @@ fn example_ends(keys: Str) -> List<Text> {
 test "a line that's extended westward keeps its end's name only if that's a rail at a time" {
   expect example_ends("jjhh--") == ["Bay", "E1", "East", "Mill", "Port"]
   expect example_ends("jjh-hh-") == ["Bay", "East", "Mill", "Port", "West"]
+}
+
+test "any plan that can be drawn can be saved and opened again" (seed: u64) {
+  plan = random_plan(each(Shape.all), seed)
+  expect plan.is_sound() and json.decode_saved<Plan>(json.encode(plan)) == plan
 }

@@ -1,3 +1,6 @@
+import ./model { Place }
+import ./random_plans { Shape, random_plan }
+import ./sheet { Sheet }
 import ./typing { drawn, loop_station }
 
 fn listed(keys: Str) -> List<Text> {
@@ -67,4 +70,41 @@ test "routes that only cross each other conflict" (has_joint: Bool) {
   plan = drawn(`>-\-hhh>-/-hhj` + if has_joint { "|" } else { "" })
   [first, second] = find_all(plan, Sections.of(plan)) else panic("there aren't two routes")
   expect first.conflicts_with(second)
+}
+
+test "routes conflict just when they share a section" (seed: u64) {
+  sheet = Sheet.of(random_plan(each(Shape.all), seed))
+  pairs = model.matched(sheet)
+  for (route, run) in pairs {
+    occupied = model.whole_sections(sheet.plan, run.places)
+    for (other, other_run) in pairs {
+      expect route.conflicts_with(other) == other_run.places.any(place => occupied.has(place))
+    }
+  }
+}
+
+test "a route sets every switch that it passes for the rail that it takes" (seed: u64) {
+  sheet = Sheet.of(random_plan(each(Shape.all), seed))
+  for (route, run) in model.matched(sheet) {
+    expect model.needed_along(sheet.plan, run) == route.settings.map(setting => {
+      Point { column, row } = setting.switch.point
+      (
+        Place { x: 2 * column, y: row },
+        setting.switch.heading is :east,
+        Text(setting.position.name),
+      )
+    })
+
+    // These look up the name of everything on the route.
+    expect route.ends_text(sheet.plan).size > 0 and route.settings_text(sheet.plan).size > 0
+  }
+}
+
+test "eastbound routes are numbered first, and painting renumbers nothing" (seed: u64) {
+  painted = Sheet.of(random_plan(each(Shape.all), seed))
+  var plan = copy painted.plan
+  plan.clear_work()
+  clear = Sheet.of(plan)
+  expect clear.routes == painted.routes and clear.sections.points() == painted.sections.points()
+  expect model.matched(clear).map(((route, _)) => route.path.heading is :west).is_sorted()
 }

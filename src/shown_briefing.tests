@@ -1,7 +1,8 @@
 // Reads the words of the briefing back, and compares them with the model's, on random stations.
 import random
 import unicode
-import ./model { Entry, Shape, random_plan }
+import ./model { Entry }
+import ./random_plans { Shape, random_plan }
 import ./sheet { Sheet }
 import ./typing { briefing_of }
 

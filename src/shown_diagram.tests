@@ -3,9 +3,10 @@
 import random
 import extra/tui
 import ./grid { Rail }
-import ./model { Place, Shape, middle, random_plan, tips }
+import ./model { Place, middle, tips }
 import ./picture
 import ./plan { Plan, Signal, Switch }
+import ./random_plans { Shape, random_plan }
 import ./sheet { Sheet }
 import ./typing { Editor, briefing_of, drawn, with_slashes }
 

@@ -1,6 +1,7 @@
 // Reads the table of journeys off the screen, in the ticket's cases and on random stations.
 import extra/term_ui as ui
-import ./model { Shape, random_plan }
+import ./model
+import ./random_plans { Shape, random_plan }
 import ./sheet { Sheet }
 import ./typing { Editor, comb, drawn, loop_station, maze, screen_after, table_rows }
 

@@ -2,8 +2,9 @@
 // model's, on random stations.
 import random
 import ./grid { Heading, Spot }
-import ./model { Entry, Shape, random_plan }
+import ./model { Entry }
 import ./plan { Plan, Signal }
+import ./random_plans { Shape, random_plan }
 import ./sheet { Sheet }
 import ./typing { Editor, table_rows }
 

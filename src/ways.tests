@@ -1,5 +1,6 @@
-import ./model { Shape, random_plan }
+import ./model
 import ./network { Networks }
+import ./random_plans { Shape, random_plan }
 import ./sheet { Sheet }
 import ./typing { Editor, drawn }
 
