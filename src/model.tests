@@ -259,7 +259,7 @@ pub fn switches_at(plan: Plan, place: Place) -> List<Text> {
 }
 
 // What a planner should be told about a route.
-pub data Entry {
+pub data ExpectedRoute {
   name: Text,
   start: Text,
   destination: Text,
@@ -269,11 +269,11 @@ pub data Entry {
   run: Run,
 }
 
-// Returns an entry for each route. Only their order comes from the program.
-pub fn entries(sheet: Sheet) -> List<Entry> {
+// Only the order of the routes comes from the program.
+pub fn expected_routes(sheet: Sheet) -> List<ExpectedRoute> {
   plan = sheet.plan
   (closed, names) = (closed_places(plan), section_names(plan))
-  var found = List<Entry>()
+  var found = List<ExpectedRoute>()
   for (_, run) in matched(sheet) {
     (rails, places) = (run.rails, run.places)
     heading: Heading = if places[0].x > middle(rails[0]).x { :east } else { :west }
@@ -283,7 +283,7 @@ pub fn entries(sheet: Sheet) -> List<Entry> {
       :end(places[places.size - 1].point())
     }
 
-    found.push(Entry {
+    found.push(ExpectedRoute {
       name: "R{found.size + 1}",
       start: plan.name_of(:signal(Signal { spot: rails[0].spot, heading })),
       destination: plan.name_of(destination),
@@ -298,7 +298,7 @@ pub fn entries(sheet: Sheet) -> List<Entry> {
 }
 
 // Returns the available routes whose first signal no train can come to over open track.
-pub fn with_no_way_in(plan: Plan, all: [Entry]) -> List<Text> {
+pub fn with_no_way_in(plan: Plan, all: [ExpectedRoute]) -> List<Text> {
   closed = closed_places(plan)
 
   // Each is a rail that a train can get onto, and the place that it's then heading for.
@@ -312,35 +312,35 @@ pub fn with_no_way_in(plan: Plan, all: [Entry]) -> List<Text> {
 
   all
     .filter(
-      entry => not entry.is_lost and not reached.has((entry.run.rails[0], entry.run.places[0]))
+      route => not route.is_lost and not reached.has((route.run.rails[0], route.run.places[0]))
     )
-    .map(entry => entry.name)
+    .map(route => route.name)
 }
 
-fn Entry.leads_out(self, all: [Entry]) -> Bool {
+fn ExpectedRoute.leads_out(self, all: [ExpectedRoute]) -> Bool {
   ends_at_signal = @run.places.size < @run.rails.size
   not ends_at_signal
     or all.any(next => next.start == @destination and not next.is_lost and next.leads_out(all))
 }
 
 // Returns the available routes from which no chain of available routes leads to a track end.
-pub fn with_no_way_on(all: [Entry]) -> List<Text> {
-  all.filter(entry => not entry.is_lost and not entry.leads_out(all)).map(entry => entry.name)
+pub fn with_no_way_on(all: [ExpectedRoute]) -> List<Text> {
+  all.filter(route => not route.is_lost and not route.leads_out(all)).map(route => route.name)
 }
 
 // What a planner should be told about a journey. The rest is about the way that lights up.
-pub data JourneyEntry { status: Text, row: Text, way: Run, details: Text }
+pub data ExpectedJourney { status: Text, row: Text, way: Run, details: Text }
 
 // Returns the switches before a way's first signal, and then each route that's a part of it.
-fn way_by(plan: Plan, way: Run, all: [Entry]) -> Text {
+fn way_by(plan: Plan, way: Run, all: [ExpectedRoute]) -> Text {
   heading: Heading = if way.places[0].x < way.places[1].x { :east } else { :west }
   signal = way.rails.find_where(rail => plan.signals.has(Signal { spot: rail.spot, heading }))
   before = way.places[..=signal else way.rails.size]
   var words = settings_in_words(plan, needed_on_way(plan, way).filter(at => before.has(at.0)))
   for index, _ in way.rails {
-    for entry in all {
-      is_part = way.rails[index..].first_items(entry.run.rails.size) == entry.run.rails
-      if is_part and entry.run.places[0] == way.places[index + 1] { words.push(entry.name) }
+    for route in all {
+      is_part = way.rails[index..].first_items(route.run.rails.size) == route.run.rails
+      if is_part and route.run.places[0] == way.places[index + 1] { words.push(route.name) }
     }
   }
 
@@ -351,10 +351,10 @@ fn count_in_words(count: Size) -> Text {
   if count > 999 { "999+" } else { "{count}" }
 }
 
-// Returns an entry for each journey, in the order that they're listed.
-pub fn journey_entries(sheet: Sheet) -> List<JourneyEntry> {
+// Returns the journeys in the order that they're listed.
+pub fn expected_journeys(sheet: Sheet) -> List<ExpectedJourney> {
   plan = sheet.plan
-  (closed, names, all_routes) = (closed_places(plan), section_names(plan), entries(sheet))
+  (closed, names, all_routes) = (closed_places(plan), section_names(plan), expected_routes(sheet))
   by_ends = ways_by_ends(plan)
     .into_list()
     .sorted_by((((first, last), _)) => { (first.x > last.x, first.y, first.x, last.y, last.x) })
@@ -376,23 +376,25 @@ pub fn journey_entries(sheet: Sheet) -> List<JourneyEntry> {
     switches = cell_of(settings_in_words(plan, needed_on_way(plan, way)))
     sections = Set.of(way.places.map(place => names[place])).keys().join(" ")
     details = "Switches: {switches}   Sections: {sections}"
-    JourneyEntry { status, row: "{status} {ends} {counts} {by}", way, details }
+    ExpectedJourney { status, row: "{status} {ends} {counts} {by}", way, details }
   })
 
-  ["CUT", "DIVERTED", "open"].flat_map(status => found.filter(entry => entry.status == status))
+  ["CUT", "DIVERTED", "open"].flat_map(status => found.filter(journey => journey.status == status))
 }
 
-pub fn Entry.shares_with(self, other: Entry) -> List<Text> {
+pub fn ExpectedRoute.shares_with(self, other: ExpectedRoute) -> List<Text> {
   @sections.filter(section => other.sections.has(section))
 }
 
 // No two signals or track ends have the same name.
-pub fn Entry.follows(self, other: Entry) -> Bool { @start == other.destination }
+pub fn ExpectedRoute.follows(self, other: ExpectedRoute) -> Bool { @start == other.destination }
 
-pub fn next_in_words(chosen: Entry, all: [Entry]) -> Text {
-  names = all.filter(entry => entry.follows(chosen) and not entry.is_lost).map(entry => entry.name)
+pub fn next_in_words(chosen: ExpectedRoute, all: [ExpectedRoute]) -> Text {
+  names = all.filter(route => route.follows(chosen) and not route.is_lost).map(route => route.name)
   cell_of(names.sorted_by(name => (name.size, name[..])))
 }
 
-// Returns the entries in the order that the screen lists them.
-pub fn lost_first(all: [Entry]) -> List<Entry> { all.sorted_by(entry => not entry.is_lost) }
+// Returns the routes in the order that the screen lists them.
+pub fn lost_first(all: [ExpectedRoute]) -> List<ExpectedRoute> {
+  all.sorted_by(route => not route.is_lost)
+}

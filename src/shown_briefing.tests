@@ -1,7 +1,7 @@
 // Reads the words of the briefing back, and compares them with the model's, on random stations.
 import random
 import unicode
-import ./model { Entry }
+import ./model { ExpectedRoute }
 import ./random_plans { Shape, random_plan }
 import ./sheet { Sheet }
 import ./typing { briefing_of }
@@ -45,10 +45,10 @@ test "the summary has just what is closed, the stopped signals and the stranded 
   switches = closed.keys().flat_map(place => model.switches_at(plan, place))
   expect items(lines[1], "Switches in them").sorted() == switches.sorted()
 
-  all = model.entries(sheet)
+  all = model.expected_routes(sheet)
   stopped = plan.signals
     .map(signal => Text(plan.name_of(:signal(signal))))
-    .filter(name => all.all(entry => entry.start != name or entry.is_lost))
+    .filter(name => all.all(route => route.start != name or route.is_lost))
   expect items(lines[2], "Signals with no route left").sorted() == stopped.sorted()
 
   expect items(lines[3], "Routes with no way in") == model.with_no_way_in(plan, all)
@@ -57,12 +57,12 @@ test "the summary has just what is closed, the stopped signals and the stranded 
   expect lines[5..].join("\n") == (model.expected_warning(plan) else "")
 }
 
-fn expected_table(title: Str, listed: [Entry], total: Size) -> List<Text> {
+fn route_lines(title: Str, listed: [ExpectedRoute], total: Size) -> List<Text> {
   var lines: List<Text> = ["{title} ROUTES: {listed.size} of {total}"]
   if not listed.is_empty() { lines.push("Route From → to Switches Sections") }
-  for entry in listed {
-    sections = entry.sections.join(" ")
-    lines.push("{entry.name} {entry.start} → {entry.destination} {entry.switches} {sections}")
+  for route in listed {
+    sections = route.sections.join(" ")
+    lines.push("{route.name} {route.start} → {route.destination} {route.switches} {sections}")
   }
 
   lines
@@ -70,25 +70,25 @@ fn expected_table(title: Str, listed: [Entry], total: Size) -> List<Text> {
 
 test "each route is printed once, as lost or as available" (seed: u64) {
   sheet = Sheet.of(random_plan(each(Shape.all), seed))
-  all = model.entries(sheet)
+  all = model.expected_routes(sheet)
   tables = paragraphs(sheet).last_items(2).map(part => unwrapped(part))
 
-  expect tables[0] == expected_table("LOST", all.filter(entry => entry.is_lost), all.size)
-  expect tables[1] == expected_table("AVAILABLE", all.filter(entry => not entry.is_lost), all.size)
+  expect tables[0] == route_lines("LOST", all.filter(route => route.is_lost), all.size)
+  expect tables[1] == route_lines("AVAILABLE", all.filter(route => not route.is_lost), all.size)
 }
 
-fn expected_journeys(sheet: Sheet) -> List<Text> {
-  all = model.journey_entries(sheet)
-  cut = all.count(entry => entry.status == "CUT")
-  diverted = all.count(entry => entry.status == "DIVERTED")
+fn journey_lines(sheet: Sheet) -> List<Text> {
+  all = model.expected_journeys(sheet)
+  cut = all.count(journey => journey.status == "CUT")
+  diverted = all.count(journey => journey.status == "DIVERTED")
   var lines: List<Text> = ["JOURNEYS: {cut} of {all.size} cut, {diverted} diverted"]
   if not all.is_empty() { lines.push("Status From → to Ways open By") }
-  lines + all.map(entry => entry.row)
+  lines + all.map(journey => journey.row)
 }
 
 test "each journey is printed in its place, with its status and its best open way" (seed: u64) {
   sheet = Sheet.of(random_plan(each(Shape.all), seed))
-  expect unwrapped(paragraphs(sheet).last_items(3)[0]) == expected_journeys(sheet)
+  expect unwrapped(paragraphs(sheet).last_items(3)[0]) == journey_lines(sheet)
 }
 
 // This knows just the letters that `long_name` uses.
@@ -131,12 +131,12 @@ fn check_wrapped(printed: Str, expected: Str, names: [Text]) {
 
 test "wrapping keeps each row's words under its label, and breaks no name that fits" (seed: u64) {
   sheet = sheet_with_long_names(each(Shape.all), seed)
-  all = model.entries(sheet)
+  all = model.expected_routes(sheet)
   names = sheet.plan.names.values() + Set.of(model.section_names(sheet.plan).values()).keys()
   printed = paragraphs(sheet).last_items(3).flat_map(part => whole_lines(part))
-  expected = expected_journeys(sheet)
-    + expected_table("LOST", all.filter(entry => entry.is_lost), all.size)
-    + expected_table("AVAILABLE", all.filter(entry => not entry.is_lost), all.size)
+  expected = journey_lines(sheet)
+    + route_lines("LOST", all.filter(route => route.is_lost), all.size)
+    + route_lines("AVAILABLE", all.filter(route => not route.is_lost), all.size)
   expect printed.size == expected.size
   for index, row in printed { check_wrapped(row, expected[index], names) }
 }
@@ -179,9 +179,11 @@ test "wrapping leaves nothing out of the title, the summary or the unlabeled nam
 test "a table that fits has a line for each route, in plain columns" (seed: u64) {
   sheet = sheet_with_long_names(each(Shape.all), seed)
   header: List<Text> = ["Route", "From → to", "Switches", "Sections"]
-  rows: List<List<Text>> = model.entries(sheet).filter(entry => not entry.is_lost).map(entry => {
-    [entry.name, "{entry.start} → {entry.destination}", entry.switches, entry.sections.join(" ")]
-  })
+  rows: List<List<Text>> = model.expected_routes(sheet)
+    .filter(route => not route.is_lost)
+    .map(route => {
+      [route.name, "{route.start} → {route.destination}", route.switches, route.sections.join(" ")]
+    })
 
   table = unicode.format_table([header] + rows, []).trim_end()
   if not rows.is_empty() and table.lines().all(line => width_of(line) <= 76) {

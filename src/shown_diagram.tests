@@ -147,7 +147,7 @@ test "the screen shows each rail as open, closed or painted" (seed: u64) {
 
 test "just the selected route lights up, and never green on closed track" (seed: u64, choice: u8) {
   var editor = opened(random_plan(each(Shape.all), seed))
-  listed = model.lost_first(model.entries(editor.app.sheet.value))
+  listed = model.lost_first(model.expected_routes(editor.app.sheet.value))
   if listed.is_empty() { return }
 
   // The first is lost if any is.
@@ -166,7 +166,7 @@ test "just the selected journey's way lights up, in red if it's cut and else in 
   choice: u8,
 ) {
   var editor = opened(random_plan(each(Shape.all), seed))
-  listed = model.journey_entries(editor.app.sheet.value)
+  listed = model.expected_journeys(editor.app.sheet.value)
   if listed.is_empty() { return }
 
   // The first is cut or diverted if any is.

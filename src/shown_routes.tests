@@ -2,21 +2,21 @@
 // model's, on random stations.
 import random
 import ./grid { Heading, Spot }
-import ./model { Entry }
+import ./model { ExpectedRoute }
 import ./plan { Plan, Signal }
 import ./random_plans { Shape, random_plan }
 import ./sheet { Sheet }
 import ./typing { Editor, table_rows }
 
-// Returns an editor with room for every route, and the entries that it should list.
-fn opened(shape: Shape, seed: u64) -> (Editor, List<Entry>) {
+// Returns an editor with room for every route, and the routes that it should list.
+fn opened(shape: Shape, seed: u64) -> (Editor, List<ExpectedRoute>) {
   plan = random_plan(shape, seed)
-  listed = model.lost_first(model.entries(Sheet.of(plan)))
+  listed = model.lost_first(model.expected_routes(Sheet.of(plan)))
   (Editor.open(plan, 2 * listed.size + 200, 3 * listed.size + 30), listed)
 }
 
-fn list_row(entry: Entry, status: Str) -> Text {
-  "{entry.name} {entry.start} → {entry.destination} {status} {entry.switches} {entry.sections.join(" ")}"
+fn list_row(route: ExpectedRoute, status: Str) -> Text {
+  "{route.name} {route.start} → {route.destination} {status} {route.switches} {route.sections.join(" ")}"
 }
 
 test "the list has every route, and each is lost, stranded or available" (seed: u64) {
@@ -24,10 +24,10 @@ test "the list has every route, and each is lost, stranded or available" (seed: 
   screen = editor.press("")
   plan = editor.app.sheet.plan
   (no_way_in, no_way_on) = (model.with_no_way_in(plan, listed), model.with_no_way_on(listed))
-  expect table_rows(screen) == listed.map(entry => {
-    if entry.is_lost { return list_row(entry, "LOST") }
-    if no_way_in.has(entry.name) { return list_row(entry, "no way in") }
-    list_row(entry, if no_way_on.has(entry.name) { "no way on" } else { "available" })
+  expect table_rows(screen) == listed.map(route => {
+    if route.is_lost { return list_row(route, "LOST") }
+    if no_way_in.has(route.name) { return list_row(route, "no way in") }
+    list_row(route, if no_way_on.has(route.name) { "no way on" } else { "available" })
   })
 
   title = if listed.is_empty() {
@@ -35,7 +35,7 @@ test "the list has every route, and each is lost, stranded or available" (seed: 
   } else if plan.work_area.is_empty() {
     "Routes: {listed.size} (Tab)"
   } else {
-    "Routes: {listed.count(entry => entry.is_lost)} of {listed.size} lost (Tab)"
+    "Routes: {listed.count(route => route.is_lost)} of {listed.size} lost (Tab)"
   }
 
   expect screen.contains(title)
@@ -43,18 +43,18 @@ test "the list has every route, and each is lost, stranded or available" (seed: 
     == (model.expected_warning(plan) else "")
 }
 
-fn status_beside(chosen: Entry, entry: Entry) -> Str {
-  is_chosen = entry.name == chosen.name
-  conflicts = not is_chosen and not entry.shares_with(chosen).is_empty()
-  if entry.is_lost {
+fn status_beside(chosen: ExpectedRoute, route: ExpectedRoute) -> Str {
+  is_chosen = route.name == chosen.name
+  conflicts = not is_chosen and not route.shares_with(chosen).is_empty()
+  if route.is_lost {
     return if conflicts { "LOST conflicts" } else { "LOST" }
   }
 
   if is_chosen { return "selected" }
   if conflicts { return "conflicts" }
-  if entry.follows(chosen) {
+  if route.follows(chosen) {
     "next"
-  } else if chosen.follows(entry) {
+  } else if chosen.follows(route) {
     "before"
   } else {
     "compatible"
@@ -72,19 +72,19 @@ test "whichever route is selected, the list marks each loss, conflict and neighb
   place = choice % listed.size
   screen = editor.press("\t" + "j".repeat(place) + if place + 1 < listed.size { "jk" } else { "j" })
   chosen = listed[place]
-  expect table_rows(screen) == listed.map(entry => list_row(entry, status_beside(chosen, entry)))
+  expect table_rows(screen) == listed.map(route => list_row(route, status_beside(chosen, route)))
   details = "Switches: {chosen.switches}   Sections: {chosen.sections.join(" ")}"
   expect screen.contains("{details}   Next: {model.next_in_words(chosen, listed)}\n")
 }
 
-fn pair_mark(first: Entry, second: Entry) -> Str {
+fn pair_mark(first: ExpectedRoute, second: ExpectedRoute) -> Str {
   if first.name == second.name { return "·" }
   if not first.shares_with(second).is_empty() { return "X" }
   if first.is_lost or second.is_lost { return "-" }
   if second.follows(first) { ">" } else if first.follows(second) { "<" } else { "o" }
 }
 
-fn pair_sentence(first: Entry, second: Entry) -> Text {
+fn pair_sentence(first: ExpectedRoute, second: ExpectedRoute) -> Text {
   pair = "{first.name} and {second.name}"
   match pair_mark(first, second) {
     "·" => "{first.name} uses {first.sections.join(" ")}."
@@ -113,12 +113,12 @@ test "the table marks every pair, and explains the selected one" (seed: u64, cho
   expect screen.contains(pair_sentence(listed[row], listed[column]))
 }
 
-fn entry_named(listed: [Entry], name: Str) -> Entry {
-  listed.first_where(entry => entry.name == name) else panic("there's no route {name}")
+fn route_named(listed: [ExpectedRoute], name: Str) -> ExpectedRoute {
+  listed.first_where(route => route.name == name) else panic("there's no route {name}")
 }
 
 // Returns the routes of each pair that the table shows, row by row, and checks the pair's mark.
-fn shown_pairs(screen: Str, listed: [Entry]) -> List<(Text, Text)> {
+fn shown_pairs(screen: Str, listed: [ExpectedRoute]) -> List<(Text, Text)> {
   lines = screen.lines()
   name_height = "R{listed.size}".size
   headings = lines[1..1 + name_height].map(line => line.char_list())
@@ -127,10 +127,10 @@ fn shown_pairs(screen: Str, listed: [Entry]) -> List<(Text, Text)> {
     cells = line.char_list()
     if not line.starts_with("│R") or not cells[2].is_digit() { break }
     if [" and ", " uses ", " leads on to "].any(words => line.contains(words)) { break }
-    first = entry_named(listed, line.trim_prefix("│").words().list()[0])
+    first = route_named(listed, line.trim_prefix("│").words().list()[0])
     for x, foot in headings[name_height - 1] {
       if not foot.is_digit() { continue }
-      second = entry_named(listed, headings.map(heading => "{heading[x]}").join("").trim())
+      second = route_named(listed, headings.map(heading => "{heading[x]}").join("").trim())
       expect "{cells[x]}" == pair_mark(first, second)
       shown.push((first.name, second.name))
     }
@@ -170,7 +170,7 @@ test "whatever the line below the table says, it takes 7 rows at most, and shows
 ) {
   set_time_limit(120s)
   var rng = random.new(seed), editor = Editor.open(wordy_line(edit rng), 26, 24)
-  listed = model.lost_first(model.entries(editor.app.sheet.value))
+  listed = model.lost_first(model.expected_routes(editor.app.sheet.value))
   _ = editor.press("c")
   for row, first in listed {
     for column, second in listed {
@@ -189,7 +189,7 @@ test "whatever the line below the table says, it takes 7 rows at most, and shows
   }
 }
 
-fn check_part_shown(screen: Str, listed: [Entry]) {
+fn check_part_shown(screen: Str, listed: [ExpectedRoute]) {
   shown = shown_pairs(screen, listed)
   if shown.size == listed.size * listed.size {
     expect not screen.contains("Rows")

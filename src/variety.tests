@@ -30,8 +30,8 @@ test "the open plans have routes with no way in, with no way on, and with neithe
   found = List.filled_by(100, seed => {
     sheet = Sheet.of(random_plan(:open, u64(seed)))
     (
-      Set.of(model.with_no_way_in(sheet.plan, model.entries(sheet))),
-      Set.of(model.with_no_way_on(model.entries(sheet))),
+      Set.of(model.with_no_way_in(sheet.plan, model.expected_routes(sheet))),
+      Set.of(model.with_no_way_on(model.expected_routes(sheet))),
     )
   })
 
@@ -41,15 +41,18 @@ test "the open plans have routes with no way in, with no way on, and with neithe
 }
 
 test "the random plans have journeys that are cut, diverted and open" {
-  all = List.filled_by(100, seed => model.journey_entries(Sheet.of(random_plan(:open, u64(seed)))))
+  all = List.filled_by(
+    100,
+    seed => model.expected_journeys(Sheet.of(random_plan(:open, u64(seed)))),
+  )
   for status in ["CUT", "DIVERTED", "open"] {
-    expect all.count(listed => listed.any(entry => entry.status == status)) >= 5
+    expect all.count(listed => listed.any(journey => journey.status == status)) >= 5
   }
 }
 
 test "the open plans have routes that follow others, with and without a conflict or a loss" {
   kinds = List.filled_by(100, seed => {
-    all = model.entries(Sheet.of(random_plan(:open, u64(seed))))
+    all = model.expected_routes(Sheet.of(random_plan(:open, u64(seed))))
     all.flat_map(first => all.filter(second => second.follows(first)).map(second => {
       (first.shares_with(second).is_empty(), first.is_lost or second.is_lost)
     }))
