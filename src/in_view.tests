@@ -1,16 +1,38 @@
-// The diagram scrolls to the selected route or journey.
+// The diagram scrolls to the cursor, or to the selected route or journey.
 import json
 import random
+import extra/term_ui as ui
 import ./grid { Heading, Rail, Slope, Spot }
 import ./model { Place, middle, tips }
 import ./picture { Cell }
 import ./plan { Plan, Signal }
-import ./typing { Editor, drawn, with_slashes }
+import ./typing { Editor, drawn, loop_station, with_slashes }
 
 // Returns the symbols of open track in some text, without any names.
 fn track_in(text: Str) -> Text {
   letters = with_slashes(text).char_list().filter(letter => "─/`╭╮╰╯∧∨●■►▷◁".contains("{letter}"))
   letters.map(letter => "{letter}").join("")
+}
+
+test "the diagram scrolls to keep the cursor on the screen" (size: (u8, u8)) {
+  var editor = Editor.new("")
+  editor.session.resize((size.0 % 100 + 20, size.1 % 30 + 16))
+  for keys in ["LLLLLLLLLL", "JJJJJJ", "HHHHHHHHHHHHHHH", "KKKKKKKKKK"] {
+    _ = editor.press("{keys}-h")
+    frame = editor.frame()
+    (x, y) = frame.cursor else panic("the cursor is hidden")
+    expect frame.text().lines()[y].char_list()[x - 1..x + 2] == ['■', '─', '■']
+  }
+}
+
+test "a selected route scrolls into view, and its signals and switches light up" {
+  var editor = Editor.new(loop_station + "L".repeat(20) + "\tj")
+  lit = ui.highlighted_text(editor.frame())
+  expect ["S1→", "P1", "S6→"].all(name => lit.contains(name)) and not lit.contains("S3→")
+
+  // This one just fits, so both of its ends have to be brought into view.
+  var long = Editor.new(">" + "-".repeat(30) + ">" + "H".repeat(20) + "\t")
+  expect ui.highlighted_text(long.frame()).count("▷") == 2
 }
 
 test "in a ladder of seven long sidings, some of each route and each journey is lit" {
@@ -27,6 +49,11 @@ test "in a ladder of seven long sidings, some of each route and each journey is 
 test "some of a route is lit, though the middle of a box around it is bare" {
   var editor = Editor.new("--|>-" + `\`.repeat(12) + "-".repeat(70) + "|>--\t")
   expect not track_in(editor.lit_in(:green)).is_empty()
+}
+
+test "some of a way is in sight, however long and bent it is" {
+  var editor = Editor.new("-".repeat(150) + `\`.repeat(30) + "t")
+  expect editor.lit_in(:green).count("─") >= 70
 }
 
 test "a station that's far from the origin opens out of view, and Tab finds its routes" {

@@ -8,6 +8,11 @@ fn spots(places: [(grid.Coordinate, grid.Coordinate)]) -> Set<Spot> {
   Set.of(places.map(((column, row)) => Spot { column, row }))
 }
 
+test "the brush paints the rails that it passes, even on a long step" {
+  expect drawn("------HwLwjjL").work_area == drawn("------h h h h h h ").work_area
+  expect drawn("------HwLW") == drawn("------")
+}
+
 test "- paints the rails that it runs along, just as l does" {
   var editor = Editor.new(three_routes + "Hlllw" + each("-", "l").repeat(5))
   expect editor.app.sheet.plan.work_area == spots([(3, 0), (4, 0), (5, 0), (6, 0), (7, 0)])

@@ -119,3 +119,13 @@ test "names never hide each other, or any track that isn't plain" (seed: u64) {
     }
   }
 }
+
+test "joints and signals show through the paint, on the screen and in the briefing" {
+  track = "E1 ■▓▓▓▓▓▓►▓▓▓▓▓╫▓▓▓▓▓◁▓▓▓▓▓►▓"
+  var editor = Editor.new("---|>---|---<---|>---")
+  screen = editor.press("hhhwHHw")
+  expect screen.contains(track) and screen.contains("3 of 3 lost")
+
+  printed = editor.briefing()
+  expect printed.contains(track) and printed.contains("LOST ROUTES: 3 of 3")
+}
