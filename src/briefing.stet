@@ -1,13 +1,13 @@
 // The briefing for the work crew, as plain text for a printer.
 import time
-import ./closure
 import ./journey_table { Entry }
 import ./journeys
-import ./plan { Feature, Plan }
+import ./plan { Plan }
 import ./routes { Route }
 import ./sections
 import ./sheet { Sheet }
-import ./wrapping { Item, Row, page_width }
+import ./wording { Item, Paragraph, items_of, punctuated }
+import ./wrapping { Row, page_width }
 
 const key = """
   Key  ▓ work area    ═ ░ rest of a closed section    ╫ ╪ joint    ■ track end
@@ -16,21 +16,9 @@ const key = """
        Switch positions: N normal (the level branch), R reverse
   """
 
-fn items_of(names: [Text]) -> List<Item> { names.map(name => Item { name }) }
-
-// Puts a comma after each item but the last, which gets `ending`.
-fn punctuated(take items: List<Item>, ending: Str = "") -> List<Item> {
-  last = items.size - 1
-  for index, edit item in items {
-    item.suffix.add(if index < last { "," } else { ending })
-  }
-
-  items
-}
-
 fn listing(heading: Str, names: [Text]) -> Text {
   if names.is_empty() { return "{heading}: none" }
-  wrapping.paragraph("{heading}:", punctuated(items_of(names)))
+  wrapping.wrapped(Paragraph { heading: "{heading}:", items: punctuated(items_of(names)) })
 }
 
 fn diagram(sheet: Sheet) -> List<Text> {
@@ -50,7 +38,8 @@ fn diagram(sheet: Sheet) -> List<Text> {
   })
 
   if not unlabeled.is_empty() {
-    parts.push(wrapping.paragraph("No room to label:", punctuated(unlabeled)))
+    paragraph = Paragraph { heading: "No room to label:", items: punctuated(unlabeled) }
+    parts.push(wrapping.wrapped(paragraph))
   }
 
   parts.push(key)
@@ -76,25 +65,19 @@ fn summary(sheet: Sheet, all: [Route]) -> Text {
     listing("Routes with no way in", sheet.stranded.no_way_in.map(routes.name)),
     listing("Routes with no way on", sheet.stranded.no_way_on.map(routes.name)),
   ]
-  ends = items_of(sheet.closure.unguarded_names(sheet.plan))
-  if not ends.is_empty() {
-    lines.push(wrapping.paragraph(closure.warning_start, punctuated(ends, ".")))
-  }
-
+  if sheet.closure.warning(sheet.plan) is some(warning) { lines.push(wrapping.wrapped(warning)) }
   lines.join("\n")
 }
 
-fn ends_cell(plan: Plan, start: Feature, destination: Feature) -> List<Item> {
-  [Item { name: plan.name_of(start), suffix: " →" }, Item { name: plan.name_of(destination) }]
-}
-
 fn journey_row(plan: Plan, entry: Entry) -> Row {
-  ends = ends_cell(plan, :end(entry.journey.start), :end(entry.journey.destination))
-  Row { label: entry.status.word, cells: [ends, items_of([entry.ways_text()]), entry.by(plan)] }
+  Row {
+    label: entry.status.word,
+    cells: [entry.journey.ends(plan), items_of([entry.ways_text()]), entry.by(plan)],
+  }
 }
 
 fn table_of_journeys(sheet: Sheet) -> Text {
-  entries = sheet.journey_table() else return "JOURNEYS: {journeys.too_many_text}"
+  entries = sheet.journey_table() else return "JOURNEYS: {wording.too_many}"
   cut = journeys.cut_text(entries.map(entry => entry.journey))
   heading = "JOURNEYS: {cut}, {entries.count(entry => entry.status is :diverted)} diverted"
   if entries.is_empty() { return heading }
@@ -106,12 +89,10 @@ fn table_of_journeys(sheet: Sheet) -> Text {
 }
 
 fn route_row(plan: Plan, index: Size, route: Route) -> Row {
-  ends = ends_cell(plan, :signal(route.start), route.destination)
-  settings = route.settings.map(setting => setting.item(plan))
-  switches = if settings.is_empty() { items_of(["-"]) } else { settings }
+  switches = routes.setting_items(plan, route.settings)
   Row {
     label: routes.name(index),
-    cells: [ends, switches, items_of(route.sections.map(sections.name))],
+    cells: [route.ends(plan), switches, items_of(route.sections.map(sections.name))],
   }
 }
 
@@ -131,7 +112,7 @@ pub fn text(sheet: Sheet, station: Str, now: Moment) -> Text? {
   all = try sheet.routes
   clock = time.time_of_day(now)
   printed = "{time.date(now)} {clock.hour.zero_pad(2)}:{clock.minute.zero_pad(2)} UTC"
-  title = wrapping.paragraph("WORK BRIEFING:", [Item { name: station }])
+  title = wrapping.wrapped(Paragraph { heading: "WORK BRIEFING:", items: [Item { name: station }] })
   var parts: List<Text> = ["{title}\nPrinted {printed}", summary(sheet, all)]
   parts.append(diagram(sheet))
   parts.push(table_of_journeys(sheet))

@@ -5,6 +5,7 @@ import ./paths { Path }
 import ./plan { Plan, Signal }
 import ./routes { Route }
 import ./sections { Section, Sections }
+import ./wording { Item, Paragraph }
 
 pub data Closure {
   // Every section that has a painted rail. Paint on a joint closes both sides of it.
@@ -322,15 +323,13 @@ pub fn Closure.signals_at_stop(self, all: [Route]) -> List<Signal> {
   Set.of(all.map(route => route.start)).difference(usable).into_list()
 }
 
-pub const warning_start = "Warning: no signal protects the closed track from trains at"
-
-pub fn Closure.unguarded_names(self, plan: Plan) -> List<Text> {
-  @unguarded_ends.map(end => Text(plan.name_of(:end(end))))
-}
-
-pub fn Closure.warning(self, plan: Plan) -> Text? {
+pub fn Closure.warning(self, plan: Plan) -> Paragraph? {
   claim (result is none) == @unguarded_ends.is_empty()
 
   if @unguarded_ends.is_empty() { return none }
-  "{warning_start} {@unguarded_names(plan).join(", ")}."
+  ends = @unguarded_ends.map(end => Item { name: plan.name_of(:end(end)) })
+  Paragraph {
+    heading: "Warning: no signal protects the closed track from trains at",
+    items: wording.punctuated(ends, "."),
+  }
 }

@@ -10,7 +10,7 @@ fn effects(keys: Str) -> (List<Text>, List<Text>, Text?) {
   (
     all.filter(route => sheet.closure.loses(route)).map(route => route.ends_text(sheet.plan)),
     sheet.closure.signals_at_stop(all).map(signal => Text(sheet.plan.name_of(:signal(signal)))),
-    sheet.closure.warning(sheet.plan),
+    sheet.closure.warning(sheet.plan)?.text(),
   )
 }
 
@@ -63,5 +63,5 @@ test "a route is lost just when it shares a section with the work" (seed: u64) {
 
 test "the warning names just the ends from which no signal protects the work" (seed: u64) {
   sheet = Sheet.of(random_plan(each(Shape.all), seed))
-  expect sheet.closure.warning(sheet.plan) == model.expected_warning(sheet.plan)
+  expect sheet.closure.warning(sheet.plan)?.text() == model.expected_warning(sheet.plan)
 }

@@ -7,7 +7,7 @@ import ./plan { Plan }
 import ./routes { Route, Setting }
 import ./sections { Section, Sections }
 import ./ways { Count, Ways }
-import ./wrapping { Item }
+import ./wording { Item }
 
 // These are in the order that they're listed.
 pub table Status | word: Str {
@@ -215,10 +215,8 @@ fn Entry.unsignaled_settings(self, plan: Plan) -> List<Setting> {
 
 // Returns what to set for the best open way, in running order.
 pub fn Entry.by(self, plan: Plan) -> List<Item> {
-  none_needed: List<Item> = [Item { name: "-" }]
-  if @status is :cut { return none_needed }
+  if @status is :cut { return wording.or_dash([]) }
 
-  items = @unsignaled_settings(plan).map(setting => setting.item(plan))
-    + @routes.map(index => Item { name: routes.name(index) })
-  if items.is_empty() { none_needed } else { items }
+  switches = @unsignaled_settings(plan).map(setting => setting.item(plan))
+  wording.or_dash(switches + @routes.map(index => Item { name: routes.name(index) }))
 }

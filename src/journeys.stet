@@ -7,8 +7,12 @@ import ./grid { Heading, Point, Rail }
 import ./network { Network, Networks }
 import ./paths { Path }
 import ./plan { Plan }
+import ./wording { Item }
 
 pub const max_journeys = 10_000
+
+pub const too_many_text: Text =
+  "There are more than {max_journeys.with_commas()} journeys or routes."
 
 pub data Journey { heading: Heading, start: Point, destination: Point, is_cut: Bool }
 
@@ -257,11 +261,9 @@ pub fn find_all(
     + find_toward(plan, networks, :west, closed, limit / 2)
 }
 
-pub fn Journey.ends_text(self, plan: Plan) -> Text {
-  "{plan.name_of(:end(@start))} → {plan.name_of(:end(@destination))}"
+pub fn Journey.ends(self, plan: Plan) -> List<Item> {
+  wording.from_to(plan.name_of(:end(@start)), plan.name_of(:end(@destination)))
 }
-
-pub const too_many_text = "too many to list"
 
 pub fn cut_text(all: [Journey]) -> Text {
   "{all.count(journey => journey.is_cut)} of {all.size} cut"

@@ -14,7 +14,7 @@ pub type PrintError { pub message: LogLine }
 pub fn print_to_file(edit app: App, edit saver: Saver) {
   chosen = saver.briefing_name(app.sheet.plan)
   text = briefing.text(app.sheet.value, chosen else saver.station, Clock.now())
-    else return app.notice.add("Not printed. {routes.too_many_text()}")
+    else return app.notice.add("Not printed. {routes.too_many_text}")
   app.page = :briefing(Frozen.of(text.lines().map(line => Text(line))))
   title = chosen else return app.notice.add(
     "Not printed: something else has changed the file, and there's no copy."
@@ -26,6 +26,6 @@ pub fn print_to_file(edit app: App, edit saver: Saver) {
 
 pub fn print_to_stdout(plan: Plan, station: Str) {
   text = briefing.text(Sheet.of(plan), station, Clock.now())
-    else fail PrintError { message: "{system.unquoted_line(routes.too_many_text())}" }
+    else fail PrintError { message: "{system.unquoted_line(routes.too_many_text)}" }
   io.write_stdout(text) catch e { fail PrintError { message: "can't print the briefing: {e}" } }
 }

@@ -3,9 +3,12 @@ import ./grid { Heading, Point, Rail }
 import ./paths { Path }
 import ./plan { Feature, Plan, Signal, Switch }
 import ./sections { Section, Sections }
-import ./wrapping { Item }
+import ./wording { Item }
 
 pub const max_routes = 10_000
+
+pub const too_many_text: Text = "There are more than {max_routes.with_commas()} routes, "
+  + "which is {wording.too_many}. Add signals between the switches."
 
 // The level branch is normal, and a sloping one is reverse. If two slope, they're told apart as a
 // driver who faces them would see them.
@@ -277,20 +280,23 @@ pub fn find_all(plan: Plan, divided: Sections, limit: Size = max_routes) -> List
 // Routes are known by their place in the list.
 pub fn name(index: Size) -> Text { "R{index + 1}" }
 
-pub fn Route.ends_text(self, plan: Plan) -> Text {
-  "{plan.name_of(:signal(@start))} → {plan.name_of(@destination)}"
+pub fn Route.ends(self, plan: Plan) -> List<Item> {
+  wording.from_to(plan.name_of(:signal(@start)), plan.name_of(@destination))
 }
+
+pub fn Route.ends_text(self, plan: Plan) -> Text { wording.one_line(@ends(plan)) }
 
 pub fn Setting.item(self, plan: Plan) -> Item {
   Item { name: plan.name_of(:switch(@switch)), suffix: ":{@position.letter}" }
 }
 
-pub fn settings_text(plan: Plan, settings: [Setting]) -> Text {
-  if settings.is_empty() { return "-" }
-  settings.map(setting => setting.item(plan).text()).join(" ")
+pub fn setting_items(plan: Plan, settings: [Setting]) -> List<Item> {
+  wording.or_dash(settings.map(setting => setting.item(plan)))
 }
 
-pub fn Route.settings_text(self, plan: Plan) -> Text { settings_text(plan, @settings) }
+pub fn Route.settings_text(self, plan: Plan) -> Text {
+  wording.one_line(setting_items(plan, @settings))
+}
 
 pub fn Route.sections_text(self) -> Text { @sections.map(sections.name).join(" ") }
 
@@ -303,10 +309,6 @@ pub fn Route.conflicts_with(self, other: Route) -> Bool {
 
 // Returns whether `next` follows this route, which it does if it starts where this one ends.
 pub fn Route.leads_on_to(self, next: Route) -> Bool { @destination == :signal(next.start) }
-
-pub fn too_many_text() -> Text {
-  "There are more than {max_routes.with_commas()} routes, which is too many to list. Add signals between the switches."
-}
 
 // Two trains are never let into one section, whichever of its points each of them passes.
 pub proof fn sharing_is_conflict(

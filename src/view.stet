@@ -14,6 +14,7 @@ import ./routes { Route }
 import ./sections { Section }
 import ./sheet { Sheet }
 import ./stranded { Lack }
+import ./wording { Item }
 
 const alarm = tui.Style { color: :red, bold: true }
 
@@ -119,7 +120,9 @@ fn show_main_page(edit app: App) {
   show_diagram(edit app)
   ui.column(height: :at_most(max_message_rows), () => {
     show_status(app)
-    if app.sheet.closure.warning(app.sheet.plan) is some(warning) { ui.text(warning, style: alarm) }
+    if app.sheet.closure.warning(app.sheet.plan) is some(warning) {
+      ui.text(warning.text(), style: alarm)
+    }
   })
 
   if app.page is :journeys(entries) {

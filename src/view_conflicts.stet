@@ -122,7 +122,7 @@ fn draw_conflicts(app: App, edit frame: tui.Frame) {
 }
 
 fn show_conflicts(edit app: App) {
-  if app.sheet.routes is none { return ui.text(routes.too_many_text()) }
+  if app.sheet.routes is none { return ui.text(routes.too_many_text) }
   if app.sheet.listing.is_empty() { return ui.text(no_routes_text) }
 
   if pressed_move() is some((columns, rows, count)) {

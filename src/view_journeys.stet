@@ -3,7 +3,7 @@ part of view
 
 // Returns none if there are no journeys.
 fn journeys_title(sheet: Sheet) -> Text? {
-  all = sheet.journeys else return "Journeys: {journeys.too_many_text}"
+  all = sheet.journeys else return "Journeys: {wording.too_many}"
   if all.is_empty() { none } else { "Journeys: {journeys.cut_text(all)} (t)" }
 }
 
@@ -27,7 +27,7 @@ fn journey_in_focus(app: App) -> Entry? {
 }
 
 fn show_journey_details(app: App, entry: Entry) {
-  switches = routes.settings_text(app.sheet.plan, entry.settings(app.sheet.plan))
+  switches = wording.one_line(routes.setting_items(app.sheet.plan, entry.settings(app.sheet.plan)))
   ui.text(details_text(switches, entry.sections(app.sheet.sections).map(sections.name).join(" ")))
 }
 
@@ -48,9 +48,9 @@ fn show_journey_list(edit app: App, entries: [Entry]) {
       entry = entries[row]
       match column {
         0 => ui.label(entry.status.word, style: journey_style(entry.status))
-        1 => ui.label(entry.journey.ends_text(sheet.plan))
+        1 => ui.label(wording.one_line(entry.journey.ends(sheet.plan)))
         2 => ui.label(entry.ways_text())
-        else => ui.label(entry.by(sheet.plan).map(item => item.text()).join(" "))
+        else => ui.label(wording.one_line(entry.by(sheet.plan)))
       }
     },
   )
@@ -59,12 +59,8 @@ fn show_journey_list(edit app: App, entries: [Entry]) {
 fn show_journeys(edit app: App, entries: Frozen<List<Entry>>?) {
   title = journeys_title(app.sheet.value)
     else return ui.panel("Journeys", () => ui.text("There are no journeys yet. Lay a rail with -."))
-  listed = entries else return ui.panel(title, () => ui.text(too_many_journeys_text()))
+  listed = entries else return ui.panel(title, () => ui.text(journeys.too_many_text))
   ui.panel(title, height: :percent(40), () => show_journey_list(edit app, listed.value))
-}
-
-fn too_many_journeys_text() -> Text {
-  "There are more than {journeys.max_journeys.with_commas()} journeys or routes."
 }
 
 // The table closes to the diagram, even if it was opened from the routes.

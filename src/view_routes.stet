@@ -91,8 +91,8 @@ fn details_text(switches: Str, section_names: Str) -> Text {
 // Shows the selected route in full, since the list may have cut it short.
 fn show_route_details(app: App, route: Route) {
   details = details_text(route.settings_text(app.sheet.plan), route.sections_text())
-  next = app.sheet.next_places(app.selected).map(place => app.sheet.listed(place).0)
-  ui.text("{details}   Next: {if next.is_empty() { "-" } else { next.join(" ") }}")
+  next = app.sheet.next_places(app.selected).map(place => Item { name: app.sheet.listed(place).0 })
+  ui.text("{details}   Next: {wording.one_line(wording.or_dash(next))}")
 }
 
 fn show_route_list(edit app: App) {
@@ -119,7 +119,7 @@ fn show_route_list(edit app: App) {
 fn show_routes(edit app: App) {
   sheet = copy app.sheet
   beside = journeys_title(sheet.value).map(title => "   {title}") else ""
-  all = sheet.routes else return ui.panel("Routes{beside}", () => ui.text(routes.too_many_text()))
+  all = sheet.routes else return ui.panel("Routes{beside}", () => ui.text(routes.too_many_text))
   if all.is_empty() {
     return ui.panel("Routes{beside}", () => ui.text(no_routes_text))
   }

@@ -1,22 +1,18 @@
 // Fits lists and tables of names to the printed page. What doesn't fit goes on in indented lines.
 import unicode
+import ./wording { Item, Paragraph }
 
 // This fits a page or a terminal of 80 columns.
 pub const page_width = 76
 
 const indent = 2
 
-// A name, which may have spaces, and what belongs right after it, such as a comma.
-pub data Item { name: Text, suffix: Text = "" }
-
-pub fn Item.text(self) -> Text { @name + @suffix }
-
 // Returns the item whole, or in pieces if it's too wide for an indented line.
-fn Item.pieces(self) -> List<Text> {
-  if fits_a_line(@text()) { return [@text()] }
+fn pieces_of(item: Item) -> List<Text> {
+  if fits_a_line(item.text()) { return [item.text()] }
 
   var pieces: List<Text> = [""]
-  for next in @name.char_list().map(letter => "{letter}") + [@suffix] {
+  for next in item.name.char_list().map(letter => "{letter}") + [item.suffix] {
     edit piece = pieces[pieces.size - 1]
     if fits_a_line(piece + next) { piece.add(next) } else { pieces.push(next) }
   }
@@ -39,7 +35,7 @@ fn Lines.break_line(edit self) {
 // Adds the items between two columns of the page. One that's too wide for that runs over on the
 // right, and if need be on the left.
 fn Lines.fill(edit self, items: [Item], start: Int, end: Int) {
-  for piece in items.flat_map(item => item.pieces()) {
+  for piece in items.flat_map(pieces_of) {
     width = unicode.display_width(piece)
     var at = max(start, @column + 1)
     if at + width > (if at == start { page_width } else { end }) {
@@ -52,19 +48,17 @@ fn Lines.fill(edit self, items: [Item], start: Int, end: Int) {
   }
 }
 
-// Returns a short heading and then the items, in as many lines as they need.
-pub fn paragraph(heading: Str, items: [Item]) -> Text {
-  var lines = Lines(heading)
-  lines.fill(items, indent, page_width)
+// Returns the paragraph in as many lines as it needs. Its heading has to fit on the first.
+pub fn wrapped(paragraph: Paragraph) -> Text {
+  var lines = Lines(paragraph.heading)
+  lines.fill(paragraph.items, indent, page_width)
   lines.text
 }
 
 // A row of a table. Only its label starts at the margin.
 pub data Row { label: Text, cells: List<List<Item>> }
 
-fn Row.texts(self) -> List<Text> {
-  [@label] + @cells.map(cell => cell.map(item => item.text()).join(" "))
-}
+fn Row.texts(self) -> List<Text> { [@label] + @cells.map(cell => wording.one_line(cell)) }
 
 const column_gap = 2
 
