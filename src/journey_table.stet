@@ -188,7 +188,7 @@ pub fn Entry.settings(self, plan: Plan) -> List<Setting> {
 }
 
 // Returns the points of the entry's way, from end to end.
-pub fn Entry.points(self) -> List<Point> {
+fn Entry.points(self) -> List<Point> {
   [@journey.start] + @way.rails.map(rail => rail.end(@way.heading))
 }
 

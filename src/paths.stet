@@ -133,6 +133,11 @@ pub proof fn stops_at_an_end(plan: Plan, rail: Rail, heading: Heading) {
 
 pub fn Path.last_rail(self) -> Rail { @rails[@rails.size - 1] }
 
+// Returns the points at which one of its rails meets the next.
+pub fn Path.points_between(self) -> List<Point> {
+  @rails[1..].map(rail => rail.end(@heading.opposite()))
+}
+
 pub fn Path.ends_at_signal(self, plan: Plan) -> Bool {
   @rails.size > 1 and faces_signal(plan, @last_rail(), @heading)
 }

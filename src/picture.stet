@@ -8,6 +8,9 @@ import ./sections { Section, Sections }
 // A position in the picture, in characters.
 pub data Cell { x: Int, y: Int }
 
+// A rectangle, from its top left cell to its bottom right one.
+pub data Area { first: Cell, last: Cell }
+
 // What a mark shows, which decides its style.
 pub type Ink = rail(Spot) | point(Point) | name(Feature) | section_name(Section)
 
@@ -138,11 +141,24 @@ pub fn Picture.of(plan: Plan, sections: Sections, closed: Set<Section>) -> Pictu
   Picture { marks: track + names, left_out }
 }
 
-// Returns the top left and bottom right corners of a box around the cells, or none if there are
-// none.
-pub fn bounds_of(cells: [Cell]) -> (Cell, Cell)? {
-  (xs, ys) = (cells.map(cell => cell.x), cells.map(cell => cell.y))
-  (Cell { x: try xs.min(), y: try ys.min() }, Cell { x: try xs.max(), y: try ys.max() })
+pub fn Area.of(cell: Cell) -> Area { Area { first: cell, last: cell } }
+
+// Returns the smallest area that has this one and the cells.
+pub fn Area.including(self, cells: [Cell]) -> Area {
+  var area = self
+  for cell in cells {
+    area.first = Cell { x: min(area.first.x, cell.x), y: min(area.first.y, cell.y) }
+    area.last = Cell { x: max(area.last.x, cell.x), y: max(area.last.y, cell.y) }
+  }
+
+  area
+}
+
+pub fn Area.widened(self, margin: Cell) -> Area {
+  Area {
+    first: Cell { x: @first.x - margin.x, y: @first.y - margin.y },
+    last: Cell { x: @last.x + margin.x, y: @last.y + margin.y },
+  }
 }
 
 pub fn Mark.is_plain_track(self) -> Bool { @text == plain_track or @text == closed_track }
@@ -151,8 +167,10 @@ fn Mark.last_cell(self) -> Cell {
   Cell { x: @cell.x + tui.display_width(@text) - 1, y: @cell.y }
 }
 
-pub fn Picture.bounds(self) -> (Cell, Cell)? {
-  bounds_of(@marks.map(mark => mark.cell) + @marks.map(mark => mark.last_cell()))
+// Returns none if the picture is empty.
+pub fn Picture.bounds(self) -> Area? {
+  cells = @marks.map(mark => mark.cell) + @marks.map(mark => mark.last_cell())
+  Area.of(try cells.first()).including(cells)
 }
 
 // Draws the part of the picture that has `corner` at its top left. A name that's cut by an edge has
@@ -218,7 +236,7 @@ fn with_rulers(strip: tui.Frame, corner: Cell) -> tui.Frame {
 pub fn Picture.strips(self, max_width: Size) -> List<Text> {
   require max_width > strip_overlap + row_ruler_width
 
-  (first, last) = @bounds() else return []
+  Area { first, last } = @bounds() else return []
   has_rulers = not @left_out.is_empty()
   width = if has_rulers { max_width - row_ruler_width } else { max_width }
   @strip_starts(first.x, last.x, width).map(x => {

@@ -181,7 +181,7 @@ test "just the selected journey's way lights up, in red if it's cut and else in 
 fn printed_track(plan: Plan) -> Map<Place, Char> {
   sheet = Sheet.of(plan)
   printed = briefing_of(sheet)
-  (corner, _) = sheet.picture.bounds() else return Map()
+  corner = sheet.picture.bounds()?.first else return Map()
 
   // The diagram follows the summary. It has rulers if it's followed by names that didn't fit.
   lines = with_slashes(printed.split_text("\n\n").list()[2..].join("\n\n"))

@@ -10,7 +10,8 @@ import ./journeys
 import ./paths { Path }
 import ./picture { Cell, Ink, Mark }
 import ./plan { Plan, Signal }
-import ./routes { Route }
+import ./routes { Route, Setting }
+import ./scrolling { Window }
 import ./sections { Section }
 import ./sheet { Sheet }
 import ./stranded { Lack }

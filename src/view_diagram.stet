@@ -1,54 +1,21 @@
 // The diagram, and the keys that draw on it.
 part of view
 
-// How many cells are kept in view around the cursor.
-const margin = Cell { x: 6, y: 1 }
-
-// Returns where a window of `size` cells should start, to show `low..=high` with the least
-// scrolling. If that doesn't fit, it shows the middle.
-fn scrolled(start: Int, size: Int, low: Int, high: Int) -> Int {
-  if high - low >= size { (low + high) / 2 - size / 2 } else { start.clamp(high - size + 1, low) }
-}
-
 // The route or the way that's being looked at.
 data Highlight {
   inks: Set<Ink>,
-  // What to keep in view.
-  part: Path,
+  path: Path,
   // The way of a cut journey is red all along, and not just on closed track.
   is_cut: Bool = false,
 }
 
-// Scrolls a window of so many columns and rows to a box around the cells, with a gap on each side.
-fn scroll_to(edit app: App, window: (Int, Int), cells: [Cell], gap: Cell = Cell { x: 0, y: 0 }) {
-  (first, last) = picture.bounds_of(cells) else panic("a route has rails")
-  app.corner = Cell {
-    x: scrolled(app.corner.x, window.0, first.x - gap.x, last.x + gap.x),
-    y: scrolled(app.corner.y, window.1, first.y - gap.y, last.y + gap.y),
-  }
-}
-
-// Returns the cells of a path's track in running order, with the point at each end.
-fn cells_along(path: Path) -> List<Cell> {
-  var cells: List<Cell> = [picture.point_cell(path.rails[0].end(path.heading.opposite()))]
-  for rail in path.rails {
-    cells.extend([picture.spot_cell(rail.spot), picture.point_cell(rail.end(path.heading))])
-  }
-
-  cells
-}
-
 // Scrolls to what's being looked at, or else to the cursor.
-fn keep_in_view(edit app: App, lit: Highlight?, window: (Int, Int)) {
-  shown = lit else return scroll_to(edit app, window, [picture.spot_cell(app.cursor)], margin)
-
-  // Each scroll moves as little as it can, so where room is short, the later ones win. The margin
-  // is given up first, then the point behind, and then the one ahead.
-  cells = cells_along(shown.part)
-  scroll_to(edit app, window, shown.part.rails.map(rail => picture.spot_cell(rail.spot)), margin)
-  scroll_to(edit app, window, cells)
-  scroll_to(edit app, window, cells[1..])
-  scroll_to(edit app, window, cells[1..cells.size - 1])
+fn keep_in_view(edit app: App, lit: Highlight?, window: Window) {
+  app.corner = if lit is some(shown) {
+    scrolling.to_path(app.corner, window, shown.path)
+  } else {
+    scrolling.to_cursor(app.corner, window, app.cursor)
+  }
 }
 
 // Dots mark the rows that level track can go on. They keep clear of the names of track ends.
@@ -66,50 +33,40 @@ fn draw_guide_dots(edit frame: tui.Frame, corner: Cell, marks: [Mark]) {
   }
 }
 
-// Returns the marks that light up to show a route.
-fn inks_of(route: Route) -> Set<Ink> {
+// Returns the marks that light up for a route and a way alike: its track and its switches' names.
+fn inks_along(path: Path, settings: [Setting]) -> Set<Ink> {
   var inks = Set<Ink>()
-  for index, rail in route.path.rails {
-    inks.add(:rail(rail.spot))
-    if index > 0 { inks.add(:point(rail.end(route.path.heading.opposite()))) }
-  }
-
-  for setting in route.settings { inks.add(:name(:switch(setting.switch))) }
-  inks.add(:name(:signal(route.start)))
-  inks.add(:name(route.destination))
+  for rail in path.rails { inks.add(:rail(rail.spot)) }
+  for point in path.points_between() { inks.add(:point(point)) }
+  for setting in settings { inks.add(:name(:switch(setting.switch))) }
   inks
 }
 
-// Returns the marks that light up to show a journey's way.
-fn inks_of_way(plan: Plan, entry: Entry) -> Set<Ink> {
-  var inks = Set<Ink>()
+// A route starts in the middle of a rail, and usually stops in the middle of one, so the point at
+// each end stays unlit. Only its first and last rails can have a signal that faces it.
+fn route_highlight(route: Route) -> Highlight {
+  var inks = inks_along(route.path, route.settings)
+  inks.extend([:name(:signal(route.start)), :name(route.destination)])
+  Highlight { inks, path: route.path }
+}
+
+// A way runs right from one track end to the other, past any number of signals that face it.
+fn journey_highlight(plan: Plan, entry: Entry) -> Highlight {
+  var inks = inks_along(entry.way, entry.settings(plan))
+  for end in [entry.journey.start, entry.journey.destination] {
+    inks.extend([:point(end), :name(:end(end))])
+  }
+
   for rail in entry.way.rails {
-    inks.add(:rail(rail.spot))
     inks.add(:name(:signal(Signal { spot: rail.spot, heading: entry.way.heading })))
   }
 
-  for point in entry.points() { inks.add(:point(point)) }
-  for setting in entry.settings(plan) { inks.add(:name(:switch(setting.switch))) }
-  inks.add(:name(:end(entry.journey.start)))
-  inks.add(:name(:end(entry.journey.destination)))
-  inks
+  Highlight { inks, path: entry.way, is_cut: entry.status is :cut }
 }
 
-// Returns the part of a path that fits in so many columns. The middle of a box around all of a long
-// path may have none of it, but this part has track in each of its rows.
-fn middle_of(path: Path, columns: Int) -> Path {
-  excess = max(0, path.rails.size - max(1, columns.ceil_div(2)))
-  Path { heading: path.heading, rails: path.rails[excess / 2..path.rails.size - (excess + 1) / 2] }
-}
-
-fn highlight(app: App, columns: Int) -> Highlight? {
-  if journey_in_focus(app) is some(entry) {
-    inks = inks_of_way(app.sheet.plan, entry)
-    return Highlight { inks, part: middle_of(entry.way, columns), is_cut: entry.status is :cut }
-  }
-
-  route = try route_in_focus(app)
-  Highlight { inks: inks_of(route), part: middle_of(route.path, columns) }
+fn highlight(app: App) -> Highlight? {
+  if journey_in_focus(app) is some(entry) { return journey_highlight(app.sheet.plan, entry) }
+  route_highlight(try route_in_focus(app))
 }
 
 table track_style(use: picture.Use) -> tui.Style {
@@ -164,8 +121,8 @@ fn handle_drawing_keys(edit app: App) {
 
 fn show_picture(edit app: App) {
   ui.with_size((columns, rows) => {
-    lit = highlight(app, columns)
-    keep_in_view(edit app, lit, (columns, rows))
+    lit = highlight(app)
+    keep_in_view(edit app, lit, Window { columns, rows })
     ui.canvas((edit frame) => draw_diagram(app, lit, edit frame))
   })
 }
