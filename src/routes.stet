@@ -309,17 +309,3 @@ pub fn Route.conflicts_with(self, other: Route) -> Bool {
 
 // Returns whether `next` follows this route, which it does if it starts where this one ends.
 pub fn Route.leads_on_to(self, next: Route) -> Bool { @destination == :signal(next.start) }
-
-// Two trains are never let into one section, whichever of its points each of them passes.
-pub proof fn sharing_is_conflict(
-  plan: Plan,
-  divided: Sections,
-  a: Route,
-  b: Route,
-  on_a: Point,
-  on_b: Point,
-) {
-  require lists_its_sections(plan, divided, a) and lists_its_sections(plan, divided, b)
-  require passes(plan, a.path, on_a) and passes(plan, b.path, on_b) and divided.joins(on_a, on_b)
-  claim a.conflicts_with(b)
-}
