@@ -184,7 +184,7 @@ pub fn Entry.ways_text(self) -> Text {
 
 // Returns the settings of the entry's way, in running order.
 pub fn Entry.settings(self, plan: Plan) -> List<Setting> {
-  @way.rails.flat_map(rail => routes.settings_on(plan, rail, @way.heading))
+  @way.rails.flat_map(rail => routes.rail_settings(plan, rail, @way.heading))
 }
 
 // Returns the points of the entry's way, from end to end.
@@ -202,7 +202,7 @@ fn Entry.unsignaled_settings(self, plan: Plan) -> List<Setting> {
   heading = @way.heading
   var settings = List<Setting>()
   for rail in @way.rails {
-    needed = routes.settings_on(plan, rail, heading)
+    needed = routes.rail_settings(plan, rail, heading)
     if paths.faces_signal(plan, rail, heading) {
       return settings + needed.filter(setting => setting.switch.heading == heading)
     }

@@ -156,16 +156,24 @@ fn position_for(plan: Plan, switch: Switch, branch: Rail) -> Position {
   if sloping == 1 { :reverse } else if branch.slope is :rising { :left } else { :right }
 }
 
-// Returns the settings that a train needs to run onto this rail and then off it.
-pub fn settings_on(plan: Plan, rail: Rail, heading: Heading) -> List<Setting> {
+// Returns how the switch at one end of a rail has to lie for it, or none if the rail isn't a branch
+// there. That's the end from which the rail leads toward `heading`.
+fn setting_for(plan: Plan, branch: Rail, heading: Heading) -> Setting? {
+  proved require plan.rails.has(branch) or branch.slope is :level
+
+  switch = Switch { point: branch.end(heading.opposite()), heading }
+  if not plan.has_switch(switch) { return none }
+  Setting { switch, position: position_for(plan, switch, branch) }
+}
+
+// Returns the settings that a train needs to run onto this rail and then off it. This suits a way,
+// which runs the whole length of each of its rails.
+pub fn rail_settings(plan: Plan, rail: Rail, heading: Heading) -> List<Setting> {
   require plan.rails.has(rail)
 
   var settings = List<Setting>()
   for side in [heading, heading.opposite()] {
-    switch = Switch { point: rail.end(side.opposite()), heading: side }
-    if plan.has_switch(switch) {
-      settings.push(Setting { switch, position: position_for(plan, switch, rail) })
-    }
+    if setting_for(plan, rail, side) is some(setting) { settings.push(setting) }
   }
 
   settings
@@ -188,12 +196,14 @@ fn points_passed(plan: Plan, path: Path) -> List<Point> {
   path.rails[..count].map(rail => rail.end(path.heading))
 }
 
-fn settings_for(plan: Plan, path: Path, points: [Point]) -> List<Setting> {
+// A route starts in the middle of a rail, and may stop in the middle of one, so `rail_settings`
+// would give it switches that it never reaches. This goes by the points that it passes instead.
+fn route_settings(plan: Plan, path: Path, points: [Point]) -> List<Setting> {
   proved require paths.is_whole(plan, path) and are_passed_in_turn(plan, path, points)
   claim sets_its_switches(plan, path, result)
 
   var settings = List<Setting>()
-  for index, point in points {
+  for index in 0..points.size {
     invariant every setting in settings {
       any i in 0..path.rails.size { needs_at(plan, path, i, setting) }
     }
@@ -207,16 +217,13 @@ fn settings_for(plan: Plan, path: Path, points: [Point]) -> List<Setting> {
       }
     }
 
-    trailing = Switch { point, heading: path.heading.opposite() }
-    if plan.has_switch(trailing) {
-      position = position_for(plan, trailing, path.rails[index])
-      settings.push(Setting { switch: trailing, position })
+    if setting_for(plan, path.rails[index], path.heading.opposite()) is some(trailing) {
+      settings.push(trailing)
     }
 
-    facing = Switch { point, heading: path.heading }
-    if index + 1 < path.rails.size and plan.has_switch(facing) {
-      position = position_for(plan, facing, path.rails[index + 1])
-      settings.push(Setting { switch: facing, position })
+    if index + 1 < path.rails.size
+        and setting_for(plan, path.rails[index + 1], path.heading) is some(facing) {
+      settings.push(facing)
     }
   }
 
@@ -239,7 +246,7 @@ fn Route.along(plan: Plan, divided: Sections, take path: Path) -> Route {
   Route {
     start: Signal { spot: path.rails[0].spot, heading: path.heading },
     destination,
-    settings: settings_for(plan, path, points),
+    settings: route_settings(plan, path, points),
     sections: Set.of(points.map(point => divided.at(point))).into_list(),
     path,
   }

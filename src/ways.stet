@@ -73,7 +73,7 @@ spec fn starts_lead_on(
 // Returns, for each rail, how many switches aren't normal for a train on it.
 pub fn turns_in(plan: Plan, network: Network) -> List<Int> {
   network.rails.map(rail => {
-    routes.settings_on(plan, rail, network.heading)
+    routes.rail_settings(plan, rail, network.heading)
       .count(setting => setting.position is not :normal)
   })
 }
