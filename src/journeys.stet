@@ -102,8 +102,8 @@ fn union_of(sets: [BitSet], indexes: [Size]) -> BitSet {
   all
 }
 
-// What a rail leads to, given what the rails after it lead to.
-spec fn leads_to(
+// A train on the rail at `index` can get to this end, given the ends that the rails after it reach.
+spec fn reaches_end(
   network: Network,
   ends: Set<Point>,
   avoided: Set<Point>,
@@ -127,7 +127,7 @@ spec fn marks_ends(
 ) -> Bool {
   ahead.size <= network.rails.size and every i in 0..ahead.size {
     every end: Size {
-      ahead[i].has(end) == leads_to(network, ends, avoided, ahead, i, end)
+      ahead[i].has(end) == reaches_end(network, ends, avoided, ahead, i, end)
     }
   }
 }

@@ -28,7 +28,7 @@ proof fn way_is_marked(
   }
 
   if network.rails.position(way.rails[index]) is some(i) {
-    prove leads_to(network, ends, avoided, ahead, i, end)
+    prove reaches_end(network, ends, avoided, ahead, i, end)
   }
 }
 
@@ -65,7 +65,7 @@ proof fn marks_lead_there(
 
   decreases index
 
-  prove leads_to(network, ends, avoided, ahead, index, end)
+  prove reaches_end(network, ends, avoided, ahead, index, end)
   if network.onward[index].find_where(next => ahead[next].has(end)) is some(at) {
     marks_lead_there(plan, network, ends, avoided, ahead, network.onward[index][at], end)
   }

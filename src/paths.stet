@@ -105,7 +105,8 @@ pub spec fn avoids(rails: [Rail], points: Set<Point>) -> Bool {
   }
 }
 
-spec fn leads_to(part: Path, whole: Path) -> Bool {
+// The rails of `part` are the first rails of `whole`.
+spec fn is_start_of(part: Path, whole: Path) -> Bool {
   part.heading == whole.heading
     and part.rails.size <= whole.rails.size
     and every i in 0..part.rails.size { part.rails[i] == whole.rails[i] }
@@ -162,7 +163,7 @@ pub fn trace_all(plan: Plan, limit: Size) -> List<Path> {
     invariant every done in finished { is_whole(plan, done) }
     invariant every whole: Path {
       if is_whole(plan, whole) {
-        finished.has(whole) or any begun in unfinished { leads_to(begun, whole) }
+        finished.has(whole) or any begun in unfinished { is_start_of(begun, whole) }
       }
     }
 
@@ -183,7 +184,7 @@ fn Path.choices(self, plan: Plan) -> List<Rail> {
   proved require is_begun(plan, self)
   claim result.is_empty() == is_whole(plan, self)
   claim every whole: Path {
-    if is_whole(plan, whole) and leads_to(self, whole) {
+    if is_whole(plan, whole) and is_start_of(self, whole) {
       if result.is_empty() {
         whole == self
       } else {
@@ -204,10 +205,10 @@ fn Path.continuations(take self, choices: [Rail]) -> List<Path> {
   }
 
   claim every whole: Path {
-    if leads_to(self, whole)
+    if is_start_of(self, whole)
         and @rails.size < whole.rails.size
         and choices.has(whole.rails[@rails.size]) {
-      any path in result { leads_to(path, whole) }
+      any path in result { is_start_of(path, whole) }
     }
   }
 

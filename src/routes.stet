@@ -115,7 +115,7 @@ pub proof fn colliding_is_sharing(plan: Plan, divided: Sections, a: Path, b: Pat
 }
 
 // The switch has to lie this way for a train on `branch`.
-spec fn leads_onto(plan: Plan, setting: Setting, branch: Rail) -> Bool {
+spec fn is_set_for(plan: Plan, setting: Setting, branch: Rail) -> Bool {
   Switch { point, heading } = setting.switch
   both_slope = plan.has_leg(point, heading, :rising) and plan.has_leg(point, heading, :falling)
   is_north = branch.spot.row < point.row
@@ -133,7 +133,7 @@ spec fn needs_at(plan: Plan, path: Path, index: Int, setting: Setting) -> Bool {
     and plan.has_switch(setting.switch)
     and paths.is_branch(setting.switch, path.rails[index])
     and (if setting.switch.heading == path.heading { index > 0 } else { leaves(plan, path, index) })
-    and leads_onto(plan, setting, path.rails[index])
+    and is_set_for(plan, setting, path.rails[index])
 }
 
 // The settings are just those that a train on this path needs.
@@ -148,7 +148,7 @@ fn position_for(plan: Plan, switch: Switch, branch: Rail) -> Position {
   proved require plan.rails.has(branch) or branch.slope is :level
   proved require paths.is_branch(switch, branch)
   claim every position: Position {
-    leads_onto(plan, Setting { switch, position }, branch) == (position == result)
+    is_set_for(plan, Setting { switch, position }, branch) == (position == result)
   }
 
   if branch.slope is :level { return :normal }
