@@ -1,4 +1,5 @@
 # Notes
+README.md explains the terms, and gives the main rules and the known limits.
 
 ## Rules that must always hold
 1. A route never passes from one branch of a switch directly into the other.
@@ -6,7 +7,7 @@
 3. A signal applies only to trains traveling in the direction it faces.
 4. Every route through the station is listed, with the position of every switch on it.
 5. A route that runs through the work area is never shown as available.
-6. My drawing is never lost or damaged, whatever happens to its file while the editor is open, and saving it never destroys another.
+6. My drawing is never lost or damaged, whatever happens to its file while the editor is open, and saving it never destroys another. README.md's last limit is a known gap in this.
 7. Every route, switch position and section is in the briefing, within 76 columns.
 8. Every journey is listed, and it's cut just when all of its ways pass closed track.
 9. A way that I'm offered never passes closed track.
@@ -25,25 +26,22 @@
 - Sections (T1, T2 …) are numbered from the west, and routes (R1, R2 …) eastbound first. Drawing can renumber them, but painting can't.
 
 ### Routes
-- A route with no next signal runs to the track's end, and is listed with that end's name.
 - A route uses the sections from its first signal up to its last, and not the one where its train waits, so closing that one doesn't lose it.
-- Overlaps and flank protection don't count. Routes conflict only when they share a section.
-- One route follows another if it starts at the signal where the other ends, whatever is closed. That's shown in three places:
+- Overlaps and flank protection don't count as conflicts.
+- Whether one route follows another doesn't depend on what's closed. It's shown in three places:
   - While Tab is in the routes, the list has a cyan `next` for each route that follows the selected one, and `before` for each that leads on to it, even if the selected one is lost. A route that's itself lost, or conflicts with the selected one, says that instead.
   - The selected route's details end like `Next: R9 R10`, or `Next: -`. That has the following routes that aren't lost, in order of number, even those that conflict with it.
   - In the table of conflicts, a cyan `>` says that the column's route follows the row's, and `<` the other way round. They take the place only of `o`, so never of `X` or in a lost route's row or column. On either, the line below reads like "R1 leads on to R8 at S4."
 - An available route has "no way in" if no train from a track end can reach its first signal without passing a closed section. It has "no way on" if it ends at a signal from which no chain of available routes leads to a track end. It still counts as available. The list shows those words as its status, or only "no way in" if both apply. The briefing has a line for each kind after "Signals with no route left", with its routes in order of number, or "none", and a route can be on both.
 
 ### The work area
-- Work closes whole sections, and a route is lost if it uses any part of one.
 - Paint on a joint closes the sections on both sides.
 - While painting, `-`, `/` and `\` paint the rail that they lay or run along, and any rail that the cursor lands on. One `u` takes back all that one such key did. `|`, `>` and `<` don't move the cursor, so they don't paint a rail that they lay on bare ground. A `-` that follows paints that rail, but any other move leaves it unpainted, as it does one that Space has cleared.
 - Only straight track has symbols for a closed section: ═ takes the place of ─, and ░ of each ╱ and ╲, on the screen and on paper.
 - Paint covers a crossing that has no joint, but never a switch or a track end. A painted joint or signal keeps its symbol, in the paint's color. The cells to its left and right show ▓, even beside a sloping rail, except where a switch or a track end stands. If one stands on both sides, paint covers the symbol.
-- If a train from a track end can reach a closed section without passing a signal, the screen and the briefing warn of it.
 
 ### Journeys
-- A way is one run of a train from a track end to another, without reversing, and signaled or not. It takes switches and crossings as a route does. It's open if it passes no closed section, counting the track before its first signal. A journey is an ordered pair of track ends with at least one way, open or not. It's `open` if its usual way is open, `DIVERTED` if only another is, and `CUT` if none is.
+- A way is one run of a train from a track end to another, without reversing, and signaled or not. It takes switches and crossings as a route does. It's open if it passes no closed section, counting the track before its first signal. A journey is an ordered pair of track ends with at least one way, open or not.
 - A journey's usual way is its best, whatever is closed. The better of two ways has fewer switches that aren't normal. In a tie, it takes the upper rail where they first part.
 - The table of journeys has Status, "From → to", "Ways open" and By. "Ways open" reads like `2 of 3`, and a count over 999 is `999+`. By gives the best open way in running order: the position of each switch before its first signal, and then its routes. It's `-` if that's empty, or the journey is cut. Cut journeys come first, then diverted, then open. Within each, eastbound ones come first, sorted by their first end and then their last, from top to bottom and then from west to east.
 - From the diagram or the routes, `t` puts that table in the list's place, with its first row selected. The selected journey's best open way lights up green from end to end, or if it's cut, its usual way in red. The details give that way's switch positions and sections. Nothing can be drawn until `t` or Esc goes back to the diagram.

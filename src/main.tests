@@ -99,6 +99,26 @@ test "p prints the briefing to a file, and --briefing prints it to the output" {
   expect main() == 0 and Stdout.out.ends_with(printed)
 }
 
+const readme: [u8] = embed "../README.md"
+
+fn without_date(briefing: Str) -> List<Text> {
+  briefing.lines().filter(line => not line.starts_with("Printed ")).map(line => Text(line))
+}
+
+test "README.md's example prints the briefing that it shows" {
+  run_as_written()
+  page = readme.utf8() else panic("it's text")
+  steps = [`---|>-----|<------|>-----|<---`, `HHh\--|<------|>---/`, "jjH"]
+  expect steps.all(keys => page.contains("`{keys}`"))
+
+  io.make_folders("tmp")
+  Env.arguments = ["tmp/halt.json"]
+  Stdin.after(1s, steps.join("") + " pq")
+  expect main() == 0
+  shown = page.split_text("```\n").list()[1]
+  expect without_date(io.read_text("halt-briefing.txt")) == without_date(shown)
+}
+
 test "a briefing that can't be written says so" {
   run_as_written()
   Fs.free_bytes = 0
