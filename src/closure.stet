@@ -1,5 +1,5 @@
 // What the work area takes out of use.
-import ./grid { Heading, Point, Rail }
+import ./grid { Heading, Point }
 import ./network { Network, Networks }
 import ./paths { Path }
 import ./plan { Plan, Signal }

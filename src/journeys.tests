@@ -1,7 +1,7 @@
 import ./model
 import ./random_plans { Shape, random_plan }
 import ./sheet { Sheet }
-import ./typing { Editor, comb, drawn, maze, screen_after }
+import ./typing { Editor, comb, maze, screen_after }
 
 test "the journeys are the ends of the model's ways, and are cut if those are all closed" (
   seed: u64,

@@ -4,7 +4,6 @@ part view_conflicts, view_diagram, view_journeys, view_routes
 import extra/term_ui as ui
 import extra/tui
 import ./app { App, Page }
-import ./grid { Point, Rail, Spot }
 import ./journey_table { Entry }
 import ./journeys
 import ./paths { Path }

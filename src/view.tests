@@ -1,6 +1,6 @@
 // What the pages have in common: their keys, notices and warnings, and the dialog for names.
-import ./grid { Rail }
-import ./plan { Plan, Signal }
+import ./grid { Point, Rail, Spot }
+import ./plan { Signal }
 import ./typing { Editor, drawn, loop_station, panel_rows, screen_after }
 
 test "a name that's refused can be corrected" {
